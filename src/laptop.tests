@@ -8,3 +8,54 @@ test "a laptop is wherever it was last moved to" {
   expect laptop.custody() == Custody { holder: :student("ann"), since: day(2) }
   expect laptop.history.map(record => record.custody.holder) == [:place("shelf"), :student("ann")]
 }
+
+fn Laptop.assignments(self) -> List<Assignment> { @problems.map(problem => @assignment(problem)) }
+
+const with_ann = Custody { holder: :student("ann"), since: Date { year: 2026, month: 9, day: 2 } }
+
+// Ann got it on day 2, when a check found nothing.
+fn sound_with_ann() -> Laptop {
+  var laptop = Laptop.new(day(1), "shelf")
+  laptop.move(day(2), :student("ann"))
+  laptop.check(day(2), [])
+  laptop
+}
+
+test "a problem between two checks in one custody is assigned to that custody" {
+  var laptop = sound_with_ann()
+  laptop.check(day(5), ["crack"])
+  expect laptop.assignments() == [:custody(with_ann, day(2))]
+}
+
+test "what the first check finds is the device's" {
+  var laptop = Laptop.new(day(1), "shelf")
+  laptop.move(day(2), :student("ann"))
+  laptop.check(day(5), ["crack"])
+  expect laptop.assignments() == [:device(:first_check)]
+}
+
+test "custody isn't sole if the laptop went elsewhere and came back" {
+  var laptop = sound_with_ann()
+  laptop.move(day(3), each(Holder.place("shelf"), Holder.student("bo")))
+  laptop.move(day(3), :student("ann"))
+  laptop.check(day(5), ["crack"])
+  expect laptop.assignments() == [:device(:changed_hands)]
+}
+
+test "an open problem is found once, even if a check misses it" {
+  var laptop = sound_with_ann()
+  laptop.check(day(3), ["crack", "crack"])
+  laptop.move(day(4), :student("bo"))
+  laptop.check(day(4), [])
+  laptop.check(day(5), ["crack"])
+  expect laptop.assignments() == [:custody(with_ann, day(2))]
+}
+
+test "a repair that no check confirmed isn't held against the holder" {
+  var laptop = sound_with_ann()
+  expect not laptop.repair(day(3), "crack")
+  laptop.check(day(3), ["crack"])
+  expect laptop.repair(day(4), "crack")
+  laptop.check(day(5), ["crack"])
+  expect laptop.assignments() == [:custody(with_ann, day(2)), :device(:unchecked_since_repair)]
+}
