@@ -11,16 +11,25 @@ pub type Happening = moved | checked(symptoms: List<Text>) | repaired
 // A line of a laptop's history, with the custody that the laptop was in afterward.
 pub data Record { date: Date, what: Happening, custody: Custody }
 
+pub type Severity = minor | major
+pub type Diagnosis = defect | wear | damage(Severity)
+
 // A problem lasts from the first check that shows its symptom until that is repaired.
 pub data Problem {
   symptom: Text,
   found_at: Size,  // The position of that check in the history.
+  diagnosis: Diagnosis? = none,
   is_repaired: Bool = false,
 }
 
 pub type Assignment = custody(Custody, last_sound: Date) | device(DeviceReason)
 
-pub type DeviceReason = first_check | changed_hands | unchecked_since_repair
+pub type DeviceReason = defect | wear | first_check | changed_hands | unchecked_since_repair
+
+// Damage that counts against a student.
+pub data Charge { student: Text, severity: Severity, found: Date }
+
+pub type DiagnosisOutcome = recorded | no_such_problem | defect_is_final
 
 pub type Laptop { pub readonly history: List<Record>, pub readonly problems: List<Problem> = [] }
   // A laptop always has a holder, which changes only when the laptop is moved.
@@ -39,6 +48,16 @@ pub type Laptop { pub readonly history: List<Record>, pub readonly problems: Lis
   // Nothing that the latest check saw goes unrecorded.
   claim if @history[@history.size - 1].what is :checked(symptoms) {
     every symptom in symptoms { @problems.any(problem => problem.is_open(symptom)) }
+  }
+
+  // The past is never rewritten, and a defect stays a defect.
+  claim every method {
+    @history.starts_with(old @history) and every at, was in old @problems {
+      at < @problems.size
+        and @problems[at].symptom == was.symptom
+        and @problems[at].found_at == was.found_at
+        and (was.diagnosis != :defect or @problems[at].diagnosis == :defect)
+    }
   }
 
 spec fn shows(record: Record, symptom: Str) -> Bool {
@@ -90,9 +109,33 @@ pub fn Laptop.repair(edit self, date: Date, symptom: Str) -> Bool {
   true
 }
 
+// Without `found`, this only diagnoses an open problem for the first time. Otherwise a line about
+// new damage could change the diagnosis of an earlier student's.
+pub fn Laptop.diagnose(
+  edit self,
+  symptom: Str,
+  found: Date?,
+  diagnosis: Diagnosis,
+) -> DiagnosisOutcome {
+  claim @history == old @history
+  claim result is :recorded or identical(self, old self)
+
+  at = @problems.find_last_where(problem => match found {
+    some(date) => problem.symptom == symptom and @history[problem.found_at].date == date
+    none => problem.is_open(symptom) and problem.diagnosis is none
+  }) else return :no_such_problem
+
+  if @problems[at].diagnosis == :defect and diagnosis != :defect { return :defect_is_final }
+  @problems[at].diagnosis = diagnosis
+  :recorded
+}
+
 // Every move and repair is in the history, so two checks in a row had one holder between them.
 pub fn Laptop.assignment(self, problem: Problem) -> Assignment {
   require 0 < problem.found_at < @history.size
+
+  if problem.diagnosis == :defect { return :device(:defect) }
+  if problem.diagnosis == :wear { return :device(:wear) }
 
   before = @history[problem.found_at - 1]
   if before.what is :checked(_) { return :custody(before.custody, before.date) }
@@ -101,4 +144,41 @@ pub fn Laptop.assignment(self, problem: Problem) -> Assignment {
   }
 
   :device(if before.what is :repaired { :unchecked_since_repair } else { :changed_hands })
+}
+
+// A problem that awaits diagnosis isn't charged, since it may turn out to be a defect.
+pub fn Laptop.charge(self, problem: Problem) -> Charge? {
+  require 0 < problem.found_at < @history.size
+
+  claim if result is some(charge) and @problems.has(problem) { @justifies(problem, charge) }
+  claim if problem.diagnosis == :defect { result is none }
+
+  // Nobody is let off for damage between two checks in a row while they held the laptop.
+  claim if problem.diagnosis is some(:damage(_))
+      and @problems.has(problem)
+      and @history[problem.found_at - 1].what is :checked(_)
+      and @history[problem.found_at].custody.holder is :student(_) {
+    result is not none
+  }
+
+  some(:damage(severity)) = problem.diagnosis else return none
+  :custody(custody, _) = @assignment(problem) else return none
+  :student(student) = custody.holder else return none
+  Charge { student, severity, found: @history[problem.found_at].date }
+}
+
+// The spec's rule: the problem is damage, one check didn't show it and a later one did, and the
+// student held the laptop from the one to the other.
+pub spec fn Laptop.justifies(self, problem: Problem, charge: Charge) -> Bool {
+  problem.diagnosis == :damage(charge.severity)
+    and 0 < problem.found_at < @history.size
+    and shows(@history[problem.found_at], problem.symptom)
+    and charge.found == @history[problem.found_at].date
+    and any earlier in 0..problem.found_at {
+      @history[earlier].what is :checked(_)
+        and not shows(@history[earlier], problem.symptom)
+        and every at in earlier..=problem.found_at {
+          @history[at].custody.holder == :student(charge.student)
+        }
+    }
 }

@@ -59,3 +59,37 @@ test "a repair that no check confirmed isn't held against the holder" {
   laptop.check(day(5), ["crack"])
   expect laptop.assignments() == [:custody(with_ann, day(2)), :device(:unchecked_since_repair)]
 }
+
+fn Laptop.charges(self) -> List<Charge> { @problems.filter_map(problem => @charge(problem)) }
+
+test "a problem is charged only once it's diagnosed as damage" {
+  var laptop = sound_with_ann()
+  laptop.check(day(5), ["crack", "battery", "keys"])
+  expect laptop.charges() == []
+
+  expect laptop.diagnose("crack", none, :damage(:major)) == :recorded
+  expect laptop.diagnose("battery", none, :defect) == :recorded
+  expect laptop.diagnose("keys", none, :wear) == :recorded
+  expect laptop.charges() == [Charge { student: "ann", severity: :major, found: day(5) }]
+  expect laptop.assignments() == [:custody(with_ann, day(2)), :device(:defect), :device(:wear)]
+}
+
+test "damage on a shelf is charged to nobody" {
+  var laptop = Laptop.new(day(1), "shelf")
+  laptop.check(day(1), [])
+  laptop.check(day(2), ["crack"])
+  expect laptop.diagnose("crack", none, :damage(:major)) == :recorded
+  expect laptop.charges() == []
+}
+
+test "a second opinion names the day of the check, and can't undo a defect" {
+  var laptop = sound_with_ann()
+  laptop.check(day(5), ["hinge"])
+  expect laptop.diagnose("hinge", none, :damage(:minor)) == :recorded
+  expect laptop.diagnose("hinge", each(none, some(day(4))), :defect) == :no_such_problem
+
+  expect laptop.repair(day(6), "hinge")
+  expect laptop.diagnose("hinge", day(5), :defect) == :recorded
+  expect laptop.diagnose("hinge", day(5), :damage(:minor)) == :defect_is_final
+  expect laptop.charges() == []
+}
