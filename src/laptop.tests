@@ -93,3 +93,22 @@ test "a second opinion names the day of the check, and can't undo a defect" {
   expect laptop.diagnose("hinge", day(5), :damage(:minor)) == :defect_is_final
   expect laptop.charges() == []
 }
+
+test "only a defect that comes back is a repeat fault" {
+  var laptop = sound_with_ann()
+  visits: List<(Text, Diagnosis, Int)> = [
+    ("battery", :damage(:major), 0),
+    ("battery", :defect, 0),
+    ("hinge", :defect, 0),
+    ("battery", :wear, 0),
+    ("battery", :defect, 1),
+    ("hinge", :defect, 2),
+  ]
+  for (symptom, diagnosis, repeats) in visits {
+    laptop.check(day(3), [symptom])
+    expect laptop.diagnose(symptom, none, diagnosis) == :recorded
+    laptop.check(day(3), [symptom])  // Seeing it again before the repair isn't a repeat.
+    expect laptop.repair(day(3), symptom)
+    expect laptop.repeat_faults() == repeats
+  }
+}
