@@ -1,7 +1,54 @@
 // Helpers that the tests share.
 import time { Date }
+import ./laptop { Diagnosis }
+import ./policy { Group, Policy }
+import ./school { Event, School }
 
 // Day 1 is 2026-09-01.
 pub fn day(number: Int) -> Date {
   Date { year: 2026, month: 8, day: 31 }.plus_days(number) else panic("a test's day is a date")
+}
+
+pub fn sample_policy() -> Policy {
+  upper = Group {
+    minor_allowance: 1,
+    major_allowance: 0,
+    take_home: :own_laptop,
+    counts_for_days: 10,
+  }
+
+  lower = Group { minor_allowance: 0, major_allowance: 1, take_home: :nothing }
+  Policy {
+    retire_after: 1,
+    groups: Map.of_pairs([("upper", upper), ("lower", lower)]),
+    places: Map.of_pairs([("shelf", :stock), ("bench", :aside)]),
+    symptoms: Set.of(["crack", "battery"]),
+  }
+}
+
+// On day 1, ann and bo are in the upper group, and L1, L2 and the loaner X1 are on the shelf.
+pub fn sample_school() -> School {
+  var school = School.new(sample_policy())
+  log(edit school, 1, [
+    :enroll("ann", "upper"),
+    :enroll("bo", "upper"),
+    :add("L1", :regular, "shelf"),
+    :add("L2", :regular, "shelf"),
+    :add("X1", :loaner, "shelf"),
+  ])
+  school
+}
+
+pub fn log(edit school: School, on: Int, events: [Event]) {
+  for event in events { school.apply(day(on), event) }
+}
+
+// A clean check, and then a problem that's found, diagnosed and repaired.
+pub fn incident(tag: Str, symptom: Str, diagnosis: Diagnosis) -> List<Event> {
+  [
+    :check(tag, []),
+    :check(tag, [symptom]),
+    :diagnose(tag, symptom, none, diagnosis),
+    :repair(tag, symptom),
+  ]
 }

@@ -1,0 +1,177 @@
+// A school's laptops and students, built up by applying the log's events in order.
+import time { Date }
+import ./laptop { Diagnosis, Holder, Laptop }
+import ./policy { Policy }
+
+pub type Role = regular | loaner
+
+pub type Event =
+  | enroll(student: Text, group: Text)  // This also moves a student to another group.
+  | leave(student: Text)
+  | add(tag: Text, role: Role, place: Text)
+  | hand_out(tag: Text, student: Text)
+  | move(tag: Text, place: Text)
+  | check(tag: Text, symptoms: List<Text>)
+  | diagnose(tag: Text, symptom: Text, found: Date?, diagnosis: Diagnosis)
+  | repair(tag: Text, symptom: Text)
+  | retire(tag: Text)
+
+pub type Refusal =
+  | out_of_order(latest: Date)
+  | unknown_group(Text)
+  | unknown_place(Text)
+  | unknown_symptom(Text)
+  | unknown_student(Text)
+  | unknown_laptop(Text)
+  | already_added(tag: Text)
+  | in_use(tag: Text, student: Text)
+  | retired(tag: Text)
+  | is_loaner(tag: Text)
+  | not_open(tag: Text, symptom: Text)
+  | nothing_to_diagnose(tag: Text, symptom: Text, found: Date?)
+  | defect_is_final(tag: Text, symptom: Text)
+
+// A laptop in the school's inventory.
+pub data Asset {
+  laptop: Laptop,
+  role: Role,
+  owner: Text? = none,  // Who it was last handed out to, even if it has come back since.
+  is_retired: Bool = false,
+}
+
+pub data Student {
+  group: Text,
+  own: Text? = none,    // The last laptop that was handed out to them.
+  waiting_since: Date,  // When they enrolled, or last gave up a laptop that was handed out.
+}
+
+pub type School {
+  pub readonly policy: Policy,
+  pub readonly assets: Map<Text, Asset> = Map(),
+  pub readonly students: Map<Text, Student> = Map(),
+  pub readonly latest: Date? = none,
+}
+
+pub fn School.new(take policy: Policy) -> School { School { policy } }
+
+// Events on one day take effect in the order that they're applied.
+pub fn School.apply(edit self, date: Date, event: Event) fails Refusal {
+  claim if fails { identical(self, old self) }
+
+  // A laptop goes where the event sends it, and every other laptop stays where it was.
+  claim if succeeds {
+    every tag: Text {
+      @holder_of(tag) == (destination(event, tag) else (old self).holder_of(tag))
+    }
+  }
+
+  if @latest is some(latest) and date < latest { fail :out_of_order(latest) }
+  match event {
+    :enroll(student, group) => @enroll(date, student, group)
+    :leave(student) => @leave(student)
+    :add(tag, role, place) => @add(date, tag, role, place)
+    :hand_out(tag, student) => @hand_out(date, tag, student)
+    :move(tag, place) => @move(date, tag, place)
+    :check(tag, symptoms) => @check(date, tag, symptoms)
+    :diagnose(tag, symptom, found, diagnosis) => @diagnose(tag, symptom, found, diagnosis)
+    :repair(tag, symptom) => @repair(date, tag, symptom)
+    :retire(tag) => @retire(tag)
+  }
+
+  @latest = date
+}
+
+// Returns none if the school has no such laptop.
+pub fn School.holder_of(self, tag: Str) -> Holder? { (try @assets.get(tag)).laptop.holder() }
+
+spec fn destination(event: Event, tag: Text) -> Holder? {
+  match event {
+    :add(moved, _, place) | :move(moved, place) if moved == tag => :place(place)
+    :hand_out(moved, student) if moved == tag => :student(student)
+    else => none
+  }
+}
+
+fn School.enroll(edit self, date: Date, student: Str, group: Str) fails Refusal {
+  if not @policy.groups.has(group) { fail :unknown_group(group) }
+  @students.get_or_insert(student, Student { group, waiting_since: date }).group = group
+}
+
+fn School.leave(edit self, student: Str) fails Refusal {
+  @ensure_student(student)
+  for tag, asset in @assets {
+    if asset.laptop.holder() == :student(student) { fail :in_use(tag, student) }
+  }
+
+  _ = @students.swap_remove(student)
+}
+
+fn School.add(edit self, date: Date, tag: Str, role: Role, place: Str) fails Refusal {
+  if @assets.has(tag) { fail :already_added(tag) }
+  @ensure_place(place)
+  @assets[tag] = Asset { laptop: Laptop.new(date, place), role }
+}
+
+fn School.hand_out(edit self, date: Date, tag: Str, name: Str) fails Refusal {
+  @ensure_free(tag)
+  edit student = @students.get(name) else fail :unknown_student(name)
+  edit asset = @assets[tag]
+  if asset.role is :loaner { fail :is_loaner(tag) }
+  asset.laptop.move(date, :student(name))
+  asset.owner = name
+  student.own = tag
+}
+
+fn School.move(edit self, date: Date, tag: Str, place: Str) fails Refusal {
+  @ensure_place(place)
+  edit asset = @assets.get(tag) else fail :unknown_laptop(tag)
+  if asset.laptop.holder() is :student(name) { @students[name].waiting_since = date }
+  asset.laptop.move(date, :place(place))
+}
+
+fn School.check(edit self, date: Date, tag: Str, symptoms: [Text]) fails Refusal {
+  for symptom in symptoms { @ensure_symptom(symptom) }
+  edit asset = @assets.get(tag) else fail :unknown_laptop(tag)
+  asset.laptop.check(date, symptoms)
+}
+
+fn School.diagnose(edit self, tag: Str, symptom: Str, found: Date?, diagnosis: Diagnosis)
+    fails Refusal {
+  @ensure_symptom(symptom)
+  edit asset = @assets.get(tag) else fail :unknown_laptop(tag)
+  match asset.laptop.diagnose(symptom, found, diagnosis) {
+    :recorded => {}
+    :no_such_problem => fail :nothing_to_diagnose(tag, symptom, found)
+    :defect_is_final => fail :defect_is_final(tag, symptom)
+  }
+}
+
+fn School.repair(edit self, date: Date, tag: Str, symptom: Str) fails Refusal {
+  @ensure_symptom(symptom)
+  edit asset = @assets.get(tag) else fail :unknown_laptop(tag)
+  if not asset.laptop.repair(date, symptom) { fail :not_open(tag, symptom) }
+}
+
+fn School.retire(edit self, tag: Str) fails Refusal {
+  @ensure_free(tag)
+  @assets[tag].is_retired = true
+}
+
+// A laptop is free if it's in service and no student holds it.
+fn School.ensure_free(self, tag: Str) fails Refusal {
+  asset = @assets.get(tag) else fail :unknown_laptop(tag)
+  if asset.is_retired { fail :retired(tag) }
+  if asset.laptop.holder() is :student(student) { fail :in_use(tag, student) }
+}
+
+fn School.ensure_student(self, student: Str) fails Refusal {
+  if not @students.has(student) { fail :unknown_student(student) }
+}
+
+fn School.ensure_place(self, place: Str) fails Refusal {
+  if not @policy.places.has(place) { fail :unknown_place(place) }
+}
+
+fn School.ensure_symptom(self, symptom: Str) fails Refusal {
+  if not @policy.symptoms.has(symptom) { fail :unknown_symptom(symptom) }
+}
