@@ -10,6 +10,9 @@ pub type Event =
   | leave(student: Text)
   | add(tag: Text, role: Role, place: Text)
   | hand_out(tag: Text, student: Text)
+  | lend(tag: Text, student: Text, due: Date)
+  | swap(tag: Text, loaner: Text, place: Text, due: Date)  // The laptop goes to the place.
+  | extend(tag: Text, due: Date)
   | move(tag: Text, place: Text)
   | check(tag: Text, symptoms: List<Text>)
   | diagnose(tag: Text, symptom: Text, found: Date?, diagnosis: Diagnosis)
@@ -27,6 +30,9 @@ pub type Refusal =
   | in_use(tag: Text, student: Text)
   | retired(tag: Text)
   | is_loaner(tag: Text)
+  | not_with_student(tag: Text)
+  | not_on_loan(tag: Text)
+  | due_in_past(due: Date)
   | not_open(tag: Text, symptom: Text)
   | nothing_to_diagnose(tag: Text, symptom: Text, found: Date?)
   | defect_is_final(tag: Text, symptom: Text)
@@ -36,6 +42,7 @@ pub data Asset {
   laptop: Laptop,
   role: Role,
   owner: Text? = none,  // Who it was last handed out to, even if it has come back since.
+  due: Date? = none,    // Only a laptop that's on loan has one.
   is_retired: Bool = false,
 }
 
@@ -60,9 +67,7 @@ pub fn School.apply(edit self, date: Date, event: Event) fails Refusal {
 
   // A laptop goes where the event sends it, and every other laptop stays where it was.
   claim if succeeds {
-    every tag: Text {
-      @holder_of(tag) == (destination(event, tag) else (old self).holder_of(tag))
-    }
+    every tag: Text { @holder_of(tag) == (old self).holder_after(event, tag) }
   }
 
   if @latest is some(latest) and date < latest { fail :out_of_order(latest) }
@@ -71,6 +76,9 @@ pub fn School.apply(edit self, date: Date, event: Event) fails Refusal {
     :leave(student) => @leave(student)
     :add(tag, role, place) => @add(date, tag, role, place)
     :hand_out(tag, student) => @hand_out(date, tag, student)
+    :lend(tag, student, due) => @lend(date, tag, student, due)
+    :swap(tag, loaner, place, due) => @swap(date, tag, loaner, place, due)
+    :extend(tag, due) => @extend(date, tag, due)
     :move(tag, place) => @move(date, tag, place)
     :check(tag, symptoms) => @check(date, tag, symptoms)
     :diagnose(tag, symptom, found, diagnosis) => @diagnose(tag, symptom, found, diagnosis)
@@ -84,11 +92,13 @@ pub fn School.apply(edit self, date: Date, event: Event) fails Refusal {
 // Returns none if the school has no such laptop.
 pub fn School.holder_of(self, tag: Str) -> Holder? { (try @assets.get(tag)).laptop.holder() }
 
-spec fn destination(event: Event, tag: Text) -> Holder? {
+spec fn School.holder_after(self, event: Event, tag: Text) -> Holder? {
   match event {
     :add(moved, _, place) | :move(moved, place) if moved == tag => :place(place)
-    :hand_out(moved, student) if moved == tag => :student(student)
-    else => none
+    :hand_out(moved, student) | :lend(moved, student, _) if moved == tag => :student(student)
+    :swap(moved, _, place, _) if moved == tag => :place(place)
+    :swap(replaced, loaner, _, _) if loaner == tag => @holder_of(replaced)
+    else => @holder_of(tag)
   }
 }
 
@@ -122,11 +132,42 @@ fn School.hand_out(edit self, date: Date, tag: Str, name: Str) fails Refusal {
   student.own = tag
 }
 
+// Any laptop can be lent, and stays kept for its owner if it has one.
+fn School.lend(edit self, date: Date, tag: Str, student: Str, due: Date) fails Refusal {
+  @ensure_free(tag)
+  @ensure_student(student)
+  if due < date { fail :due_in_past(due) }
+  edit asset = @assets[tag]
+  asset.laptop.move(date, :student(student))
+  asset.due = due
+}
+
+fn School.swap(edit self, date: Date, tag: Str, loaner: Str, place: Str, due: Date) fails Refusal {
+  holder = @holder_of(tag) else fail :unknown_laptop(tag)
+  :student(student) = holder else fail :not_with_student(tag)
+
+  // The place is tested first, so that the move can't be refused after the loan is made.
+  @ensure_place(place)
+  @lend(date, loaner, student, due)
+  @move(date, tag, place)
+}
+
+fn School.extend(edit self, date: Date, tag: Str, due: Date) fails Refusal {
+  edit asset = @assets.get(tag) else fail :unknown_laptop(tag)
+  if asset.due is none { fail :not_on_loan(tag) }
+  if due < date { fail :due_in_past(due) }
+  asset.due = due
+}
+
 fn School.move(edit self, date: Date, tag: Str, place: Str) fails Refusal {
   @ensure_place(place)
   edit asset = @assets.get(tag) else fail :unknown_laptop(tag)
-  if asset.laptop.holder() is :student(name) { @students[name].waiting_since = date }
+  if asset.laptop.holder() is :student(name) and asset.due is none {
+    @students[name].waiting_since = date
+  }
+
   asset.laptop.move(date, :place(place))
+  asset.due = none
 }
 
 fn School.check(edit self, date: Date, tag: Str, symptoms: [Text]) fails Refusal {

@@ -10,6 +10,19 @@ test "a laptop has to come back before it goes to another student" {
   expect school.holder_of("L1") == :student("bo")
 }
 
+test "a swap sends the laptop to a place, and lends its holder another" {
+  var school = sample_school()
+  log(edit school, 2, [:hand_out("L1", "ann"), :swap("L1", "X1", "bench", day(9))])
+  expect school.holder_of("L1") == :place("bench") and school.holder_of("X1") == :student("ann")
+  expect school.assets["X1"].due == day(9)
+
+  school.apply(day(10), :extend("X1", day(12)))
+  expect school.assets["X1"].due == day(12)
+
+  school.apply(day(11), :move("X1", "shelf"))
+  expect school.assets["X1"].due is none
+}
+
 test "an event that can't have happened is refused, with the reason" {
   var school = sample_school()
   log(edit school, 2, incident("L1", "battery", :defect) + [:hand_out("L1", "ann"), :retire("L2")])
@@ -23,6 +36,12 @@ test "an event that can't have happened is refused, with the reason" {
     (:hand_out("L2", "bo"), :retired("L2")),
     (:hand_out("X1", "cy"), :unknown_student("cy")),
     (:hand_out("X1", "bo"), :is_loaner("X1")),
+    (:lend("L1", "bo", day(9)), :in_use("L1", "ann")),
+    (:lend("X1", "bo", day(2)), :due_in_past(day(2))),
+    (:swap("L2", "X1", "bench", day(9)), :not_with_student("L2")),
+    (:swap("L1", "L1", "bench", day(9)), :in_use("L1", "ann")),
+    (:swap("L1", "X1", "roof", day(9)), :unknown_place("roof")),
+    (:extend("L1", day(9)), :not_on_loan("L1")),
     (:move("L1", "roof"), :unknown_place("roof")),
     (:check("L1", ["crack", "crakc"]), :unknown_symptom("crakc")),
     (:repair("L1", "battery"), :not_open("L1", "battery")),
