@@ -1,0 +1,120 @@
+// How much of their allowances each student has used, and what they may take home.
+import time { Date }
+import ./laptop { Charge, Severity }
+import ./policy { Group, TakeHome }
+import ./school { School }
+
+pub data Privilege {
+  student: Text,
+  minor_used: Size,
+  major_used: Size,
+  take_home: TakeHome,  // This is nothing while they're suspended.
+  is_suspended: Bool,
+  restored_on: Date?,  // When a suspension ends if there's no more damage, unless it never does.
+}
+
+// Lists the enrolled students by name.
+pub fn list(school: School, today: Date) -> List<Privilege> {
+  claim every privilege in result { is_right(privilege, school, today) }
+  claim every name, _ in school.students { result.any(privilege => privilege.student == name) }
+
+  charges = all_charges(school).group_by(charge => charge.student)
+  var privileges = List<Privilege>()
+  for name, student in school.students {
+    invariant every privilege in privileges { is_right(privilege, school, today) }
+
+    group = school.policy.groups[student.group]
+    own = charges.get(name) else []
+    prove own == all_charges(school).filter(charge => charge.student == name)
+    privileges.push(privilege_of(name, group, own, today))
+  }
+
+  privileges.sorted_by(privilege => privilege.student[..])
+}
+
+spec fn is_right(privilege: Privilege, school: School, today: Date) -> Bool {
+  student = school.students.get(privilege.student) else return false
+  group = school.policy.groups.get(student.group) else return false
+  own = all_charges(school).filter(charge => charge.student == privilege.student)
+  follows_from(privilege, own, group, today)
+}
+
+spec fn follows_from(privilege: Privilege, own: [Charge], group: Group, today: Date) -> Bool {
+  minor = own.count(charge => charge.severity == :minor and still_counts(charge, group, today))
+  major = own.count(charge => charge.severity == :major and still_counts(charge, group, today))
+  is_over = minor > group.minor_allowance or major > group.major_allowance
+  privilege.minor_used == minor
+    and privilege.major_used == major
+    and privilege.is_suspended == is_over
+    and privilege.take_home == if is_over { :nothing } else { group.take_home }
+}
+
+pub fn all_charges(school: School) -> List<Charge> {
+  claim every charge in result {
+    any _, asset in school.assets {
+      any problem in asset.laptop.problems { asset.laptop.justifies(problem, charge) }
+    }
+  }
+
+  // Each problem that's charged is listed once.
+  claim result == school.assets.values().flat_map(asset => {
+    asset.laptop.problems.filter_map(problem => asset.laptop.charge(problem))
+  })
+
+  var charges = List<Charge>()
+  for _, asset in school.assets {
+    for problem in asset.laptop.problems {
+      if asset.laptop.charge(problem) is some(charge) { charges.push(charge) }
+    }
+  }
+
+  charges
+}
+
+fn privilege_of(student: Str, group: Group, charges: [Charge], today: Date) -> Privilege {
+  claim result.student == student and follows_from(result, charges, group, today)
+
+  // Nobody is suspended without damage of their own.
+  claim if charges.is_empty() {
+    not result.is_suspended and result.take_home == group.take_home
+  }
+
+  minor = counted(charges, :minor, group, today)
+  major = counted(charges, :major, group, today)
+  is_suspended = minor.size > group.minor_allowance or major.size > group.major_allowance
+  Privilege {
+    student,
+    minor_used: minor.size,
+    major_used: major.size,
+    take_home: if is_suspended { :nothing } else { group.take_home },
+    is_suspended,
+    restored_on: if is_suspended { restored_on(minor, major, group, today) } else { none },
+  }
+}
+
+fn counted(charges: [Charge], severity: Severity, group: Group, today: Date) -> List<Charge> {
+  charges.filter(charge => charge.severity == severity and still_counts(charge, group, today))
+}
+
+fn still_counts(charge: Charge, group: Group, today: Date) -> Bool {
+  claim result
+    == not (group.counts_for_days is some(days)
+      and today.day_number() >= charge.found.day_number() + days)
+
+  days = group.counts_for_days else return true
+  time.days_between(charge.found, today) < days
+}
+
+fn restored_on(minor: [Charge], major: [Charge], group: Group, today: Date) -> Date? {
+  days = try group.counts_for_days
+  for_minor = try within_allowance_on(minor, group.minor_allowance, days, today)
+  for_major = try within_allowance_on(major, group.major_allowance, days, today)
+  if for_minor > for_major { for_minor } else { for_major }
+}
+
+// The oldest charges lapse first. Returns none if enough of them don't within the calendar.
+fn within_allowance_on(charges: [Charge], allowance: Int, days: Int, today: Date) -> Date? {
+  if charges.size <= allowance { return today }
+  dates = charges.map(charge => charge.found).sorted()
+  dates[dates.size - allowance - 1].plus_days(days)
+}
