@@ -183,6 +183,13 @@ pub spec fn Laptop.justifies(self, problem: Problem, charge: Charge) -> Bool {
     }
 }
 
+// Wear and minor damage often go unrepaired, and don't keep a laptop from being used.
+pub fn Laptop.needs_work(self) -> Bool {
+  @problems.any(problem => {
+    not problem.is_repaired and problem.diagnosis is none | some(:defect) | some(:damage(:major))
+  })
+}
+
 pub fn Laptop.defects(self) -> Size { @problems.count(problem => problem.diagnosis == :defect) }
 
 // Counts the defects that have the same symptom as an earlier defect.

@@ -1,0 +1,150 @@
+// Decides who gets what machine next. An offer changes nothing until its handout or loan is logged.
+import ./school { Asset, School }
+
+pub type Offer =
+  | own(tag: Text)    // Their own laptop is ready to go back to them.
+  | spare(tag: Text)  // They have none to wait for, so this becomes their own.
+  | loan(tag: Text)
+  | keep_loan  // They already have a loaner.
+  | wait
+
+pub data Turn { student: Text, offer: Offer }
+
+// What a student has in hand, leaving out any machine that's due to retire.
+type InHand = nothing | loan | own
+
+// The laptops that are ready to go out. The best of each list is last.
+type Stock { kept_for: Map<Text, Text>, spares: List<Text>, loaners: List<Text> }
+
+// Lists the students who need a laptop of their own, in the order that they're served.
+pub fn list(school: School) -> List<Turn> {
+  // No machine is offered twice, and only one that's ready is offered at all.
+  claim every tag: Text {
+    result.count(turn => gives(turn.offer, tag)) <= most_offers(school, tag)
+  }
+
+  in_hand = in_hand_by_student(school)
+  var stock = Stock.of(school, in_hand), turns = List<Turn>()
+  for student in queue(school, in_hand) {
+    invariant every tag: Text {
+      turns.count(turn => gives(turn.offer, tag)) + stock.copies(tag) <= most_offers(school, tag)
+    }
+
+    has_loan = in_hand[student] is :loan
+    offer = stock.offer(student, has_loan, awaits_own: awaited(school, student) is not none)
+    turns.push(Turn { student, offer })
+  }
+
+  turns
+}
+
+spec fn gives(offer: Offer, tag: Text) -> Bool {
+  offer is :own(given) | :spare(given) | :loan(given) and given == tag
+}
+
+spec fn most_offers(school: School, tag: Text) -> Int {
+  if school.assets.get(tag) is some(asset) and is_offerable(school, asset) { 1 } else { 0 }
+}
+
+spec fn is_offerable(school: School, asset: Asset) -> Bool {
+  asset.laptop.holder() is :place(place)
+    and school.policy.places.get(place) == :stock
+    and not asset.is_retired
+    and asset.laptop.repeat_faults() < school.policy.retire_after
+    and every problem in asset.laptop.problems {
+      problem.is_repaired or problem.diagnosis == :wear or problem.diagnosis == :damage(:minor)
+    }
+}
+
+fn has_future(school: School, asset: Asset) -> Bool {
+  not asset.is_retired and not school.policy.retires(asset.laptop)
+}
+
+fn is_ready(school: School, asset: Asset) -> Bool {
+  claim result == is_offerable(school, asset)
+
+  asset.laptop.holder() is :place(place)
+    and school.policy.places[place] is :stock
+    and has_future(school, asset)
+    and not asset.laptop.needs_work()
+}
+
+fn in_hand_by_student(school: School) -> Map<Text, InHand> {
+  var in_hand = Map.of(school.students.keys(), student => (student, InHand.nothing))
+  for _, asset in school.assets {
+    if asset.laptop.holder() is :student(student)
+        and has_future(school, asset)
+        and in_hand[student] is not :own {
+      in_hand[student] = if asset.due is none { :own } else { :loan }
+    }
+  }
+
+  in_hand
+}
+
+// Those with no loaner come first, and then whoever has waited longest.
+fn queue(school: School, in_hand: Map<Text, InHand>) -> List<Text> {
+  var students = school.students.keys().filter(student => in_hand[student] is not :own)
+  students.sort_by(student => {
+    (in_hand[student] is :loan, school.students[student].waiting_since, student[..])
+  })
+
+  students
+}
+
+// Returns the laptop that's still the student's own, though it may be away for repair.
+fn awaited(school: School, student: Str) -> Text? {
+  tag = try (try school.students.get(student)).own
+  asset = school.assets[tag]
+  if asset.owner == student and has_future(school, asset) { tag } else { none }
+}
+
+fn Stock.of(school: School, in_hand: Map<Text, InHand>) -> Stock {
+  claim every tag: Text { result.copies(tag) <= most_offers(school, tag) }
+
+  var stock = Stock { kept_for: Map(), spares: [], loaners: [] }
+  for tag, asset in school.assets {
+    invariant every each: Text {
+      stock.copies(each) <= if _rest.has(each) { 0 } else { most_offers(school, each) }
+    }
+
+    if not is_ready(school, asset) { continue }
+    if asset.owner is some(owner) and awaited(school, owner) == tag and in_hand[owner] is not :own {
+      stock.kept_for[owner] = tag
+    } else if asset.role is :loaner {
+      stock.loaners.push(tag)
+    } else {
+      stock.spares.push(tag)
+    }
+  }
+
+  put_best_last(edit stock.spares, school)
+  put_best_last(edit stock.loaners, school)
+  stock
+}
+
+fn put_best_last(edit tags: List<Text>, school: School) {
+  tags.sort_by(tag => (school.assets[tag].laptop.defects(), tag[..]))
+  tags.reverse()
+}
+
+spec fn Stock.copies(self, tag: Text) -> Int {
+  @kept_for.values().count(each => each == tag)
+    + @spares.count(each => each == tag)
+    + @loaners.count(each => each == tag)
+}
+
+fn Stock.offer(edit self, student: Str, has_loan: Bool, awaits_own: Bool) -> Offer {
+  claim every tag: Text {
+    (old self).copies(tag) == @copies(tag) + if gives(result, tag) { 1 } else { 0 }
+  }
+
+  // Nobody goes without while a machine is to spare.
+  claim if result is :wait { @spares.is_empty() and @loaners.is_empty() }
+
+  if @kept_for.swap_remove(student) is some(tag) { return :own(tag) }
+  if not awaits_own and @spares.pop() is some(tag) { return :spare(tag) }
+  if has_loan { return :keep_loan }
+  if @loaners.pop() is some(tag) { return :loan(tag) }
+  if @spares.pop() is some(tag) { :loan(tag) } else { :wait }
+}

@@ -1,0 +1,50 @@
+import ./fixtures { day, incident, log, sample_school }
+
+fn offers(school: School) -> List<(Text, Offer)> {
+  list(school).map(turn => (turn.student, turn.offer))
+}
+
+test "the longest wait gets the spare with the fewest defects, and loaners make up the rest" {
+  var school = sample_school()
+  log(edit school, 2, incident("L1", "battery", :defect))
+  log(edit school, 2, [:enroll("al", "lower"), :enroll("abe", "lower")])
+  expect offers(school)
+    == [("ann", :spare("L2")), ("bo", :spare("L1")), ("abe", :loan("X1")), ("al", :wait)]
+}
+
+test "a student's laptop is kept for them through its repair" {
+  var school = sample_school()
+  log(edit school, 2, [:hand_out("L1", "ann"), :check("L1", ["crack"]), :move("L1", "shelf")])
+  expect offers(school) == [("bo", :spare("L2")), ("ann", :loan("X1"))]
+
+  school.apply(day(2), :lend("X1", "ann", day(9)))
+  expect offers(school) == [("bo", :spare("L2")), ("ann", :keep_loan)]
+
+  school.apply(day(3), :repair("L1", "crack"))
+  expect offers(school) == [("bo", :spare("L2")), ("ann", :own("L1"))]
+}
+
+test "a spare is lent when the loaners run out" {
+  var school = sample_school()
+  log(edit school, 2, [:leave("bo"), :move("X1", "bench")])
+  log(edit school, 2, [:hand_out("L1", "ann"), :move("L1", "bench")])
+  expect offers(school) == [("ann", :loan("L2"))]
+}
+
+test "a machine that's due to retire is replaced, and not offered again" {
+  var school = sample_school()
+  log(edit school, 2, [:hand_out("L1", "ann")] + incident("L1", "battery", :defect))
+  expect offers(school) == [("bo", :spare("L2"))]
+
+  log(edit school, 3, incident("L1", "battery", :defect))
+  expect offers(school) == [("ann", :spare("L2")), ("bo", :loan("X1"))]
+
+  school.apply(day(4), :move("L1", "shelf"))
+  expect offers(school) == [("bo", :spare("L2")), ("ann", :loan("X1"))]
+}
+
+test "a leaver's laptop becomes a spare" {
+  var school = sample_school()
+  log(edit school, 2, [:hand_out("L1", "ann"), :move("L1", "shelf"), :leave("ann")])
+  expect offers(school) == [("bo", :spare("L1"))]
+}
