@@ -183,6 +183,9 @@ pub spec fn Laptop.justifies(self, problem: Problem, charge: Charge) -> Bool {
     }
 }
 
+// Says whether it has been checked since it was last moved or repaired.
+pub fn Laptop.was_just_checked(self) -> Bool { @history[@history.size - 1].what is :checked(_) }
+
 // Wear and minor damage often go unrepaired, and don't keep a laptop from being used.
 pub fn Laptop.needs_work(self) -> Bool {
   @problems.any(problem => {
