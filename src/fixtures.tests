@@ -52,3 +52,13 @@ pub fn incident(tag: Str, symptom: Str, diagnosis: Diagnosis) -> List<Event> {
     :repair(tag, symptom),
   ]
 }
+
+// This says the same as `sample_policy`.
+pub const sample_policy_text = """
+  retire-after 1
+  group upper minor 1 major 0 home own-laptop for 10 days
+  group lower minor 0 major 1 home nothing
+  stock shelf
+  aside bench
+  symptoms crack battery
+  """

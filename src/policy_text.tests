@@ -1,0 +1,28 @@
+import ./fixtures { sample_policy, sample_policy_text }
+
+expect parse(sample_policy_text) == sample_policy()
+expect parse("stock shelf") fails NoRetirementRule {}
+
+test "a mistake is reported with its line" {
+  (line, message) = each(
+    ("retire-after 2", "retire-after is given twice"),
+    ("retire 2", "expected {line_forms}"),
+    ("aside shelf", "the place shelf is given twice"),
+    ("symptoms ok", "ok is the word for a clean check"),
+    ("group upper minor 1 major 1 home nothing", "the group upper is given twice"),
+    ("group a minor 1 major 1", "expected {group_form}"),
+    ("group a minor 1 major 1 home yes", "expected {group_form}"),
+    ("group a minor 1 major 1 home nothing for 3 weeks", "expected {group_form}"),
+    ("group a minor -1 major 1 home nothing", "expected a whole number from 0 up, and found -1"),
+    (
+      "group a minor 1 major 1 home nothing for 0 days",
+      "expected a whole number from 1 up, and found 0",
+    ),
+  )
+  _ = parse("{sample_policy_text}\n{line}") catch lines.BadLine(bad) {
+    expect bad == lines.BadLine { number: 7, message }
+    return
+  }
+
+  expect false
+}
