@@ -1,0 +1,108 @@
+// Reads a log, in the form that README.md gives, and replays it.
+import time { Date }
+import ./laptop { Diagnosis }
+import ./lines { Mistake }
+import ./policy { Policy }
+import ./school { Event, Refusal, Role, School }
+
+pub data Replay { school: School, later_entries: Size }
+
+// Returns the school as it was at the end of `until`. Later entries are left out, but they're still
+// tried, so that a mistyped year can't hide the entries that follow it.
+pub fn replay(take policy: Policy, text: Str, until: Date) -> Replay fails lines.BadLine {
+  var current = School.new(policy), snapshot: School? = none, later_entries = 0
+  lines.each(text, words => {
+    date = parse_date(words[0])
+    event = parse_event(words[1..])
+    if date > until {
+      if snapshot is none { snapshot = current }
+      later_entries += 1
+    }
+
+    current.apply(date, event) catch refusal { fail Mistake { message: explain(refusal) } }
+  })
+
+  Replay { school: snapshot else current, later_entries }
+}
+
+table Verb | operands: Str {
+  enroll   | "STUDENT GROUP"
+  leave    | "STUDENT"
+  add      | "LAPTOP regular|loaner PLACE"
+  handout  | "LAPTOP STUDENT"
+  lend     | "LAPTOP STUDENT due DATE"
+  swap     | "LAPTOP LOANER PLACE due DATE"
+  extend   | "LAPTOP due DATE"
+  move     | "LAPTOP PLACE"
+  check    | "LAPTOP ok|SYMPTOM..."
+  diagnose | "LAPTOP SYMPTOM defect|wear|minor-damage|major-damage [found DATE]"
+  repair   | "LAPTOP SYMPTOM"
+  retire   | "LAPTOP"
+}
+
+fn parse_event(words: [Str]) -> Event fails Mistake {
+  verb = Verb.from_name(words.first() else "")
+    else fail Mistake { message: "expected one of {Verb.all.map(each => each.name).join(", ")}" }
+
+  event_of(verb, words[1..])
+    else fail Mistake { message: "expected DATE {verb.name} {verb.operands}" }
+}
+
+fn event_of(verb: Verb, operands: [Str]) -> Event? fails Mistake {
+  match (verb, operands) {
+    (:enroll, [student, group]) => :enroll(student, group)
+    (:leave, [student]) => :leave(student)
+    (:add, [tag, role, place]) => :add(tag, try Role.from_name(role), place)
+    (:handout, [tag, student]) => :hand_out(tag, student)
+    (:lend, [tag, student, "due", due]) => :lend(tag, student, parse_date(due))
+    (:swap, [tag, loaner, place, "due", due]) => :swap(tag, loaner, place, parse_date(due))
+    (:extend, [tag, "due", due]) => :extend(tag, parse_date(due))
+    (:move, [tag, place]) => :move(tag, place)
+    (:check, [tag, "ok"]) => :check(tag, [])
+    (:check, [tag, _, ..]) => :check(tag, operands[1..].map(symptom => Text(symptom)))
+    (:diagnose, [tag, symptom, word]) => :diagnose(tag, symptom, none, try diagnosis_named(word))
+    (:diagnose, [tag, symptom, word, "found", found]) => {
+      :diagnose(tag, symptom, parse_date(found), try diagnosis_named(word))
+    }
+    (:repair, [tag, symptom]) => :repair(tag, symptom)
+    (:retire, [tag]) => :retire(tag)
+    else => none
+  }
+}
+
+table diagnosis_named(word: Str) -> Diagnosis? {
+  "defect"       => :defect
+  "wear"         => :wear
+  "minor-damage" => :damage(:minor)
+  "major-damage" => :damage(:major)
+  else           => none
+}
+
+fn parse_date(word: Str) -> Date fails Mistake {
+  Date.parse(word) else fail Mistake { message: "expected a date as YYYY-MM-DD, and found {word}" }
+}
+
+fn explain(refusal: Refusal) -> Text {
+  match refusal {
+    :out_of_order(latest) => "entries go in date order, and the one before is dated {latest}"
+    :unknown_group(group) => "the policy has no group {group}"
+    :unknown_place(place) => "the policy has no place {place}"
+    :unknown_symptom(symptom) => "the policy has no symptom {symptom}"
+    :unknown_student(student) => "{student} isn't enrolled"
+    :unknown_laptop(tag) => "{tag} hasn't been added"
+    :already_added(tag) => "{tag} has already been added"
+    :in_use(tag, student) => "{student} still has {tag}, so move it to a place first"
+    :retired(tag) => "{tag} is retired"
+    :is_loaner(tag) => "{tag} is a loaner, so lend it with a due date"
+    :not_with_student(tag) => "no student has {tag}"
+    :not_on_loan(tag) => "{tag} isn't on loan"
+    :due_in_past(due) => "the due date {due} is before this entry"
+    :not_open(tag, symptom) => "no check has found {symptom} on {tag} that isn't yet repaired"
+    :nothing_to_diagnose(tag, symptom, some(found)) =>
+      "{symptom} wasn't newly found on {tag} on {found}"
+    :nothing_to_diagnose(tag, symptom, none) => {
+      "{tag} has no open {symptom} that awaits diagnosis; for an earlier one, add: found DATE"
+    }
+    :defect_is_final(tag, symptom) => "{symptom} on {tag} was diagnosed as a defect, which is final"
+  }
+}

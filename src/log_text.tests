@@ -1,0 +1,50 @@
+import ./fixtures { day, sample_policy }
+
+fn event(line: Str) -> Event { parse_event(line.words().list()) }
+
+expect event("enroll ann upper") == :enroll("ann", "upper")
+expect event("leave ann") == :leave("ann")
+expect event("add X1 loaner shelf") == :add("X1", :loaner, "shelf")
+expect event("handout L1 ann") == :hand_out("L1", "ann")
+expect event("lend X1 ann due 2026-09-09") == :lend("X1", "ann", day(9))
+expect event("swap L1 X1 bench due 2026-09-09") == :swap("L1", "X1", "bench", day(9))
+expect event("extend X1 due 2026-09-09") == :extend("X1", day(9))
+expect event("move L1 shelf") == :move("L1", "shelf")
+expect event("check L1 ok") == :check("L1", [])
+expect event("check L1 crack battery") == :check("L1", ["crack", "battery"])
+expect event("diagnose L1 crack minor-damage") == :diagnose("L1", "crack", none, :damage(:minor))
+expect event("diagnose L1 crack wear found 2026-09-02") == :diagnose("L1", "crack", day(2), :wear)
+expect event("repair L1 crack") == :repair("L1", "crack")
+expect event("retire L1") == :retire("L1")
+
+const start = """
+  2026-09-01 add L1 regular shelf
+  2026-09-02 move L1 bench
+  2026-09-03 move L1 shelf
+  """
+
+test "a replay stops at the end of its day" {
+  replayed = replay(sample_policy(), start, day(2))
+  expect replayed.school.holder_of("L1") == :place("bench") and replayed.later_entries == 1
+  expect replay(sample_policy(), start, day(0)).school.assets.is_empty()
+  expect replay(sample_policy(), start, day(3)).later_entries == 0
+}
+
+fn bad_line(text: Str, until: Date) -> lines.BadLine? {
+  _ = replay(sample_policy(), text, until) catch bad { return bad }
+  none
+}
+
+test "a bad entry is reported with its line, even if it's after the day" {
+  (line, message) = each(
+    ("2026-09-31 retire L1", "expected a date as YYYY-MM-DD, and found 2026-09-31"),
+    ("2026-09-04 check L1", "expected DATE check LAPTOP ok|SYMPTOM..."),
+    ("2026-09-04 check L1 ok crack", "the policy has no symptom ok"),
+    ("2026-09-04 add L2 spare shelf", "expected DATE add LAPTOP regular|loaner PLACE"),
+    ("2026-09-04 handout L1 ann", "ann isn't enrolled"),
+    ("2026-09-01 retire L1", "entries go in date order, and the one before is dated 2026-09-03"),
+  )
+  expect bad_line("{start}\n{line}", day(each(2, 9))) == lines.BadLine { number: 4, message }
+}
+
+expect bad_line("2026-09-01", day(1)) is some(bad) and bad.message.starts_with("expected one of")
