@@ -6,6 +6,7 @@ import ./school { School }
 
 pub data Privilege {
   student: Text,
+  group: Group,
   minor_used: Size,
   major_used: Size,
   take_home: TakeHome,  // This is nothing while they're suspended.
@@ -84,6 +85,7 @@ fn privilege_of(student: Str, group: Group, charges: [Charge], today: Date) -> P
   is_suspended = minor.size > group.minor_allowance or major.size > group.major_allowance
   Privilege {
     student,
+    group,
     minor_used: minor.size,
     major_used: major.size,
     take_home: if is_suspended { :nothing } else { group.take_home },

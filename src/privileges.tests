@@ -7,6 +7,7 @@ test "going over an allowance suspends a student until enough damage has lapsed"
   log(edit school, 2, [:hand_out("L2", "ann")] + incident("L2", "crack", :damage(:minor)))
   expect ann(school, 2) == Privilege {
     student: "ann",
+    group: sample_policy().groups["upper"],
     minor_used: 1,
     major_used: 0,
     take_home: :own_laptop,

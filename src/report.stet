@@ -1,0 +1,133 @@
+// Lays a standing out as plain-text tables.
+import unicode
+import ./laptop { Assignment, Diagnosis, Holder }
+import ./loans { Loan }
+import ./offers { Offer }
+import ./privileges { Privilege }
+import ./standing { Finding, Standing }
+
+pub table Section | title: Str                 | columns: Str {
+  privileges      | "Take-home privileges"     | "Student,Minor,Major,May take home"
+  loaners         | "Loaners"                  | "Laptop,Student,Due,Due back now"
+  retire          | "Machines to retire"       | "Laptop,Repeat faults,Where"
+  next            | "Who gets what next"       | "Student,Gets"
+  checks          | "Checks to do"             | "Laptop,Where"
+  students        | "Students' damage records" | "Student,Found,Laptop,Symptom,Diagnosis,Last sound"
+  devices         | "Laptops' fault records"   | "Laptop,Found,Symptom,Diagnosis,Repaired,Put down to"
+  inventory       | "Inventory"                | "Laptop,Where,Condition,Defects,Repeat faults"
+}
+
+pub fn section_text(standing: Standing, section: Section) -> Text {
+  body = rows(standing, section)
+  if body.is_empty() { return "{section.title}: none\n" }
+  heading = section.columns.split(',').map(column => Text(column))
+  "{section.title}\n{unicode.format_table([heading] + body, [])}"
+}
+
+type Row = List<Text>
+
+fn rows(standing: Standing, section: Section) -> List<Row> {
+  machines = standing.machines
+  match section {
+    :privileges => standing.privileges.map(privilege_row)
+    :loaners => standing.loans.map(loan => [loan.tag, loan.student, "{loan.due}", recall(loan)])
+    :retire => machines.filter(machine => machine.condition is :to_retire).map(machine => {
+      [machine.tag, "{machine.repeat_faults}", whereabouts(machine.holder)]
+    })
+    :next => standing.turns.map(turn => [turn.student, offer_text(turn.offer)])
+    :checks => machines
+      .filter(machine => machine.needs_check)
+      .map(machine => { [machine.tag, whereabouts(machine.holder)] })
+    :students => standing.findings.filter_map(student_row).sorted_by(row => row[0][..])
+    :devices => standing.findings.filter_map(device_row).sorted_by(row => row[0][..])
+    :inventory => machines.map(machine => [
+      machine.tag,
+      whereabouts(machine.holder),
+      machine.condition.name.replace("_", " "),
+      "{machine.defects}",
+      "{machine.repeat_faults}",
+    ])
+  }
+}
+
+fn privilege_row(privilege: Privilege) -> Row {
+  [
+    privilege.student,
+    "{privilege.minor_used} of {privilege.group.minor_allowance}",
+    "{privilege.major_used} of {privilege.group.major_allowance}",
+    take_home_text(privilege),
+  ]
+}
+
+fn take_home_text(privilege: Privilege) -> Text {
+  if privilege.restored_on is some(date) { return "nothing (over allowance until {date})" }
+  if privilege.is_suspended { return "nothing (over allowance)" }
+  privilege.take_home.name.replace("_", " ")
+}
+
+fn recall(loan: Loan) -> Text {
+  match loan.recall {
+    none => "no"
+    some(:overdue) => "yes, overdue"
+    some(:due_today) => "yes, due today"
+    some(:has_own) => "yes, they have their own"
+    some(:replacement_ready) => "yes, a laptop is ready for them"
+    some(:retiring) => "yes, it's due to retire"
+  }
+}
+
+fn offer_text(offer: Offer) -> Text {
+  match offer {
+    :own(tag) => "{tag}, their own, back"
+    :spare(tag) => "{tag} as their own"
+    :loan(tag) => "{tag} on loan"
+    :keep_loan => "keeps their loaner"
+    :wait => "waits, as nothing is free"
+  }
+}
+
+fn whereabouts(holder: Holder) -> Text {
+  match holder {
+    :student(student) => "with {student}"
+    :place(place) => "at {place}"
+  }
+}
+
+fn student_row(finding: Finding) -> Row? {
+  :custody(custody, last_sound) = finding.assignment else return none
+  :student(student) = custody.holder else return none
+  diagnosis = diagnosis_text(finding.diagnosis)
+  [student, "{finding.found}", finding.tag, finding.symptom, diagnosis, "{last_sound}"]
+}
+
+// A laptop's record has every problem that isn't on a student's.
+fn device_row(finding: Finding) -> Row? {
+  if student_row(finding) is not none { return none }
+  [
+    finding.tag,
+    "{finding.found}",
+    finding.symptom,
+    diagnosis_text(finding.diagnosis),
+    if finding.is_repaired { "yes" } else { "no" },
+    assignment_text(finding.assignment),
+  ]
+}
+
+fn diagnosis_text(diagnosis: Diagnosis?) -> Text {
+  match diagnosis {
+    none => "pending"
+    some(:defect) => "defect"
+    some(:wear) => "wear"
+    some(:damage(severity)) => "{severity.name} damage"
+  }
+}
+
+fn assignment_text(assignment: Assignment) -> Text {
+  match assignment {
+    :custody(custody, _) => "its time {whereabouts(custody.holder)} from {custody.since}"
+    :device(:defect | :wear) => "the device"
+    :device(:first_check) => "the device (no earlier check)"
+    :device(:changed_hands) => "the device (moved between checks)"
+    :device(:unchecked_since_repair) => "the device (no check since a repair)"
+  }
+}
