@@ -1,0 +1,219 @@
+// Compares the library with a slow model, on long random logs in a small school. The model keeps
+// only the entries that were accepted, and answers each question by searching them.
+import random
+import time { Date }
+import ./fixtures { day, sample_policy }
+import ./laptop { Diagnosis, Holder, Severity }
+import ./school { Event, Role, School }
+import ./standing { Standing }
+
+const tags: List<Text> = ["L1", "L2", "L3", "X1"]
+const names: List<Text> = ["ann", "bo", "cy"]
+
+data Entry { on: Int, event: Event }
+data Fault { tag: Text, symptom: Text, at: Int, diagnosis: Diagnosis?, is_open: Bool }
+
+fn holder_after(log: [Entry], tag: Str) -> Holder? {
+  for at, entry in reverse log {
+    match entry.event {
+      :add(it, _, place) | :move(it, place) | :swap(it, _, place, _) if it == tag => {
+        return :place(place)
+      }
+      :hand_out(it, name) | :lend(it, name, _) if it == tag => return :student(name)
+      :swap(other, it, _, _) if it == tag => return holder_after(log[..at], other)
+      else => {}
+    }
+  }
+
+  none
+}
+
+fn due_after(log: [Entry], tag: Str) -> Date? {
+  for entry in reverse log {
+    match entry.event {
+      :lend(it, _, due) | :swap(_, it, _, due) | :extend(it, due) if it == tag => return due
+      :move(it, _) | :swap(it, _, _, _) if it == tag => return none
+      else => {}
+    }
+  }
+
+  none
+}
+
+fn group_after(log: [Entry], name: Str) -> Text? {
+  for entry in reverse log {
+    if entry.event is :enroll(it, group) and it == name { return group }
+    if entry.event == :leave(name) { return none }
+  }
+
+  none
+}
+
+fn faults_in(log: [Entry]) -> List<Fault> {
+  var faults = List<Fault>()
+  for at, entry in log {
+    match entry.event {
+      :check(tag, symptoms) => for symptom in symptoms {
+        if not faults.any(it => it.tag == tag and it.symptom == symptom and it.is_open) {
+          faults.push(Fault { tag, symptom, at, diagnosis: none, is_open: true })
+        }
+      }
+      :repair(tag, symptom) => for edit fault in faults {
+        if fault.tag == tag and fault.symptom == symptom { fault.is_open = false }
+      }
+      :diagnose(tag, symptom, found, diagnosis) => {
+        index = faults.find_last_where(it => {
+          it.tag == tag and it.symptom == symptom and (found is none or found == day(log[it.at].on))
+        }) else panic("a diagnosis was accepted for no problem")
+
+        expect faults[index].diagnosis != :defect or diagnosis == :defect
+        faults[index].diagnosis = diagnosis
+      }
+      else => {}
+    }
+  }
+
+  faults
+}
+
+// Walks back to the check before, and gives up if anyone else had the laptop or repaired it.
+fn sole_holder(log: [Entry], fault: Fault) -> Text? {
+  some(:student(name)) = holder_after(log[..fault.at], fault.tag) else return none
+  for at in reverse 0..fault.at {
+    if holder_after(log[..at + 1], fault.tag) != :student(name) { return none }
+    if log[at].event is :repair(tag, _) and tag == fault.tag { return none }
+    if log[at].event is :check(tag, _) and tag == fault.tag { return name }
+  }
+
+  none
+}
+
+// The upper group's damage counts for 10 days, and the lower group's for good.
+fn used(days_found: [Int], group: Str, today: Int) -> Int {
+  days_found.count(found => group == "lower" or today < found + 10)
+}
+
+fn is_over(minor: [Int], major: [Int], group: Str, today: Int) -> Bool {
+  (minors, majors) = if group == "upper" { (1, 0) } else { (0, 1) }
+  used(minor, group, today) > minors or used(major, group, today) > majors
+}
+
+fn damage_days(log: [Entry], name: Str, severity: Severity) -> List<Int> {
+  faults_in(log)
+    .filter(fault => fault.diagnosis == :damage(severity) and sole_holder(log, fault) == name)
+    .map(fault => log[fault.at].on)
+}
+
+fn compare_privileges(answer: Standing, log: [Entry], today: Int) {
+  expect answer.privileges.map(it => it.student)
+    == names.filter(name => group_after(log, name) is not none)
+
+  for privilege in answer.privileges {
+    group = group_after(log, privilege.student) else panic("they're enrolled")
+    minor = damage_days(log, privilege.student, :minor)
+    major = damage_days(log, privilege.student, :major)
+    is_suspended = is_over(minor, major, group, today)
+    wait = List.filled_by(20, n => n).find_where(n => not is_over(minor, major, group, today + n))
+    expect privilege.minor_used == used(minor, group, today)
+    expect privilege.major_used == used(major, group, today)
+    expect privilege.is_suspended == is_suspended
+    expect (privilege.take_home is :own_laptop) == (group == "upper" and not is_suspended)
+    expect privilege.restored_on == if is_suspended { wait.map(n => day(today + n)) } else { none }
+  }
+}
+
+fn compare_machines(answer: Standing, log: [Entry]) {
+  faults = faults_in(log)
+  expect answer.findings.size == faults.size
+  expect answer.machines.map(it => it.tag) == tags
+  for machine in answer.machines {
+    defects = faults.filter(fault => fault.tag == machine.tag and fault.diagnosis == :defect)
+    repeats = defects.size - Set.of(defects.map(fault => fault.symptom)).size
+    is_retired = log.any(entry => entry.event == :retire(machine.tag))
+    expect machine.holder == holder_after(log, machine.tag)
+    expect machine.defects == defects.size and machine.repeat_faults == repeats
+    expect (machine.condition is :to_retire) == (repeats >= 1 and not is_retired)
+
+    loan = answer.loans.first_where(it => it.tag == machine.tag)
+    expect loan?.due == due_after(log, machine.tag)
+    if loan is some(it) { expect machine.holder == :student(it.student) }
+  }
+}
+
+// The offers go to just those who need a laptop, can all be carried out, and waste no machine.
+fn try_offers(answer: Standing, take school: School) {
+  for name, _ in school.students {
+    has_own = answer.machines.any(machine => {
+      machine.holder == :student(name)
+        and machine.condition is not :to_retire
+        and not answer.loans.any(loan => loan.tag == machine.tag)
+    })
+
+    expect answer.turns.count(turn => turn.student == name) == if has_own { 0 } else { 1 }
+  }
+
+  for turn in answer.turns {
+    match turn.offer {
+      :own(tag) | :spare(tag) => school.apply(answer.today, :hand_out(tag, turn.student))
+      :loan(tag) => school.apply(answer.today, :lend(tag, turn.student, answer.today))
+      :keep_loan => expect answer.loans.any(loan => loan.student == turn.student)
+      :wait => {}
+    }
+  }
+
+  after = Standing.of(school, answer.today)
+  expect after.turns.all(turn => turn.offer is :keep_loan | :wait)
+  if after.turns.any(turn => turn.offer is :wait) {
+    expect not after.machines.any(it => it.holder == :place("shelf") and it.condition is :usable)
+  }
+}
+
+fn pick<T: Copy>(edit rng: random.Rng, items: [T]) -> T { items[rng.below(items.size)] }
+
+fn random_event(edit rng: random.Rng, today: Int) -> Event {
+  diagnoses: List<Diagnosis> = [:defect, :wear, :damage(:minor), :damage(:minor), :damage(:major)]
+  tag = pick(edit rng, tags)
+  name = pick(edit rng, names)
+  symptom = pick(edit rng, ["crack", "battery"])
+  place = pick(edit rng, ["shelf", "shelf", "bench"])
+  due = day(today + rng.below(5))
+  match rng.below(200) {
+    0 => :retire(tag)
+    1..=4 => :leave(name)
+    5..=14 => :enroll(name, pick(edit rng, ["upper", "upper", "lower"]))
+    15..=34 => :hand_out(tag, name)
+    35..=42 => :lend(tag, name, due)
+    43..=48 => :swap(tag, pick(edit rng, tags), place, due)
+    49..=52 => :extend(tag, due)
+    53..=64 => :move(tag, place)
+    65..=99 => :check(tag, [])
+    100..=129 => :check(tag, [symptom])
+    130..=132 => :check(tag, ["crack", "battery"])
+    133..=169 => :diagnose(tag, symptom, none, pick(edit rng, diagnoses))
+    170..=179 => :diagnose(tag, symptom, day(today - rng.below(3)), pick(edit rng, diagnoses))
+    else => :repair(tag, symptom)
+  }
+}
+
+test "the standing agrees with the model" (seed: u64) {
+  var rng = random.new(seed), actual = School.new(sample_policy()), log = List<Entry>()
+  for tag in tags {
+    event: Event = :add(tag, if tag == "X1" { Role.loaner } else { Role.regular }, "shelf")
+    actual.apply(day(1), event)
+    log.push(Entry { on: 1, event })
+  }
+
+  for today in 1..=24 {
+    for _ in 0..10 {
+      event = random_event(edit rng, today)
+      actual.apply(day(today), event) catch _ { continue }
+      log.push(Entry { on: today, event })
+    }
+
+    if today % 4 != 0 { continue }
+    answer = Standing.of(actual, day(today))
+    compare_privileges(answer, log, today)
+    compare_machines(answer, log)
+    try_offers(answer, actual)
+  }
+}
