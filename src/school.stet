@@ -48,6 +48,7 @@ pub data Asset {
 
 pub data Student {
   group: Text,
+  holds: Set<Text> = Set(),
   own: Text? = none,    // The last laptop that was handed out to them.
   waiting_since: Date,  // When they enrolled, or last gave up a laptop that was handed out.
 }
@@ -58,6 +59,17 @@ pub type School {
   pub readonly students: Map<Text, Student> = Map(),
   pub readonly latest: Date? = none,
 }
+  // The laptops and the students agree on who has what, so no two students have the same laptop.
+  claim every tag, asset in @assets {
+    if asset.laptop.holder() is :student(name) {
+      @students.get(name) is some(student) and student.holds.has(tag)
+    }
+  }
+  claim every name, student in @students {
+    every tag in student.holds {
+      @assets.get(tag) is some(asset) and asset.laptop.holder() == :student(name)
+    }
+  }
 
 pub fn School.new(take policy: Policy) -> School { School { policy } }
 
@@ -109,10 +121,7 @@ fn School.enroll(edit self, date: Date, student: Str, group: Str) fails Refusal 
 
 fn School.leave(edit self, student: Str) fails Refusal {
   @ensure_student(student)
-  for tag, asset in @assets {
-    if asset.laptop.holder() == :student(student) { fail :in_use(tag, student) }
-  }
-
+  if @students[student].holds.keys().first() is some(tag) { fail :in_use(tag, student) }
   _ = @students.swap_remove(student)
 }
 
@@ -130,6 +139,7 @@ fn School.hand_out(edit self, date: Date, tag: Str, name: Str) fails Refusal {
   asset.laptop.move(date, :student(name))
   asset.owner = name
   student.own = tag
+  student.holds.add(tag)
 }
 
 // Any laptop can be lent, and stays kept for its owner if it has one.
@@ -140,6 +150,7 @@ fn School.lend(edit self, date: Date, tag: Str, student: Str, due: Date) fails R
   edit asset = @assets[tag]
   asset.laptop.move(date, :student(student))
   asset.due = due
+  @students[student].holds.add(tag)
 }
 
 fn School.swap(edit self, date: Date, tag: Str, loaner: Str, place: Str, due: Date) fails Refusal {
@@ -162,8 +173,10 @@ fn School.extend(edit self, date: Date, tag: Str, due: Date) fails Refusal {
 fn School.move(edit self, date: Date, tag: Str, place: Str) fails Refusal {
   @ensure_place(place)
   edit asset = @assets.get(tag) else fail :unknown_laptop(tag)
-  if asset.laptop.holder() is :student(name) and asset.due is none {
-    @students[name].waiting_since = date
+  if asset.laptop.holder() is :student(name) {
+    edit student = @students[name]
+    _ = student.holds.swap_remove(tag)
+    if asset.due is none { student.waiting_since = date }
   }
 
   asset.laptop.move(date, :place(place))

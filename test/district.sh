@@ -1,0 +1,34 @@
+#!/bin/sh
+# Replays four years of a large district, with 50,000 students and a million entries.
+set -eu
+
+cat > policy <<END
+retire-after 2
+group all minor 1 major 0 home own-laptop
+stock shelf
+symptoms crack battery
+END
+
+# One student in ten cracks a screen each year, and another one in ten has a bad battery each year.
+# At the end, one in two leaves.
+awk -v n=50000 'BEGIN {
+  for (i = 0; i < n; i++) print "2020-08-01 enroll s" i " all\n2020-08-01 add L" i " regular shelf"
+  for (year = 2020; year < 2024; year++) {
+    for (i = 0; i < n; i++) print year "-09-01 handout L" i " s" i "\n" year "-09-01 check L" i " ok"
+    for (i = 0; i < n; i++) {
+      if (i % 10 > 1) continue
+      problem = "L" i (i % 10 ? " battery" : " crack")
+      print year "-11-01 check " problem
+      print year "-11-01 diagnose " problem (i % 10 ? " defect" : " minor-damage")
+      print year "-11-01 repair " problem
+    }
+    for (i = 0; i < n; i++) print year + 1 "-06-30 check L" i " ok\n" year + 1 "-06-30 move L" i " shelf"
+  }
+  for (i = n / 2; i < n; i++) print "2024-07-01 leave s" i
+}' > log
+
+"$PROGRAM" policy log --on 2024-07-01 > out
+test "$(grep -c 'over allowance' out)" = 2500
+test "$(grep -c ' to retire  ' out)" = 5000
+test "$(grep -c 'their own, back' out)" = 22500
+test "$(grep -c 'as their own' out)" = 2500
