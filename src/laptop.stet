@@ -79,6 +79,7 @@ pub fn Laptop.holder(self) -> read Holder { @custody().holder }
 
 pub fn Laptop.move(edit self, date: Date, take holder: Holder) {
   claim @holder() == old holder
+  claim @history.size == (old @history).size + 1 and not @was_just_checked()
 
   @history.push(Record { date, what: :moved, custody: Custody { holder, since: date } })
 }
@@ -86,6 +87,8 @@ pub fn Laptop.move(edit self, date: Date, take holder: Holder) {
 // A problem that's already open isn't found again, even if the checks in between missed it.
 pub fn Laptop.check(edit self, date: Date, symptoms: [Text]) {
   claim @holder() == (old self).holder()
+  claim @history.size == (old @history).size + 1
+  claim @history[@history.size - 1].what is :checked(seen) and seen == symptoms
 
   record = Record { date, what: :checked(copy symptoms), custody: @custody() }
   found_at = @history.size
@@ -119,6 +122,9 @@ pub fn Laptop.diagnose(
 ) -> DiagnosisOutcome {
   claim @history == old @history
   claim result is :recorded or identical(self, old self)
+  claim if result is :recorded {
+    @problems.any(problem => problem.symptom == symptom and problem.diagnosis == diagnosis)
+  }
 
   at = @problems.find_last_where(problem => match found {
     some(date) => problem.symptom == symptom and @history[problem.found_at].date == date
