@@ -15,3 +15,19 @@
 5. A machine is listed for retirement when its repeat faults reach the technician's number, and never for a student's damage.
 6. No machine is offered to two students, and nobody is offered one that is in use, broken or due to retire.
 7. An entry that's refused changes nothing.
+
+## Other rules
+- An open problem stays open until its repair is logged, even if a check leaves it out. Seeing it again isn't a new problem.
+- A repair interrupts sole custody. What the next check finds is the device's, since the repair may have failed or caused it.
+- What a laptop's first check finds is the device's. So is wear, which doesn't count toward retirement.
+- Each symptom is its own problem, so one drop can use two allowances. Damage to a loaner counts like any other.
+- A report for an earlier day uses only what was logged by then, but the whole log has to be valid.
+- If a symptom was newly found twice in a day, `found DATE` means the later problem.
+- A damage record belongs to a name, and outlasts leaving, so names mustn't be reused. It's judged by the student's present group.
+- A student may hold several laptops. A laptop has to be moved to a place before it goes to another student.
+- A student needs a machine unless they hold one that was handed out and isn't due to retire. Those without a usable loaner are served first, then whoever has waited longest since enrolling or giving up their own, and then by name.
+- A student's own laptop is kept for them while they need one, unless it's retired, due to retire or handed out to someone else. Until it's ready, they're offered only a loan.
+- A student with no laptop to wait for gets a spare, or else a loan. Spares are lent once the loaners run out. The machine with the fewest defects goes first, and then by tag.
+- A suspension doesn't change what a student is offered, only whether it may go home.
+- Offers are advice. The log accepts a handout of any free regular laptop that hasn't been retired.
+- A loaner is due back from its due date, or sooner if the student has their own laptop, one is ready for them, or the loaner is due to retire.

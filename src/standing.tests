@@ -1,4 +1,5 @@
 import ./fixtures { day, incident, log, sample_school }
+import ./policy_text
 
 fn first_machine(school: School) -> Machine { Standing.of(school, day(9)).machines[0] }
 
@@ -38,4 +39,16 @@ test "every problem is listed, in the order found" {
   log(edit school, 3, incident("L1", "battery", :defect))
   expect Standing.of(school, day(3)).findings.map(finding => (finding.tag, finding.assignment))
     == [("L2", :device(:first_check)), ("L1", :device(:defect))]
+}
+
+test "the example in README.md" {
+  policy =
+    policy_text.parse("retire-after 1\ngroup year9 minor 1 major 0 home nothing\nstock shelf")
+  today = day(1)
+
+  var school = School.new(policy)
+  school.apply(today, :enroll("ann", "year9"))
+  school.apply(today, :add("L1", :regular, "shelf"))
+  standing = Standing.of(school, today)
+  expect standing.turns[0].offer == :spare("L1")
 }
