@@ -52,7 +52,7 @@ expect standing.turns[0].offer == :spare("L1")
 
 ## What's proved, and what's only tested
 These are proved of the library, for any events:
-- A problem uses a student's allowance only if it's diagnosed as damage, one check didn't show it and a later one did, and that student held the laptop from the one to the other. Damage between two checks in a row in a student's hands, with no move or repair between them, is always charged.
+- A problem uses a student's allowance only if it's diagnosed as damage, one check didn't show it and a later one did, and that student held the laptop from the one to the other. A problem that first appears between two checks in a student's hands, with no move or repair between them, is always charged once it's diagnosed as damage.
 - A problem that's recorded as a defect stays one, and uses nobody's allowance.
 - Each laptop has one holder or place. An event moves the laptops that it names to where it says, and no others.
 - A student is suspended exactly when the charges that still count exceed one of their group's allowances.

@@ -19,7 +19,7 @@ L2      1              at bench
 Who gets what next
 Student  Gets
 di       L4 as their own
-bo       keeps their loaner
+bo       still needs their loaner
 ann      L1, their own, back
 
 Checks to do

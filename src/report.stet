@@ -81,7 +81,7 @@ fn offer_text(offer: Offer) -> Text {
     :own(tag) => "{tag}, their own, back"
     :spare(tag) => "{tag} as their own"
     :loan(tag) => "{tag} on loan"
-    :keep_loan => "keeps their loaner"
+    :keep_loan => "still needs their loaner"
     :wait => "waits, as nothing is free"
   }
 }
