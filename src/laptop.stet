@@ -45,6 +45,12 @@ pub type Laptop { pub readonly history: List<Record>, pub readonly problems: Lis
       and not shows(@history[problem.found_at - 1], problem.symptom)
   }
 
+  // A symptom has one open problem at most, so the same damage isn't on record twice.
+  claim every at, problem in @problems {
+    problem.is_repaired
+      or every later in at + 1..@problems.size { @problems[later].symptom != problem.symptom }
+  }
+
   // Nothing that the latest check saw goes unrecorded.
   claim if @history[@history.size - 1].what is :checked(symptoms) {
     every symptom in symptoms { @problems.any(problem => problem.is_open(symptom)) }
@@ -66,11 +72,21 @@ spec fn shows(record: Record, symptom: Str) -> Bool {
 
 fn Problem.is_open(self, symptom: Str) -> Bool { @symptom == symptom and not @is_repaired }
 
+pub spec fn Laptop.has_open(self, symptom: Str) -> Bool {
+  any problem in @problems { problem.symptom == symptom and not problem.is_repaired }
+}
+
 pub fn Laptop.new(date: Date, place: Str) -> Laptop {
   claim result.holder() == :place(place)
+  claim result.is_new(date, place)
 
   custody = Custody { holder: :place(place), since: date }
   Laptop { history: [Record { date, what: :moved, custody }] }
+}
+
+pub spec fn Laptop.is_new(self, date: Date, place: Str) -> Bool {
+  custody = Custody { holder: :place(place), since: date }
+  @history == [Record { date, what: :moved, custody }] and @problems.is_empty()
 }
 
 pub fn Laptop.custody(self) -> read Custody { @history[@history.size - 1].custody }
@@ -80,8 +96,15 @@ pub fn Laptop.holder(self) -> read Holder { @custody().holder }
 pub fn Laptop.move(edit self, date: Date, take holder: Holder) {
   claim @holder() == old holder
   claim @history.size == (old @history).size + 1 and not @was_just_checked()
+  claim @is_after_move(old self, date, old holder)
 
   @history.push(Record { date, what: :moved, custody: Custody { holder, since: date } })
+}
+
+// A new custody begins on the date, and no problem changes.
+pub spec fn Laptop.is_after_move(self, was: Laptop, date: Date, holder: Holder) -> Bool {
+  record = Record { date, what: :moved, custody: Custody { holder, since: date } }
+  @history == was.history + [record] and @problems == was.problems
 }
 
 // A problem that's already open isn't found again, even if the checks in between missed it.
@@ -89,6 +112,7 @@ pub fn Laptop.check(edit self, date: Date, symptoms: [Text]) {
   claim @holder() == (old self).holder()
   claim @history.size == (old @history).size + 1
   claim @history[@history.size - 1].what is :checked(seen) and seen == symptoms
+  claim @is_after_check(old self, date, symptoms)
 
   record = Record { date, what: :checked(copy symptoms), custody: @custody() }
   found_at = @history.size
@@ -101,15 +125,49 @@ pub fn Laptop.check(edit self, date: Date, symptoms: [Text]) {
   @history.push(record)
 }
 
+// The check is on record, each symptom that wasn't open is a new problem that awaits diagnosis, and
+// no earlier problem changes.
+pub spec fn Laptop.is_after_check(self, was: Laptop, date: Date, symptoms: [Text]) -> Bool {
+  record = @history[@history.size - 1]
+  @history == was.history + [record]
+    and record.date == date
+    and record.custody == was.custody()
+    and record.what is :checked(seen)
+    and seen == symptoms
+    and @problems.starts_with(was.problems)
+    and (every symptom in symptoms { @has_open(symptom) })
+    and every at in was.problems.size..@problems.size {
+      @problems[at] == Problem { symptom: @problems[at].symptom, found_at: was.history.size }
+        and symptoms.has(@problems[at].symptom)
+        and not was.has_open(@problems[at].symptom)
+    }
+}
+
 // Returns false if the laptop has no such problem to repair.
 pub fn Laptop.repair(edit self, date: Date, symptom: Str) -> Bool {
   claim @holder() == (old self).holder()
   claim result or identical(self, old self)
+  claim result == (old self).has_open(symptom)
+  claim if result { @is_after_repair(old self, date, symptom) }
 
   at = @problems.find_where(problem => problem.is_open(symptom)) else return false
   @history.push(Record { date, what: :repaired, custody: @custody() })
   @problems[at].is_repaired = true
   true
+}
+
+// The repair is on record, and the problems change only in that none with the symptom is open.
+pub spec fn Laptop.is_after_repair(self, was: Laptop, date: Date, symptom: Str) -> Bool {
+  @history == was.history + [Record { date, what: :repaired, custody: was.custody() }]
+    and @problems.size == was.problems.size
+    and every at, problem in was.problems {
+      @problems[at]
+        == if problem.symptom == symptom {
+          Problem { ..problem, is_repaired: true }
+        } else {
+          problem
+        }
+    }
 }
 
 // Without `found`, this only diagnoses an open problem for the first time. Otherwise a line about
@@ -126,6 +184,16 @@ pub fn Laptop.diagnose(
     @problems.any(problem => problem.symptom == symptom and problem.diagnosis == diagnosis)
   }
 
+  claim (result is :recorded) == (old self).can_diagnose(symptom, found, diagnosis)
+  claim if result is :recorded { @is_after_diagnosis(old self, symptom, found, diagnosis) }
+
+  // An earlier student's diagnosis can't be changed by accident, but only by giving its date.
+  claim every at, was in old @problems {
+    was.diagnosis is none
+      or @problems[at].diagnosis == was.diagnosis
+      or (was.symptom == symptom and found == @history[was.found_at].date)
+  }
+
   at = @problems.find_last_where(problem => match found {
     some(date) => problem.symptom == symptom and @history[problem.found_at].date == date
     none => problem.is_open(symptom) and problem.diagnosis is none
@@ -134,6 +202,36 @@ pub fn Laptop.diagnose(
   if @problems[at].diagnosis == :defect and diagnosis != :defect { return :defect_is_final }
   @problems[at].diagnosis = diagnosis
   :recorded
+}
+
+// Says whether a diagnosis of `symptom` is about the problem at `at`. With a date, that's the last
+// one found on that day, and without, it's the open one if that has no diagnosis yet.
+spec fn Laptop.is_meant(self, at: Int, symptom: Str, found: Date?) -> Bool {
+  if not (0 <= at < @problems.size and @problems[at].symptom == symptom) { return false }
+  date = found else return not @problems[at].is_repaired and @problems[at].diagnosis is none
+  @history[@problems[at].found_at].date == date and every later in at + 1..@problems.size {
+    @problems[later].symptom != symptom or @history[@problems[later].found_at].date != date
+  }
+}
+
+pub spec fn Laptop.can_diagnose(self, symptom: Str, found: Date?, diagnosis: Diagnosis) -> Bool {
+  any at, problem in @problems {
+    @is_meant(at, symptom, found) and (problem.diagnosis != :defect or diagnosis == :defect)
+  }
+}
+
+// The problem that's meant has the diagnosis, and nothing else changes.
+pub spec fn Laptop.is_after_diagnosis(
+  self,
+  was: Laptop,
+  symptom: Str,
+  found: Date?,
+  diagnosis: Diagnosis,
+) -> Bool {
+  @history == was.history and any at, problem in was.problems {
+    was.is_meant(at, symptom, found)
+      and @problems == was.problems.with_item_at(at, Problem { ..problem, diagnosis })
+  }
 }
 
 // Every move and repair is in the history, so two checks in a row had one holder between them.

@@ -112,3 +112,29 @@ test "only a defect that comes back is a repeat fault" {
     expect laptop.repeat_faults() == repeats
   }
 }
+
+fn Laptop.diagnoses(self) -> List<Diagnosis?> { @problems.map(problem => problem.diagnosis) }
+
+test "a diagnosis leaves an earlier student's alone, unless it gives that one's date" {
+  var laptop = sound_with_ann()
+  laptop.check(day(3), ["crack"])
+  expect laptop.diagnose("crack", none, :damage(:minor)) == :recorded
+  expect laptop.repair(day(3), "crack")
+  laptop.move(day(4), :student("bo"))
+  laptop.check(day(4), [])
+  laptop.check(day(5), ["crack", "hinge"])
+  expect laptop.diagnose("crack", none, :damage(:major)) == :recorded
+  expect laptop.diagnoses() == [:damage(:minor), :damage(:major), none]
+
+  expect laptop.diagnose("crack", day(3), :wear) == :recorded
+  expect laptop.diagnoses() == [:wear, :damage(:major), none]
+}
+
+test "a date on which a symptom was found twice means the later problem" {
+  var laptop = sound_with_ann()
+  laptop.check(day(3), ["crack"])
+  expect laptop.repair(day(3), "crack")
+  laptop.check(day(3), ["crack"])
+  expect laptop.diagnose("crack", day(3), :defect) == :recorded
+  expect laptop.diagnoses() == [none, :defect]
+}
