@@ -238,6 +238,19 @@ pub spec fn Laptop.is_after_diagnosis(
 pub fn Laptop.assignment(self, problem: Problem) -> Assignment {
   require 0 < problem.found_at < @history.size
 
+  claim @explains(problem, result)
+
+  // The date that a student is shown is that of a real check, which didn't see the symptom, and the
+  // laptop stayed in that custody from then until the symptom was found.
+  claim if result is :custody(custody, last_sound) and @problems.has(problem) {
+    any earlier in 0..problem.found_at {
+      @history[earlier].date == last_sound
+        and @history[earlier].what is :checked(_)
+        and not shows(@history[earlier], problem.symptom)
+        and every at in earlier..=problem.found_at { @history[at].custody == custody }
+    }
+  }
+
   if problem.diagnosis == :defect { return :device(:defect) }
   if problem.diagnosis == :wear { return :device(:wear) }
 
@@ -248,6 +261,27 @@ pub fn Laptop.assignment(self, problem: Problem) -> Assignment {
   }
 
   :device(if before.what is :repaired { :unchecked_since_repair } else { :changed_hands })
+}
+
+// Says whether the history bears an assignment out. It bears out just one for each problem.
+pub spec fn Laptop.explains(self, problem: Problem, assignment: Assignment) -> Bool {
+  if not (0 < problem.found_at < @history.size) { return false }
+  before = @history[problem.found_at - 1]
+  may_be_damage = problem.diagnosis is none | some(:damage(_))
+  was_checked = any at in 0..problem.found_at { @history[at].what is :checked(_) }
+  match assignment {
+    :custody(custody, last_sound) => {
+      may_be_damage
+        and before.what is :checked(_)
+        and before.date == last_sound
+        and before.custody == custody
+    }
+    :device(:defect) => problem.diagnosis == :defect
+    :device(:wear) => problem.diagnosis == :wear
+    :device(:first_check) => may_be_damage and not was_checked
+    :device(:changed_hands) => may_be_damage and was_checked and before.what is :moved
+    :device(:unchecked_since_repair) => may_be_damage and was_checked and before.what is :repaired
+  }
 }
 
 // A problem that awaits diagnosis isn't charged, since it may turn out to be a defect.

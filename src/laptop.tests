@@ -27,6 +27,14 @@ test "a problem between two checks in one custody is assigned to that custody" {
   expect laptop.assignments() == [:custody(with_ann, day(2))]
 }
 
+test "the last sound date is the check before's, and not the start of the custody" {
+  var laptop = sound_with_ann()
+  laptop.check(day(4), [])
+  laptop.check(day(7), ["hinge"])
+  laptop.check(day(9), ["hinge", "crack"])
+  expect laptop.assignments() == [:custody(with_ann, day(4)), :custody(with_ann, day(7))]
+}
+
 test "what the first check finds is the device's" {
   var laptop = Laptop.new(day(1), "shelf")
   laptop.move(day(2), :student("ann"))
