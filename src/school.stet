@@ -82,6 +82,14 @@ pub fn School.apply(edit self, date: Date, event: Event) fails Refusal {
     every tag: Text { @holder_of(tag) == (old self).holder_after(event, tag) }
   }
 
+  // A check, diagnosis or repair reaches the laptop that it names, with its date, and no other.
+  claim if succeeds {
+    every tag, asset in @assets { (old self).leads_to(date, event, tag, asset.laptop) }
+  }
+
+  claim identical(@policy, old @policy)
+  claim if succeeds { @latest == date }
+
   if @latest is some(latest) and date < latest { fail :out_of_order(latest) }
   match event {
     :enroll(student, group) => @enroll(date, student, group)
@@ -111,6 +119,30 @@ spec fn School.holder_after(self, event: Event, tag: Text) -> Holder? {
     :swap(moved, _, place, _) if moved == tag => :place(place)
     :swap(replaced, loaner, _, _) if loaner == tag => @holder_of(replaced)
     else => @holder_of(tag)
+  }
+}
+
+// Says whether `now` is what the event makes of this school's record of the laptop `tag`.
+spec fn School.leads_to(self, date: Date, event: Event, tag: Text, now: Laptop) -> Bool {
+  some(Asset { laptop: was, .. }) = @assets.get(tag)
+    else return event is :add(added, _, place) and added == tag and now.is_new(date, place)
+
+  match event {
+    :move(it, place) | :swap(it, _, place, _) if it == tag => {
+      now.is_after_move(was, date, :place(place))
+    }
+    :hand_out(it, student) | :lend(it, student, _) if it == tag => {
+      now.is_after_move(was, date, :student(student))
+    }
+    :swap(replaced, it, _, _) if it == tag => {
+      @holder_of(replaced) is some(holder) and now.is_after_move(was, date, holder)
+    }
+    :check(it, symptoms) if it == tag => now.is_after_check(was, date, symptoms)
+    :diagnose(it, symptom, found, diagnosis) if it == tag => {
+      now.is_after_diagnosis(was, symptom, found, diagnosis)
+    }
+    :repair(it, symptom) if it == tag => now.is_after_repair(was, date, symptom)
+    else => identical(now, was)
   }
 }
 
