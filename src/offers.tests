@@ -48,3 +48,20 @@ test "a leaver's laptop becomes a spare" {
   log(edit school, 2, [:hand_out("L1", "ann"), :move("L1", "shelf"), :leave("ann")])
   expect offers(school) == [("bo", :spare("L1"))]
 }
+
+test "a laptop that's lent to someone else is still kept for its own student" {
+  var school = sample_school()
+  log(edit school, 2, [:hand_out("L1", "ann"), :move("L1", "shelf"), :lend("L1", "bo", day(9))])
+  log(edit school, 2, [:add("L3", :regular, "shelf")])
+  expect offers(school) == [("ann", :loan("X1")), ("bo", :spare("L2"))]
+
+  school.apply(day(3), :move("L1", "shelf"))
+  expect offers(school) == [("bo", :spare("L2")), ("ann", :own("L1"))]
+}
+
+test "returning a loaner, or changing group, doesn't cost a student their place" {
+  var school = sample_school()
+  school.apply(day(2), :lend("X1", "ann", day(9)))
+  log(edit school, 3, [:move("X1", "shelf"), :enroll("ann", "lower")])
+  expect offers(school) == [("ann", :spare("L1")), ("bo", :spare("L2"))]
+}

@@ -87,6 +87,30 @@ pub fn School.apply(edit self, date: Date, event: Event) fails Refusal {
     every tag, asset in @assets { (old self).leads_to(date, event, tag, asset.laptop) }
   }
 
+  // Only a handout makes a laptop someone's own, and only giving that up restarts their wait.
+  claim if succeeds {
+    every tag, asset in @assets {
+      asset.owner == (old self).owner_after(event, tag)
+        and asset.due == (old self).due_after(event, tag)
+        and asset.role == (old self).role_after(event, tag)
+        and asset.is_retired
+          == (event == :retire(tag) or (old @assets).get(tag)?.is_retired == true)
+    }
+  }
+
+  claim if succeeds {
+    every name: Text {
+      @students.get(name)?.group == (old self).group_after(event, name)
+    }
+  }
+
+  claim if succeeds {
+    every name, student in @students {
+      student.own == (old self).own_after(event, name)
+        and student.waiting_since == (old self).wait_start_after(date, event, name)
+    }
+  }
+
   claim identical(@policy, old @policy)
   claim if succeeds { @latest == date }
 
@@ -144,6 +168,44 @@ spec fn School.leads_to(self, date: Date, event: Event, tag: Text, now: Laptop) 
     :repair(it, symptom) if it == tag => now.is_after_repair(was, date, symptom)
     else => identical(now, was)
   }
+}
+
+spec fn School.owner_after(self, event: Event, tag: Text) -> Text? {
+  if event is :hand_out(it, student) and it == tag { student } else { @assets.get(tag)?.owner }
+}
+
+spec fn School.due_after(self, event: Event, tag: Text) -> Date? {
+  match event {
+    :lend(it, _, due) | :swap(_, it, _, due) | :extend(it, due) if it == tag => due
+    :move(it, _) | :swap(it, _, _, _) if it == tag => none
+    else => @assets.get(tag)?.due
+  }
+}
+
+spec fn School.role_after(self, event: Event, tag: Text) -> Role? {
+  if event is :add(it, role, _) and it == tag { role } else { @assets.get(tag)?.role }
+}
+
+spec fn School.group_after(self, event: Event, name: Text) -> Text? {
+  match event {
+    :enroll(it, group) if it == name => group
+    :leave(it) if it == name => none
+    else => @students.get(name)?.group
+  }
+}
+
+spec fn School.own_after(self, event: Event, name: Text) -> Text? {
+  if event is :hand_out(tag, it) and it == name { tag } else { @students.get(name)?.own }
+}
+
+spec fn School.wait_start_after(self, date: Date, event: Event, name: Text) -> Date {
+  student = @students.get(name) else return date
+  gives_up_own = event is :move(tag, _) | :swap(tag, _, _, _)
+    and @assets.get(tag) is some(asset)
+    and asset.laptop.holder() == :student(name)
+    and asset.due is none
+
+  if gives_up_own { date } else { student.waiting_since }
 }
 
 fn School.enroll(edit self, date: Date, student: Str, group: Str) fails Refusal {
