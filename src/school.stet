@@ -71,10 +71,26 @@ pub type School {
     }
   }
 
+  // A student holds a laptop as their own or on loan, and never one that's retired. A loan ends
+  // when the laptop comes back, and a loaner is nobody's own.
+  claim every _, asset in @assets {
+    match asset.laptop.holder() {
+      :student(name) => not asset.is_retired and (asset.due is not none or asset.owner == name)
+      :place(place) => asset.due is none and @policy.places.has(place)
+    }
+  }
+  claim every _, asset in @assets { asset.role is :regular or asset.owner is none }
+
+  // A student's group and own laptop can be looked up.
+  claim every _, student in @students {
+    @policy.groups.has(student.group) and if student.own is some(tag) { @assets.has(tag) }
+  }
+
 pub fn School.new(take policy: Policy) -> School { School { policy } }
 
 // Events on one day take effect in the order that they're applied.
 pub fn School.apply(edit self, date: Date, event: Event) fails Refusal {
+  claim succeeds == (old self).allows(date, event)
   claim if fails { identical(self, old self) }
 
   // A laptop goes where the event sends it, and every other laptop stays where it was.
@@ -135,6 +151,46 @@ pub fn School.apply(edit self, date: Date, event: Event) fails Refusal {
 
 // Returns none if the school has no such laptop.
 pub fn School.holder_of(self, tag: Str) -> Holder? { (try @assets.get(tag)).laptop.holder() }
+
+// Says whether the event can have happened, as README.md describes each entry.
+spec fn School.allows(self, date: Date, event: Event) -> Bool {
+  if @latest is some(latest) and date < latest { return false }
+  match event {
+    :enroll(_, group) => @policy.groups.has(group)
+    :leave(name) => {
+      @students.has(name) and every _, asset in @assets { asset.laptop.holder() != :student(name) }
+    }
+    :add(tag, _, place) => not @assets.has(tag) and @policy.places.has(place)
+    :hand_out(tag, name) => @is_free(tag) and @assets[tag].role is :regular and @students.has(name)
+    :lend(tag, name, due) => @is_free(tag) and @students.has(name) and date <= due
+    :swap(tag, loaner, place, due) => {
+      @holder_of(tag) is some(:student(_))
+        and @is_free(loaner)
+        and @policy.places.has(place)
+        and date <= due
+    }
+    :extend(tag, due) => @assets.get(tag)?.due is not none and date <= due
+    :move(tag, place) => @assets.has(tag) and @policy.places.has(place)
+    :check(tag, symptoms) => {
+      @assets.has(tag) and every symptom in symptoms { @policy.symptoms.has(symptom) }
+    }
+    :diagnose(tag, symptom, found, diagnosis) => {
+      @policy.symptoms.has(symptom)
+        and @assets.get(tag) is some(asset)
+        and asset.laptop.can_diagnose(symptom, found, diagnosis)
+    }
+    :repair(tag, symptom) => {
+      @policy.symptoms.has(symptom)
+        and @assets.get(tag) is some(asset)
+        and asset.laptop.has_open(symptom)
+    }
+    :retire(tag) => @is_free(tag)
+  }
+}
+
+spec fn School.is_free(self, tag: Text) -> Bool {
+  @assets.get(tag) is some(asset) and not asset.is_retired and asset.laptop.holder() is :place(_)
+}
 
 spec fn School.holder_after(self, event: Event, tag: Text) -> Holder? {
   match event {

@@ -16,6 +16,7 @@ test "a swap sends the laptop to a place, and lends its holder another" {
   expect school.holder_of("L1") == :place("bench") and school.holder_of("X1") == :student("ann")
   expect school.assets["X1"].due == day(9)
 
+  expect school.apply(day(10), :extend("X1", day(9))) fails :due_in_past(_)
   school.apply(day(10), :extend("X1", day(12)))
   expect school.assets["X1"].due == day(12)
 
@@ -42,6 +43,11 @@ test "an event that can't have happened is refused, with the reason" {
     (:swap("L1", "L1", "bench", day(9)), :in_use("L1", "ann")),
     (:swap("L1", "X1", "roof", day(9)), :unknown_place("roof")),
     (:extend("L1", day(9)), :not_on_loan("L1")),
+    (:extend("L3", day(9)), :unknown_laptop("L3")),
+    (:move("L3", "shelf"), :unknown_laptop("L3")),
+    (:check("L3", []), :unknown_laptop("L3")),
+    (:diagnose("L3", "crack", none, :wear), :unknown_laptop("L3")),
+    (:repair("L3", "crack"), :unknown_laptop("L3")),
     (:move("L1", "roof"), :unknown_place("roof")),
     (:check("L1", ["crack", "crakc"]), :unknown_symptom("crakc")),
     (:repair("L1", "battery"), :not_open("L1", "battery")),
