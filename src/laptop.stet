@@ -335,6 +335,7 @@ pub fn Laptop.defects(self) -> Size { @problems.count(problem => problem.diagnos
 
 // Counts the defects that have the same symptom as an earlier defect.
 pub fn Laptop.repeat_faults(self) -> Size {
+  claim never panics
   claim result == range_list(0, @problems.size).count(at => is_repeat(@problems, at))
 
   // Damage and wear never add to it, and nor does a first defect.

@@ -23,9 +23,20 @@ pub fn list(school: School) -> List<Turn> {
     result.count(turn => gives(turn.offer, tag)) <= most_offers(school, tag)
   }
 
+  // Each student who needs a laptop has one turn, in the right order, and nobody else has any.
+  claim every name: Text {
+    result.any(turn => turn.student == name) == needs_laptop(school, name)
+  }
+
+  claim every at, turn in result {
+    every later in at + 1..result.size { goes_before(school, turn.student, result[later].student) }
+  }
+
   in_hand = in_hand_by_student(school)
   var stock = Stock.of(school, in_hand), turns = List<Turn>()
-  for student in queue(school, in_hand) {
+  waiting = queue(school, in_hand)
+  for at, student in waiting {
+    invariant turns.size == at and every done in 0..at { turns[done].student == waiting[done] }
     invariant every tag: Text {
       turns.count(turn => gives(turn.offer, tag)) + stock.copies(tag) <= most_offers(school, tag)
     }
@@ -56,7 +67,33 @@ spec fn is_offerable(school: School, asset: Asset) -> Bool {
     }
 }
 
+spec fn is_in_service(school: School, asset: Asset) -> Bool {
+  not asset.is_retired and asset.laptop.repeat_faults() < school.policy.retire_after
+}
+
+spec fn is_used_by(school: School, asset: Asset, name: Text) -> Bool {
+  asset.laptop.holder() == :student(name) and is_in_service(school, asset)
+}
+
+pub spec fn needs_laptop(school: School, name: Text) -> Bool {
+  school.students.has(name)
+    and not any _, asset in school.assets { is_used_by(school, asset, name) and asset.due is none }
+}
+
+spec fn has_loaner(school: School, name: Text) -> Bool {
+  any _, asset in school.assets { is_used_by(school, asset, name) and asset.due is not none }
+}
+
+spec fn goes_before(school: School, first: Text, second: Text) -> Bool {
+  if has_loaner(school, first) != has_loaner(school, second) { return has_loaner(school, second) }
+  first_since = school.students.get(first)?.waiting_since else return false
+  second_since = school.students.get(second)?.waiting_since else return false
+  first_since < second_since or (first_since == second_since and first < second)
+}
+
 fn has_future(school: School, asset: Asset) -> Bool {
+  claim result == is_in_service(school, asset)
+
   not asset.is_retired and not school.policy.retires(asset.laptop)
 }
 
@@ -70,8 +107,20 @@ fn is_ready(school: School, asset: Asset) -> Bool {
 }
 
 fn in_hand_by_student(school: School) -> Map<Text, InHand> {
+  claim describes(result, school)
+
   var in_hand = Map.of(school.students.keys(), student => (student, InHand.nothing))
   for _, asset in school.assets {
+    invariant every name, _ in school.students {
+      in_hand.get(name) is some(held)
+        and (held is :own) == (any tag, each in school.assets {
+          not _rest.has(tag) and is_used_by(school, each, name) and each.due is none
+        })
+        and (held is :nothing) == not any tag, each in school.assets {
+          not _rest.has(tag) and is_used_by(school, each, name)
+        }
+    }
+
     if asset.laptop.holder() is :student(student)
         and has_future(school, asset)
         and in_hand[student] is not :own {
@@ -82,13 +131,31 @@ fn in_hand_by_student(school: School) -> Map<Text, InHand> {
   in_hand
 }
 
+spec fn describes(in_hand: Map<Text, InHand>, school: School) -> Bool {
+  every name, _ in school.students {
+    in_hand.get(name) is some(held) and match held {
+      :own => not needs_laptop(school, name)
+      :loan => needs_laptop(school, name) and has_loaner(school, name)
+      :nothing => needs_laptop(school, name) and not has_loaner(school, name)
+    }
+  }
+}
+
 // Those with no loaner come first, and then whoever has waited longest.
 fn queue(school: School, in_hand: Map<Text, InHand>) -> List<Text> {
+  proved require describes(in_hand, school)
+
+  claim every name: Text { result.has(name) == needs_laptop(school, name) }
+  claim every at, name in result {
+    every later in at + 1..result.size { goes_before(school, name, result[later]) }
+  }
+
   var students = school.students.keys().filter(student => in_hand[student] is not :own)
   students.sort_by(student => {
     (in_hand[student] is :loan, school.students[student].waiting_since, student[..])
   })
 
+  prove students.all_distinct(name => name)
   students
 }
 

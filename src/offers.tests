@@ -65,3 +65,9 @@ test "returning a loaner, or changing group, doesn't cost a student their place"
   log(edit school, 3, [:move("X1", "shelf"), :enroll("ann", "lower")])
   expect offers(school) == [("ann", :spare("L1")), ("bo", :spare("L2"))]
 }
+
+test "a student without a loaner is served first, however long another has waited" {
+  var school = sample_school()
+  log(edit school, 2, [:lend("X1", "ann", day(9)), :move("L2", "bench")])
+  expect offers(school) == [("bo", :spare("L1")), ("ann", :keep_loan)]
+}
