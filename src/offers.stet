@@ -32,19 +32,54 @@ pub fn list(school: School) -> List<Turn> {
     every later in at + 1..result.size { goes_before(school, turn.student, result[later].student) }
   }
 
+  // A student's own laptop goes back to them once it's ready, and is offered to nobody else.
+  claim every turn in result { suits(school, turn.student, turn.offer) }
+  claim every turn in result { gets_own_if_ready(school, turn) }
+
+  // Nobody goes without while a machine that's ready is left over.
+  claim if result.any(turn => turn.offer is :wait) {
+    every tag: Text {
+      result.count(turn => gives(turn.offer, tag)) == most_offers(school, tag)
+    }
+  }
+
   in_hand = in_hand_by_student(school)
   var stock = Stock.of(school, in_hand), turns = List<Turn>()
+  spec at_first = stock
   waiting = queue(school, in_hand)
   for at, student in waiting {
     invariant turns.size == at and every done in 0..at { turns[done].student == waiting[done] }
     invariant every tag: Text {
-      turns.count(turn => gives(turn.offer, tag)) + stock.copies(tag) <= most_offers(school, tag)
+      turns.count(turn => gives(turn.offer, tag)) + stock.copies(tag) == most_offers(school, tag)
     }
 
+    invariant every turn in turns { suits(school, turn.student, turn.offer) }
+    invariant every turn in turns { gets_own_if_ready(school, turn) }
+    invariant stock.has_unclaimed_lists(school)
+    invariant every name: Text {
+      stock.kept_for.get(name)
+        == if waiting[..at].has(name) { none } else { at_first.kept_for.get(name) }
+    }
+
+    invariant if turns.any(turn => turn.offer is :wait) {
+      stock.spares.is_empty() and stock.loaners.is_empty()
+    }
+
+    prove needs_laptop(school, student) and not waiting[..at].has(student)
     has_loan = in_hand[student] is :loan
+    prove has_loan == has_loaner(school, student)
     offer = stock.offer(student, has_loan, awaits_own: awaited(school, student) is not none)
+    prove suits(school, student, offer) by { cases offer }
+    prove gets_own_if_ready(school, Turn { student, offer })
     turns.push(Turn { student, offer })
   }
+
+  prove every name, tag in stock.kept_for { false } by {
+    prove is_ready_for(school, tag, name)
+    prove waiting.has(name)
+  }
+
+  prove stock.kept_for.is_empty()
 
   turns
 }
@@ -84,7 +119,46 @@ spec fn has_loaner(school: School, name: Text) -> Bool {
   any _, asset in school.assets { is_used_by(school, asset, name) and asset.due is not none }
 }
 
+// The laptop is the last one handed out to the student, hasn't been handed out to anyone since, and
+// is still in service, and they need one.
+spec fn is_kept_for(school: School, tag: Text, name: Text) -> Bool {
+  school.students.get(name)?.own == tag
+    and school.assets.get(tag) is some(asset)
+    and asset.owner == name
+    and is_in_service(school, asset)
+    and needs_laptop(school, name)
+}
+
+spec fn is_ready_for(school: School, tag: Text, name: Text) -> Bool {
+  is_kept_for(school, tag, name) and most_offers(school, tag) == 1
+}
+
+spec fn gets_own_if_ready(school: School, turn: Turn) -> Bool {
+  every tag, _ in school.assets {
+    if is_ready_for(school, tag, turn.student) { turn.offer == :own(tag) }
+  }
+}
+
+spec fn is_unclaimed(school: School, tag: Text) -> Bool {
+  every name, _ in school.students { not is_kept_for(school, tag, name) }
+}
+
+spec fn suits(school: School, name: Text, offer: Offer) -> Bool {
+  match offer {
+    :own(tag) => is_kept_for(school, tag, name)
+    :spare(tag) => {
+      is_unclaimed(school, tag)
+        and school.assets.get(tag)?.role == :regular
+        and every own, _ in school.assets { not is_kept_for(school, own, name) }
+    }
+    :loan(tag) => is_unclaimed(school, tag) and not has_loaner(school, name)
+    :keep_loan => has_loaner(school, name)
+    :wait => not has_loaner(school, name)
+  }
+}
+
 spec fn goes_before(school: School, first: Text, second: Text) -> Bool {
+  opaque
   if has_loaner(school, first) != has_loaner(school, second) { return has_loaner(school, second) }
   first_since = school.students.get(first)?.waiting_since else return false
   second_since = school.students.get(second)?.waiting_since else return false
@@ -161,18 +235,38 @@ fn queue(school: School, in_hand: Map<Text, InHand>) -> List<Text> {
 
 // Returns the laptop that's still the student's own, though it may be away for repair.
 fn awaited(school: School, student: Str) -> Text? {
+  claim if needs_laptop(school, student) {
+    every tag: Text { (result == tag) == is_kept_for(school, tag, student) }
+  }
+
   tag = try (try school.students.get(student)).own
   asset = school.assets[tag]
   if asset.owner == student and has_future(school, asset) { tag } else { none }
 }
 
 fn Stock.of(school: School, in_hand: Map<Text, InHand>) -> Stock {
-  claim every tag: Text { result.copies(tag) <= most_offers(school, tag) }
+  proved require describes(in_hand, school)
+
+  claim every tag: Text { result.copies(tag) == most_offers(school, tag) }
+  claim result.has_unclaimed_lists(school)
+  claim every name: Text {
+    every tag: Text {
+      (result.kept_for.get(name) == tag) == is_ready_for(school, tag, name)
+    }
+  }
 
   var stock = Stock { kept_for: Map(), spares: [], loaners: [] }
   for tag, asset in school.assets {
     invariant every each: Text {
-      stock.copies(each) <= if _rest.has(each) { 0 } else { most_offers(school, each) }
+      stock.copies(each) == if _rest.has(each) { 0 } else { most_offers(school, each) }
+    }
+
+    invariant stock.has_unclaimed_lists(school)
+    invariant every name: Text {
+      every each: Text {
+        (stock.kept_for.get(name) == each)
+          == (is_ready_for(school, each, name) and not _rest.has(each))
+      }
     }
 
     if not is_ready(school, asset) { continue }
@@ -201,6 +295,12 @@ spec fn Stock.copies(self, tag: Text) -> Int {
     + @loaners.count(each => each == tag)
 }
 
+spec fn Stock.has_unclaimed_lists(self, school: School) -> Bool {
+  (every tag in @loaners { is_unclaimed(school, tag) }) and every tag in @spares {
+    is_unclaimed(school, tag) and school.assets.get(tag)?.role == :regular
+  }
+}
+
 fn Stock.offer(edit self, student: Str, has_loan: Bool, awaits_own: Bool) -> Offer {
   claim every tag: Text {
     (old self).copies(tag) == @copies(tag) + if gives(result, tag) { 1 } else { 0 }
@@ -208,6 +308,22 @@ fn Stock.offer(edit self, student: Str, has_loan: Bool, awaits_own: Bool) -> Off
 
   // Nobody goes without while a machine is to spare.
   claim if result is :wait { @spares.is_empty() and @loaners.is_empty() }
+
+  // It takes the student's own or else the best that's left, and lends a spare only as a last
+  // resort.
+  claim (result is :own(_)) == (old @kept_for).has(student)
+  claim match result {
+    :own(tag) => (old @kept_for).get(student) == tag
+    :spare(tag) => not awaits_own and (old @spares).last() == tag
+    :loan(tag) => not has_loan and ((old @loaners).last() else (old @spares).last()) == tag
+    :keep_loan => has_loan
+    :wait => not has_loan
+  }
+
+  claim (old @spares).starts_with(@spares) and (old @loaners).starts_with(@loaners)
+  claim every name: Text {
+    @kept_for.get(name) == if name == student { none } else { (old @kept_for).get(name) }
+  }
 
   if @kept_for.swap_remove(student) is some(tag) { return :own(tag) }
   if not awaits_own and @spares.pop() is some(tag) { return :spare(tag) }

@@ -71,3 +71,19 @@ test "a student without a loaner is served first, however long another has waite
   log(edit school, 2, [:lend("X1", "ann", day(9)), :move("L2", "bench")])
   expect offers(school) == [("bo", :spare("L1")), ("ann", :keep_loan)]
 }
+
+test "a student stops waiting for a laptop that's handed out to someone else" {
+  var school = sample_school()
+  log(edit school, 2, [:hand_out("L1", "ann"), :move("L1", "shelf"), :hand_out("L1", "bo")])
+  expect offers(school) == [("ann", :spare("L2"))]
+
+  school.apply(day(3), :move("L1", "shelf"))
+  expect offers(school) == [("ann", :spare("L2")), ("bo", :own("L1"))]
+}
+
+test "a student's own laptop isn't offered to one who's served before them" {
+  var school = sample_school()
+  log(edit school, 2, [:move("L2", "bench"), :move("X1", "bench")])
+  log(edit school, 2, [:hand_out("L1", "ann"), :move("L1", "shelf")])
+  expect offers(school) == [("bo", :wait), ("ann", :own("L1"))]
+}
