@@ -10,9 +10,19 @@ pub data Loan { tag: Text, student: Text, due: Date, recall: Recall? }
 
 // Lists the loans by due date. `turns` are the school's present offers.
 pub fn list(school: School, turns: [Turn], today: Date) -> List<Loan> {
+  // Each laptop that's on loan is listed, and each loan that's listed is real.
+  claim result.size == school.assets.values().count(asset => asset.due is not none)
+  claim every tag, asset in school.assets {
+    asset.due is none or result.any(loan => loan.tag == tag)
+  }
+
+  claim every loan in result { is_right(loan, school, turns, today) }
+
   offer_to = Map.of(turns, turn => (turn.student, turn.offer))
   var loans = List<Loan>()
   for tag, asset in school.assets {
+    invariant every loan in loans { is_right(loan, school, turns, today) }
+
     due = asset.due else continue
     :student(student) = asset.laptop.holder() else panic("a loan ends when the laptop comes back")
     recall: Recall? = match offer_to.get(student) {
@@ -28,4 +38,22 @@ pub fn list(school: School, turns: [Turn], today: Date) -> List<Loan> {
   }
 
   loans.sorted_by(loan => (loan.due, loan.tag[..]))
+}
+
+pub spec fn is_right(loan: Loan, school: School, turns: [Turn], today: Date) -> Bool {
+  asset = school.assets.get(loan.tag) else return false
+  has_turn = turns.any(turn => turn.student == loan.student)
+  is_replaced =
+    turns.any(turn => turn.student == loan.student and turn.offer is :own(_) | :spare(_))
+  is_needed =
+    turns.any(turn => turn.student == loan.student and turn.offer is :loan(_) | :keep_loan | :wait)
+  is_retiring = asset.laptop.repeat_faults() >= school.policy.retire_after
+  asset.due == loan.due and asset.laptop.holder() == :student(loan.student) and match loan.recall {
+    some(:overdue) => today > loan.due
+    some(:due_today) => today == loan.due
+    some(:has_own) => today < loan.due and not has_turn
+    some(:replacement_ready) => today < loan.due and is_replaced
+    some(:retiring) => today < loan.due and is_needed and is_retiring
+    none => today < loan.due and is_needed and not is_retiring
+  }
 }

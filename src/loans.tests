@@ -34,3 +34,12 @@ test "a loaner that's due to retire is due back" {
   for _ in 0..2 { log(edit school, 3, incident("X1", "battery", :defect)) }
   expect recalls(school, 3) == [:retiring]
 }
+
+test "a loaner is due back once a spare can replace a laptop that's retired" {
+  var school = swapped()
+  school.apply(day(3), :retire("L1"))
+  expect recalls(school, 3) == [none]  // Bo has nothing, so he's offered L2 first.
+
+  school.apply(day(3), :add("L3", :regular, "shelf"))
+  expect recalls(school, 3) == [:replacement_ready]
+}
