@@ -18,6 +18,7 @@ pub data Privilege {
 pub fn list(school: School, today: Date) -> List<Privilege> {
   claim every privilege in result { is_right(privilege, school, today) }
   claim every name, _ in school.students { result.any(privilege => privilege.student == name) }
+  claim result.size == school.students.size
 
   charges = all_charges(school).group_by(charge => charge.student)
   var privileges = List<Privilege>()
@@ -36,8 +37,21 @@ pub fn list(school: School, today: Date) -> List<Privilege> {
 spec fn is_right(privilege: Privilege, school: School, today: Date) -> Bool {
   student = school.students.get(privilege.student) else return false
   group = school.policy.groups.get(student.group) else return false
-  own = all_charges(school).filter(charge => charge.student == privilege.student)
-  follows_from(privilege, own, group, today)
+  privilege.group == group and tallies(privilege, all_charges(school), today)
+}
+
+// Says whether the privilege follows from those of the charges that are its student's.
+pub spec fn tallies(privilege: Privilege, charges: [Charge], today: Date) -> Bool {
+  own = charges.filter(charge => charge.student == privilege.student)
+  follows_from(privilege, own, privilege.group, today)
+}
+
+pub proof fn order_is_ignored(privilege: Privilege, a: [Charge], b: [Charge], today: Date) {
+  require is_permutation(a, b)
+
+  claim tallies(privilege, a, today) == tallies(privilege, b, today)
+
+  permutation_filter(a, b, charge => charge.student == privilege.student)
 }
 
 spec fn follows_from(privilege: Privilege, own: [Charge], group: Group, today: Date) -> Bool {
@@ -73,7 +87,8 @@ pub fn all_charges(school: School) -> List<Charge> {
 }
 
 fn privilege_of(student: Str, group: Group, charges: [Charge], today: Date) -> Privilege {
-  claim result.student == student and follows_from(result, charges, group, today)
+  claim result.student == student and result.group == group
+  claim follows_from(result, charges, group, today)
 
   // Nobody is suspended without damage of their own.
   claim if charges.is_empty() {

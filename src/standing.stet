@@ -1,6 +1,6 @@
 // The library's whole answer for one day.
 import time { Date }
-import ./laptop { Assignment, Diagnosis, Holder }
+import ./laptop { Assignment, Charge, Diagnosis, Holder, Laptop, Problem }
 import ./loans { Loan }
 import ./offers { Turn }
 import ./privileges { Privilege }
@@ -38,9 +38,45 @@ pub data Finding {
   assignment: Assignment,
 }
 
+// The student whose record it's on, if it's on one.
+pub spec fn Finding.student(self) -> Text? {
+  if @assignment is :custody(custody, _) and custody.holder is :student(name) { name } else { none }
+}
+
+// What a reader of the records would take it to cost a student.
+pub spec fn Finding.charge(self) -> Charge? {
+  student = @student() else return none
+  some(:damage(severity)) = @diagnosis else return none
+  Charge { student, severity, found: @found }
+}
+
+pub spec fn charges_in(listed: [Finding]) -> [Charge] {
+  listed.filter_map(finding => finding.charge())
+}
+
 // A school can't be wound back, so for an earlier day, apply only the events up to that day.
 pub fn Standing.of(school: School, today: Date) -> Standing {
   require not (school.latest is some(latest) and today < latest)
+
+  // A student's allowances are used by just the damage that's on their record.
+  claim every privilege in result.privileges {
+    privileges.tallies(privilege, charges_in(result.findings), today)
+  } by {
+    privileges.order_is_ignored(
+      privilege,
+      privileges.all_charges(school),
+      charges_in(result.findings),
+      today,
+    )
+  }
+
+  // Each part is for this school and this day, so the claims of the function that makes it apply.
+  claim result.today == today
+    and result.privileges == privileges.list(school, today)
+    and result.turns == offers.list(school)
+    and result.loans == loans.list(school, result.turns, today)
+    and result.machines == machines(school)
+    and result.findings == findings(school)
 
   turns = offers.list(school)
   Standing {
@@ -89,19 +125,71 @@ table condition(is_retired: Bool, is_due_to_retire: Bool, needs_work: Bool) -> C
 }
 
 fn findings(school: School) -> List<Finding> {
-  var list = List<Finding>()
-  for tag, asset in school.assets {
-    for problem in asset.laptop.problems {
-      list.push(Finding {
-        tag,
-        symptom: problem.symptom,
-        found: asset.laptop.history[problem.found_at].date,
-        diagnosis: problem.diagnosis,
-        is_repaired: problem.is_repaired,
-        assignment: asset.laptop.assignment(problem),
-      })
+  // Each problem is listed, as its laptop's record has it, and nothing else is.
+  claim result.size == school.assets.values().sum(asset => asset.laptop.problems.size)
+  claim every tag, asset in school.assets {
+    every problem in asset.laptop.problems {
+      result.any(finding => reports(finding, tag, asset.laptop, problem))
     }
   }
 
-  list.sorted_by(finding => (finding.found, finding.tag[..]))
+  claim every finding in result {
+    school.assets.get(finding.tag) is some(asset)
+      and asset.laptop.problems.any(problem => reports(finding, finding.tag, asset.laptop, problem))
+  }
+
+  claim is_permutation(charges_in(result), privileges.all_charges(school))
+
+  var list = List<Finding>()
+  for tag, asset in school.assets {
+    invariant charges_in(list)
+      == school.assets.values()[..school.assets.size - _rest.size()].flat_map(each => {
+        each.laptop.problems.filter_map(problem => each.laptop.charge(problem))
+      })
+
+    list.append(findings_on(tag, asset.laptop))
+  }
+
+  prove charges_in(list) == privileges.all_charges(school)
+  spec unsorted = list
+  list.sort_by(finding => (finding.found, finding.tag[..]))
+  prove every charge: Charge {
+    charges_in(list).count_of(charge) == charges_in(unsorted).count_of(charge)
+  } by {
+    counts_by_finding(list, charge)
+    counts_by_finding(unsorted, charge)
+  }
+
+  list
+}
+
+fn findings_on(tag: Text, record: Laptop) -> List<Finding> {
+  claim result.size == record.problems.size
+  claim every at, problem in record.problems { reports(result[at], tag, record, problem) }
+  claim charges_in(result) == record.problems.filter_map(problem => record.charge(problem))
+
+  record.problems.map(problem => Finding {
+    tag,
+    symptom: problem.symptom,
+    found: record.history[problem.found_at].date,
+    diagnosis: problem.diagnosis,
+    is_repaired: problem.is_repaired,
+    assignment: record.assignment(problem),
+  })
+}
+
+spec fn reports(finding: Finding, tag: Text, record: Laptop, problem: Problem) -> Bool {
+  opaque
+  finding.tag == tag
+    and finding.symptom == problem.symptom
+    and finding.found == record.history.get(problem.found_at)?.date
+    and finding.diagnosis == problem.diagnosis
+    and finding.is_repaired == problem.is_repaired
+    and record.explains(problem, finding.assignment)
+}
+
+proof fn counts_by_finding(listed: [Finding], charge: Charge) {
+  claim charges_in(listed).count_of(charge) == listed.count(finding => finding.charge() == charge)
+
+  if listed.size > 0 { counts_by_finding(listed[..listed.size - 1], charge) }
 }
