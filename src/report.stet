@@ -27,6 +27,21 @@ pub fn section_text(standing: Standing, section: Section) -> Text {
 type Row = List<Text>
 
 fn rows(standing: Standing, section: Section) -> List<Row> {
+  // Each problem is printed once: on its student's record if it has one, or else on its laptop's.
+  claim if section is :students {
+    result.size == standing.findings.count(finding => finding.student() is not none)
+      and every finding in standing.findings {
+        finding.student() is none or result.any(row => shows_to_student(row, finding))
+      }
+  }
+
+  claim if section is :devices {
+    result.size == standing.findings.count(finding => finding.student() is none)
+      and every finding in standing.findings {
+        finding.student() is not none or result.any(row => shows_on_device(row, finding))
+      }
+  }
+
   machines = standing.machines
   match section {
     :privileges => standing.privileges.map(privilege_row)
@@ -48,6 +63,25 @@ fn rows(standing: Standing, section: Section) -> List<Row> {
       "{machine.repeat_faults}",
     ])
   }
+}
+
+spec fn shows_to_student(row: Row, finding: Finding) -> Bool {
+  [student, found, tag, symptom, diagnosis, last_sound] = row else return false
+  :custody(_, date) = finding.assignment else return false
+  finding.student() == student
+    and found == "{finding.found}"
+    and tag == finding.tag
+    and symptom == finding.symptom
+    and diagnosis == diagnosis_text(finding.diagnosis)
+    and last_sound == "{date}"
+}
+
+spec fn shows_on_device(row: Row, finding: Finding) -> Bool {
+  [tag, found, symptom, diagnosis, _, _] = row else return false
+  tag == finding.tag
+    and found == "{finding.found}"
+    and symptom == finding.symptom
+    and diagnosis == diagnosis_text(finding.diagnosis)
 }
 
 fn privilege_row(privilege: Privilege) -> Row {
@@ -94,6 +128,9 @@ fn whereabouts(holder: Holder) -> Text {
 }
 
 fn student_row(finding: Finding) -> Row? {
+  claim (result is none) == (finding.student() is none)
+  claim if result is some(row) { shows_to_student(row, finding) }
+
   :custody(custody, last_sound) = finding.assignment else return none
   :student(student) = custody.holder else return none
   diagnosis = diagnosis_text(finding.diagnosis)
@@ -102,6 +139,9 @@ fn student_row(finding: Finding) -> Row? {
 
 // A laptop's record has every problem that isn't on a student's.
 fn device_row(finding: Finding) -> Row? {
+  claim (result is none) == (finding.student() is not none)
+  claim if result is some(row) { shows_on_device(row, finding) }
+
   if student_row(finding) is not none { return none }
   [
     finding.tag,

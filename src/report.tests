@@ -34,3 +34,17 @@ test "a problem is on a student's record or a laptop's, and not on both" {
 
     """
 }
+
+test "a student is shown the check before the damage, and not the day of the handout" {
+  var school = sample_school()
+  log(edit school, 1, [:hand_out("L1", "bo"), :check("L1", [])])
+  log(edit school, 2, [:check("L1", []), :hand_out("L2", "ann"), :check("L2", [])])
+  log(edit school, 3, [:check("L1", ["crack"]), :check("L2", ["battery"])])
+  expect text_of(school, :students) == """
+    Students' damage records
+    Student  Found       Laptop  Symptom  Diagnosis  Last sound
+    ann      2026-09-03  L2      battery  pending    2026-09-02
+    bo       2026-09-03  L1      crack    pending    2026-09-02
+
+    """
+}

@@ -101,6 +101,14 @@ fn machines(school: School) -> List<Machine> {
     })
   }
 
+  // A check is asked for just when what the next one finds couldn't count against the holder.
+  claim every machine in result {
+    school.assets.get(machine.tag) is some(asset)
+      and asset.laptop.history.last() is some(latest)
+      and machine.needs_check
+        == (latest.custody.holder is :student(_) and latest.what is not :checked(_))
+  }
+
   var list = List<Machine>()
   for tag, asset in school.assets {
     record = asset.laptop
