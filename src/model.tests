@@ -4,6 +4,7 @@ import random
 import time { Date }
 import ./fixtures { day, sample_policy }
 import ./laptop { Diagnosis, Holder, Severity }
+import ./policy { Group, Policy, TakeHome }
 import ./school { Event, Role, School }
 import ./standing { Standing }
 
@@ -88,14 +89,14 @@ fn sole_holder(log: [Entry], fault: Fault) -> Text? {
   none
 }
 
-// The upper group's damage counts for 10 days, and the lower group's for good.
-fn used(days_found: [Int], group: Str, today: Int) -> Int {
-  days_found.count(found => group == "lower" or today < found + 10)
+fn used(days_found: [Int], group: Group, today: Int) -> Int {
+  days = group.counts_for_days else return days_found.size
+  days_found.count(found => today < found + days)
 }
 
-fn is_over(minor: [Int], major: [Int], group: Str, today: Int) -> Bool {
-  (minors, majors) = if group == "upper" { (1, 0) } else { (0, 1) }
-  used(minor, group, today) > minors or used(major, group, today) > majors
+fn is_over(minor: [Int], major: [Int], group: Group, today: Int) -> Bool {
+  used(minor, group, today) > group.minor_allowance
+    or used(major, group, today) > group.major_allowance
 }
 
 fn damage_days(log: [Entry], name: Str, severity: Severity) -> List<Int> {
@@ -104,12 +105,12 @@ fn damage_days(log: [Entry], name: Str, severity: Severity) -> List<Int> {
     .map(fault => log[fault.at].on)
 }
 
-fn compare_privileges(answer: Standing, log: [Entry], today: Int) {
+fn compare_privileges(answer: Standing, rules: Policy, log: [Entry], today: Int) {
   expect answer.privileges.map(it => it.student)
     == names.filter(name => group_after(log, name) is not none)
 
   for privilege in answer.privileges {
-    group = group_after(log, privilege.student) else panic("they're enrolled")
+    group = rules.groups[group_after(log, privilege.student) else panic("they're enrolled")]
     minor = damage_days(log, privilege.student, :minor)
     major = damage_days(log, privilege.student, :major)
     is_suspended = is_over(minor, major, group, today)
@@ -117,12 +118,12 @@ fn compare_privileges(answer: Standing, log: [Entry], today: Int) {
     expect privilege.minor_used == used(minor, group, today)
     expect privilege.major_used == used(major, group, today)
     expect privilege.is_suspended == is_suspended
-    expect (privilege.take_home is :own_laptop) == (group == "upper" and not is_suspended)
+    expect privilege.take_home == if is_suspended { :nothing } else { group.take_home }
     expect privilege.restored_on == if is_suspended { wait.map(n => day(today + n)) } else { none }
   }
 }
 
-fn compare_machines(answer: Standing, log: [Entry]) {
+fn compare_machines(answer: Standing, rules: Policy, log: [Entry]) {
   faults = faults_in(log)
   expect answer.findings.size == faults.size
   expect answer.machines.map(it => it.tag) == tags
@@ -132,7 +133,7 @@ fn compare_machines(answer: Standing, log: [Entry]) {
     is_retired = log.any(entry => entry.event == :retire(machine.tag))
     expect machine.holder == holder_after(log, machine.tag)
     expect machine.defects == defects.size and machine.repeat_faults == repeats
-    expect (machine.condition is :to_retire) == (repeats >= 1 and not is_retired)
+    expect (machine.condition is :to_retire) == (repeats >= rules.retire_after and not is_retired)
 
     loan = answer.loans.first_where(it => it.tag == machine.tag)
     expect loan?.due == due_after(log, machine.tag)
@@ -195,8 +196,26 @@ fn random_event(edit rng: random.Rng, today: Int) -> Event {
   }
 }
 
-test "the standing agrees with the model" (seed: u64) {
-  var rng = random.new(seed), actual = School.new(sample_policy()), log = List<Entry>()
+// Damage counts for under 20 days or for good, which is as far ahead as the model looks.
+fn random_group(edit rng: random.Rng) -> Group {
+  Group {
+    minor_allowance: rng.below(3),
+    major_allowance: rng.below(3),
+    take_home: pick(edit rng, TakeHome.all),
+    counts_for_days: if rng.below(4) == 0 { none } else { 1 + rng.below(19) },
+  }
+}
+
+fn random_policy(edit rng: random.Rng) -> Policy {
+  var policy = sample_policy()
+  policy.retire_after = 1 + rng.below(3)
+  for name in ["upper", "lower"] { policy.groups[name] = random_group(edit rng) }
+  if rng.below(4) == 0 { policy.places["bench"] = :stock }
+  policy
+}
+
+fn compare_on_random_log(edit rng: random.Rng, rules: Policy) {
+  var actual = School.new(rules), log = List<Entry>()
   for tag in tags {
     event: Event = :add(tag, if tag == "X1" { Role.loaner } else { Role.regular }, "shelf")
     actual.apply(day(1), event)
@@ -212,8 +231,19 @@ test "the standing agrees with the model" (seed: u64) {
 
     if today % 4 != 0 { continue }
     answer = Standing.of(actual, day(today))
-    compare_privileges(answer, log, today)
-    compare_machines(answer, log)
+    compare_privileges(answer, rules, log, today)
+    compare_machines(answer, rules, log)
     try_offers(answer, actual)
   }
+}
+
+test "the standing agrees with the model" (seed: u64) {
+  var rng = random.new(seed)
+  compare_on_random_log(edit rng, sample_policy())
+}
+
+test "the standing agrees with the model under any policy" (seed: u64) {
+  var rng = random.new(seed)
+  rules = random_policy(edit rng)
+  compare_on_random_log(edit rng, rules)
 }
