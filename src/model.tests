@@ -3,10 +3,10 @@
 import random
 import time { Date }
 import ./fixtures { day, sample_policy }
-import ./laptop { Diagnosis, Holder, Severity }
+import ./laptop { Assignment, Custody, Diagnosis, Holder, Severity }
 import ./policy { Group, Policy, TakeHome }
 import ./school { Event, Role, School }
-import ./standing { Standing }
+import ./standing { Finding, Machine, Standing }
 
 const tags: List<Text> = ["L1", "L2", "L3", "X1"]
 const names: List<Text> = ["ann", "bo", "cy"]
@@ -123,18 +123,78 @@ fn compare_privileges(answer: Standing, rules: Policy, log: [Entry], today: Int)
   }
 }
 
-fn compare_machines(answer: Standing, rules: Policy, log: [Entry]) {
-  faults = faults_in(log)
-  expect answer.findings.size == faults.size
-  expect answer.machines.map(it => it.tag) == tags
-  for machine in answer.machines {
-    defects = faults.filter(fault => fault.tag == machine.tag and fault.diagnosis == :defect)
-    repeats = defects.size - Set.of(defects.map(fault => fault.symptom)).size
-    is_retired = log.any(entry => entry.event == :retire(machine.tag))
-    expect machine.holder == holder_after(log, machine.tag)
-    expect machine.defects == defects.size and machine.repeat_faults == repeats
-    expect (machine.condition is :to_retire) == (repeats >= rules.retire_after and not is_retired)
+fn moves(event: Event, tag: Str) -> Bool {
+  match event {
+    :add(it, _, _) | :move(it, _) | :hand_out(it, _) | :lend(it, _, _) => it == tag
+    :swap(returned, lent, _, _) => returned == tag or lent == tag
+    else => false
+  }
+}
 
+fn checks(event: Event, tag: Str) -> Bool { event is :check(it, _) and it == tag }
+
+fn repairs(event: Event, tag: Str) -> Bool { event is :repair(it, _) and it == tag }
+
+// Looks at what happened between the check that found the fault and the check before.
+fn assignment_of(log: [Entry], fault: Fault) -> Assignment {
+  if fault.diagnosis == :defect { return :device(:defect) }
+  if fault.diagnosis == :wear { return :device(:wear) }
+
+  tag = fault.tag
+  sound_at =
+    log[..fault.at].find_last_where(it => checks(it.event, tag)) else return :device(:first_check)
+
+  between = log[sound_at..fault.at]
+  if between.last_where(it => moves(it.event, tag) or repairs(it.event, tag)) is some(last) {
+    return :device(if moves(last.event, tag) { :changed_hands } else { :unchecked_since_repair })
+  }
+
+  arrival = log[..sound_at].last_where(it => moves(it.event, tag)) else panic("it was added")
+  holder = holder_after(log[..sound_at], tag) else panic("it was added")
+  :custody(Custody { holder, since: day(arrival.on) }, day(log[sound_at].on))
+}
+
+fn compare_findings(answer: Standing, log: [Entry]) {
+  faults = faults_in(log).sorted_by(fault => (log[fault.at].on, fault.tag[..]))
+  expect answer.findings == faults.map(fault => Finding {
+    tag: fault.tag,
+    symptom: fault.symptom,
+    found: day(log[fault.at].on),
+    diagnosis: fault.diagnosis,
+    is_repaired: not fault.is_open,
+    assignment: assignment_of(log, fault),
+  })
+}
+
+fn machine_after(log: [Entry], rules: Policy, tag: Str) -> Machine {
+  holder = holder_after(log, tag) else panic("it was added")
+  faults = faults_in(log).filter(fault => fault.tag == tag)
+  defects = faults.filter(fault => fault.diagnosis == :defect)
+  repeats = defects.size - Set.of(defects.map(fault => fault.symptom)).size
+  is_broken = faults.any(it => it.is_open and it.diagnosis is not some(:wear | :damage(:minor)))
+  last_check = log.find_last_where(it => checks(it.event, tag)) else 0
+  is_unchecked = log[last_check..].any(it => moves(it.event, tag) or repairs(it.event, tag))
+  Machine {
+    tag,
+    holder,
+    condition: if log.any(entry => entry.event == :retire(tag)) {
+      :retired
+    } else if repeats >= rules.retire_after {
+      :to_retire
+    } else if is_broken {
+      :needs_work
+    } else {
+      :usable
+    },
+    defects: defects.size,
+    repeat_faults: repeats,
+    needs_check: holder is :student(_) and is_unchecked,
+  }
+}
+
+fn compare_machines(answer: Standing, rules: Policy, log: [Entry]) {
+  expect answer.machines == tags.map(tag => machine_after(log, rules, tag))
+  for machine in answer.machines {
     loan = answer.loans.first_where(it => it.tag == machine.tag)
     expect loan?.due == due_after(log, machine.tag)
     if loan is some(it) { expect machine.holder == :student(it.student) }
@@ -232,6 +292,7 @@ fn compare_on_random_log(edit rng: random.Rng, rules: Policy) {
     if today % 4 != 0 { continue }
     answer = Standing.of(actual, day(today))
     compare_privileges(answer, rules, log, today)
+    compare_findings(answer, log)
     compare_machines(answer, rules, log)
     try_offers(answer, actual)
   }
