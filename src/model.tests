@@ -4,11 +4,13 @@ import random
 import time { Date }
 import ./fixtures { day, sample_policy }
 import ./laptop { Assignment, Custody, Diagnosis, Holder, Severity }
+import ./loans { Loan, Recall }
+import ./offers { Offer, Turn }
 import ./policy { Group, Policy, TakeHome }
 import ./school { Event, Role, School }
 import ./standing { Finding, Machine, Standing }
 
-const tags: List<Text> = ["L1", "L2", "L3", "X1"]
+const tags: List<Text> = ["L1", "L2", "L3", "X1", "X2"]
 const names: List<Text> = ["ann", "bo", "cy"]
 
 data Entry { on: Int, event: Event }
@@ -192,13 +194,94 @@ fn machine_after(log: [Entry], rules: Policy, tag: Str) -> Machine {
   }
 }
 
-fn compare_machines(answer: Standing, rules: Policy, log: [Entry]) {
-  expect answer.machines == tags.map(tag => machine_after(log, rules, tag))
-  for machine in answer.machines {
-    loan = answer.loans.first_where(it => it.tag == machine.tag)
-    expect loan?.due == due_after(log, machine.tag)
-    if loan is some(it) { expect machine.holder == :student(it.student) }
+// A student who needs a laptop.
+data Need { name: Text, has_loaner: Bool, since: Int, own: Text? }
+
+fn is_in_service(machine: Machine) -> Bool { machine.condition is :usable | :needs_work }
+
+fn need_of(log: [Entry], machines: [Machine], name: Str) -> Need? {
+  if group_after(log, name) is none { return none }
+  held = machines.filter(it => it.holder == :student(name) and is_in_service(it))
+  if held.any(it => due_after(log, it.tag) is none) { return none }
+
+  var since: Int? = none, own: Text? = none
+  for at, entry in log {
+    match entry.event {
+      :enroll(it, _) if it == name and since is none => since = entry.on
+      :leave(it) if it == name => {
+        since = none
+        own = none
+      }
+      :hand_out(tag, it) if it == name => own = tag
+      :hand_out(tag, _) if own == tag => own = none
+      :move(tag, _) | :swap(tag, _, _, _) => {
+        was_held = holder_after(log[..at], tag) == :student(name)
+        if was_held and due_after(log[..at], tag) is none { since = entry.on }
+      }
+      else => {}
+    }
   }
+
+  if not machines.any(it => own == it.tag and is_in_service(it)) { own = none }
+  Need { name, has_loaner: held.size > 0, since: since else panic("they're enrolled"), own }
+}
+
+fn is_loaner(tag: Str) -> Bool { tag.starts_with("X") }
+
+// Each student in turn takes the best that suits them of what the others have left.
+fn turns_after(log: [Entry], rules: Policy, machines: [Machine]) -> List<Turn> {
+  needs = names
+    .filter_map(name => need_of(log, machines, name))
+    .sorted_by(need => (need.has_loaner, need.since, need.name[..]))
+
+  var left = machines
+    .filter(
+      it => it.condition is :usable and it.holder is :place(at) and rules.places[at] is :stock
+    )
+    .sorted_by(it => (it.defects, it.tag[..]))
+    .map(it => it.tag)
+
+  var turns = List<Turn>()
+  for need in needs {
+    unclaimed = left.filter(tag => not needs.any(other => other.own == tag))
+    spare = unclaimed.first_where(tag => not is_loaner(tag))
+    to_lend = unclaimed.first_where(tag => is_loaner(tag)) else spare
+    offer: Offer = match (need.own, spare, to_lend) {
+      (some(own), _, _) if left.has(own) => :own(own)
+      (none, some(tag), _) => :spare(tag)
+      _ if need.has_loaner => :keep_loan
+      (_, _, some(tag)) => :loan(tag)
+      else => :wait
+    }
+
+    if offer is :own(given) | :spare(given) | :loan(given) { left.retain(tag => tag != given) }
+    turns.push(Turn { student: need.name, offer })
+  }
+
+  turns
+}
+
+fn loan_of(log: [Entry], machine: Machine, turns: [Turn], today: Date) -> Loan? {
+  due = try due_after(log, machine.tag)
+  :student(student) = machine.holder else panic("a student has it while it's on loan")
+  offer = turns.first_where(turn => turn.student == student)?.offer
+  reasons: List<(Recall, Bool)> = [
+    (:overdue, today > due),
+    (:due_today, today == due),
+    (:has_own, offer is none),
+    (:replacement_ready, offer is some(:own(_) | :spare(_))),
+    (:retiring, machine.condition is :to_retire),
+  ]
+  Loan { tag: machine.tag, student, due, recall: reasons.first_where(it => it.1).map(it => it.0) }
+}
+
+fn compare_machines(answer: Standing, rules: Policy, log: [Entry]) {
+  machines = tags.map(tag => machine_after(log, rules, tag))
+  turns = turns_after(log, rules, machines)
+  loans = machines.filter_map(machine => loan_of(log, machine, turns, answer.today))
+  expect answer.machines == machines
+  expect answer.turns == turns
+  expect answer.loans == loans.sorted_by(loan => (loan.due, loan.tag[..]))
 }
 
 // The offers go to just those who need a laptop, can all be carried out, and waste no machine.
@@ -256,6 +339,19 @@ fn random_event(edit rng: random.Rng, today: Int) -> Event {
   }
 }
 
+// In `random_event`'s logs, most laptops are soon held or broken, which leaves few to offer.
+fn desk_event(edit rng: random.Rng, today: Int) -> Event {
+  tag = pick(edit rng, tags)
+  symptom = pick(edit rng, ["crack", "battery"])
+  match rng.below(10) {
+    0..=1 => :move(tag, "shelf")
+    2 => :lend(tag, pick(edit rng, names), day(today + rng.below(12)))
+    3 => :repair(tag, symptom)
+    4 => :diagnose(tag, symptom, none, :defect)
+    else => random_event(edit rng, today)
+  }
+}
+
 // Damage counts for under 20 days or for good, which is as far ahead as the model looks.
 fn random_group(edit rng: random.Rng) -> Group {
   Group {
@@ -274,17 +370,21 @@ fn random_policy(edit rng: random.Rng) -> Policy {
   policy
 }
 
-fn compare_on_random_log(edit rng: random.Rng, rules: Policy) {
+fn compare_on_random_log(
+  edit rng: random.Rng,
+  rules: Policy,
+  next_event: fn(edit random.Rng, Int) -> Event,
+) {
   var actual = School.new(rules), log = List<Entry>()
   for tag in tags {
-    event: Event = :add(tag, if tag == "X1" { Role.loaner } else { Role.regular }, "shelf")
+    event: Event = :add(tag, if is_loaner(tag) { Role.loaner } else { Role.regular }, "shelf")
     actual.apply(day(1), event)
     log.push(Entry { on: 1, event })
   }
 
   for today in 1..=24 {
-    for _ in 0..10 {
-      event = random_event(edit rng, today)
+    for _ in 0..13 {
+      event = next_event(edit rng, today)
       actual.apply(day(today), event) catch _ { continue }
       log.push(Entry { on: today, event })
     }
@@ -300,11 +400,17 @@ fn compare_on_random_log(edit rng: random.Rng, rules: Policy) {
 
 test "the standing agrees with the model" (seed: u64) {
   var rng = random.new(seed)
-  compare_on_random_log(edit rng, sample_policy())
+  compare_on_random_log(edit rng, sample_policy(), random_event)
 }
 
 test "the standing agrees with the model under any policy" (seed: u64) {
   var rng = random.new(seed)
   rules = random_policy(edit rng)
-  compare_on_random_log(edit rng, rules)
+  compare_on_random_log(edit rng, rules, random_event)
+}
+
+test "the standing agrees with the model when laptops keep changing hands" (seed: u64) {
+  var rng = random.new(seed)
+  rules = random_policy(edit rng)
+  compare_on_random_log(edit rng, rules, desk_event)
 }
