@@ -10,8 +10,15 @@ pub data Replay { school: School, later_entries: Size }
 // Returns the school as it was at the end of `until`. Later entries are left out, but they're still
 // tried, so that a mistyped year can't hide the entries that follow it.
 pub fn replay(take policy: Policy, text: Str, until: Date) -> Replay fails lines.BadLine {
+  claim if succeeds { ends_by(result.school, until) }
+
   var current = School.new(policy), snapshot: School? = none, later_entries = 0
   lines.each(text, words => {
+    invariant match snapshot {
+      some(kept) => ends_by(kept, until)
+      none => ends_by(current, until)
+    }
+
     date = parse_date(words[0])
     event = parse_event(words[1..])
     if date > until {
@@ -23,6 +30,11 @@ pub fn replay(take policy: Policy, text: Str, until: Date) -> Replay fails lines
   })
 
   Replay { school: snapshot else current, later_entries }
+}
+
+// Says whether nothing after `until` has been applied, which `Standing.of` requires.
+spec fn ends_by(replayed: School, until: Date) -> Bool {
+  not (replayed.latest is some(latest) and until < latest)
 }
 
 table Verb | operands: Str {

@@ -5,6 +5,7 @@ import time { Date }
 import ./fixtures { day, sample_policy }
 import ./laptop { Assignment, Custody, Diagnosis, Holder, Severity }
 import ./loans { Loan, Recall }
+import ./log_text
 import ./offers { Offer, Turn }
 import ./policy { Group, Policy, TakeHome }
 import ./school { Event, Role, School }
@@ -370,6 +371,49 @@ fn random_policy(edit rng: random.Rng) -> Policy {
   policy
 }
 
+fn line_of(entry: Entry) -> Text {
+  words = match entry.event {
+    :enroll(name, group) => "enroll {name} {group}"
+    :leave(name) => "leave {name}"
+    :add(tag, role, place) => "add {tag} {role.name} {place}"
+    :hand_out(tag, name) => "handout {tag} {name}"
+    :lend(tag, name, due) => "lend {tag} {name} due {due}"
+    :swap(tag, loaner, place, due) => "swap {tag} {loaner} {place} due {due}"
+    :extend(tag, due) => "extend {tag} due {due}"
+    :move(tag, place) => "move {tag} {place}"
+    :check(tag, symptoms) =>
+      "check {tag} {if symptoms.is_empty() { "ok" } else { symptoms.join(" ") }}"
+    :diagnose(tag, symptom, found, diagnosis) => {
+      word = match diagnosis {
+        :defect => "defect"
+        :wear => "wear"
+        :damage(severity) => "{severity.name}-damage"
+      }
+
+      "diagnose {tag} {symptom} {word}{found.map(date => " found {date}") else ""}"
+    }
+    :repair(tag, symptom) => "repair {tag} {symptom}"
+    :retire(tag) => "retire {tag}"
+  }
+
+  "{day(entry.on)} {words}"
+}
+
+fn compare(actual: School, rules: Policy, log: [Entry], today: Int) {
+  answer = Standing.of(actual, day(today))
+  compare_privileges(answer, rules, log, today)
+  compare_findings(answer, log)
+  compare_machines(answer, rules, log)
+  try_offers(answer, actual)
+}
+
+// The whole log's text, replayed to an earlier day, gives the standing as it was then.
+fn compare_replay(rules: Policy, log: [Entry], until: Int) {
+  replayed = log_text.replay(rules, log.map(line_of).join("\n"), day(until))
+  expect replayed.later_entries == log.count(entry => entry.on > until)
+  compare(replayed.school, rules, log.filter(entry => entry.on <= until), until)
+}
+
 fn compare_on_random_log(
   edit rng: random.Rng,
   rules: Policy,
@@ -389,13 +433,10 @@ fn compare_on_random_log(
       log.push(Entry { on: today, event })
     }
 
-    if today % 4 != 0 { continue }
-    answer = Standing.of(actual, day(today))
-    compare_privileges(answer, rules, log, today)
-    compare_findings(answer, log)
-    compare_machines(answer, rules, log)
-    try_offers(answer, actual)
+    if today % 4 == 0 { compare(actual, rules, log, today) }
   }
+
+  compare_replay(rules, log, 1 + rng.below(24))
 }
 
 test "the standing agrees with the model" (seed: u64) {
