@@ -48,3 +48,41 @@ test "a bad entry is reported with its line, even if it's after the day" {
 }
 
 expect bad_line("2026-09-01", day(1)) is some(bad) and bad.message.starts_with("expected one of")
+
+// Ann has L1, whose battery was a defect and is repaired. L2 is retired, and X1 is on the shelf.
+const in_term = """
+  2026-09-01 enroll ann upper
+  2026-09-01 add L1 regular shelf
+  2026-09-01 add L2 regular shelf
+  2026-09-01 add X1 loaner shelf
+  2026-09-01 retire L2
+  2026-09-01 handout L1 ann
+  2026-09-01 check L1 battery
+  2026-09-01 diagnose L1 battery defect
+  2026-09-01 repair L1 battery
+  """
+
+test "a refusal says what's wrong, and names the right laptop and student" {
+  (entry, message) = each(
+    ("enroll bo middle", "the policy has no group middle"),
+    ("move L1 roof", "the policy has no place roof"),
+    ("add L1 regular shelf", "L1 has already been added"),
+    ("leave ann", "ann still has L1, so move it to a place first"),
+    ("handout L2 ann", "L2 is retired"),
+    ("handout X1 ann", "X1 is a loaner, so lend it with a due date"),
+    ("swap L2 X1 bench due 2026-09-09", "no student has L2"),
+    ("extend L1 due 2026-09-09", "L1 isn't on loan"),
+    ("lend X1 ann due 2026-09-01", "the due date 2026-09-01 is before this entry"),
+    ("repair L1 battery", "no check has found battery on L1 that isn't yet repaired"),
+    ("diagnose L1 battery wear found 2026-09-02", "battery wasn't newly found on L1 on 2026-09-02"),
+    (
+      "diagnose L1 battery wear",
+      "L1 has no open battery that awaits diagnosis; for an earlier one, add: found DATE",
+    ),
+    (
+      "diagnose L1 battery major-damage found 2026-09-01",
+      "battery on L1 was diagnosed as a defect, which is final",
+    ),
+  )
+  expect bad_line("{in_term}\n2026-09-02 {entry}", day(2)) == lines.BadLine { number: 10, message }
+}

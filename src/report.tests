@@ -48,3 +48,44 @@ test "a student is shown the check before the damage, and not the day of the han
 
     """
 }
+
+test "each loan says why it's due back, and each student what they get" {
+  var school = sample_school()
+  log(edit school, 2, [:enroll("cy", "upper"), :enroll("di", "upper"), :enroll("ed", "upper")])
+  for tag in ["X2", "X3", "X4"] { school.apply(day(2), :add(tag, :loaner, "shelf")) }
+  log(edit school, 2, [:move("L2", "bench"), :hand_out("L1", "ann"), :lend("X1", "ann", day(9))])
+  log(edit school, 2, [:lend("X2", "bo", day(3)), :lend("X3", "cy", day(8))])
+  for _ in 0..2 { log(edit school, 2, incident("X3", "battery", :defect)) }
+  expect text_of(school, :loaners) == """
+    Loaners
+    Laptop  Student  Due         Due back now
+    X2      bo       2026-09-03  yes, due today
+    X3      cy       2026-09-08  yes, it's due to retire
+    X1      ann      2026-09-09  yes, they have their own
+
+    """
+  expect text_of(school, :next) == """
+    Who gets what next
+    Student  Gets
+    cy       X4 on loan
+    di       waits, as nothing is free
+    ed       waits, as nothing is free
+    bo       still needs their loaner
+
+    """
+}
+
+test "wear, and damage across a change of hands, are printed on the laptop's record" {
+  var school = sample_school()
+  log(edit school, 2, [:hand_out("L1", "ann")] + incident("L1", "battery", :wear))
+  log(edit school, 3, [:check("L1", []), :move("L1", "shelf"), :hand_out("L1", "bo")])
+  log(edit school, 3, [:check("L1", ["crack"]), :diagnose("L1", "crack", none, :damage(:major))])
+  expect text_of(school, :students) == "Students' damage records: none\n"
+  expect text_of(school, :devices) == """
+    Laptops' fault records
+    Laptop  Found       Symptom  Diagnosis     Repaired  Put down to
+    L1      2026-09-02  battery  wear          yes       the device
+    L1      2026-09-03  crack    major damage  no        the device (moved between checks)
+
+    """
+}

@@ -30,6 +30,14 @@ done
 # The machine's own zone is used if TZ isn't set.
 (unset TZ; "$PROGRAM" policy log > out)
 
+# A report that can't be written doesn't pass for a complete one.
+if [ -w /dev/full ]; then
+  code=0
+  "$PROGRAM" policy log > /dev/full 2> err || code=$?
+  test "$code" = 3
+  grep -q '^laptops: the output is incomplete: ' err
+fi
+
 echo '2020-09-06 handout L1 ann' >> log
 code=0
 "$PROGRAM" policy log > out 2> err || code=$?
