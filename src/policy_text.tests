@@ -26,3 +26,18 @@ test "a mistake is reported with its line" {
 
   expect false
 }
+
+test "any limits are read as they were written" (retire_after: Positive, group: Group) {
+  home = match group.take_home {
+    :nothing => "nothing"
+    :own_laptop => "own-laptop"
+    :any_laptop => "any-laptop"
+  }
+
+  period = group.counts_for_days.map(days => "for {days} days") else ""
+  read = parse("""
+    retire-after {retire_after}
+    group all minor {group.minor_allowance} major {group.major_allowance} home {home} {period}
+    """)
+  expect read.retire_after == retire_after and read.groups == Map.of_pairs([("all", group)])
+}

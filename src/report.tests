@@ -89,3 +89,36 @@ test "wear, and damage across a change of hands, are printed on the laptop's rec
 
     """
 }
+
+test "a machine is printed to retire with its repeat faults, unless it's already retired" {
+  var school = sample_school()
+  for tag in ["L1", "L2"] {
+    for symptom in ["battery", "crack", "battery"] {
+      log(edit school, 2, incident(tag, symptom, :defect))
+    }
+  }
+
+  log(edit school, 3, [:retire("L1"), :hand_out("L2", "bo")])
+  expect text_of(school, :retire) == """
+    Machines to retire
+    Laptop  Repeat faults  Where
+    L2      1              with bo
+
+    """
+  expect text_of(school, :inventory) == """
+    Inventory
+    Laptop  Where     Condition  Defects  Repeat faults
+    L1      at shelf  retired    3        1
+    L2      with bo   to retire  3        1
+    X1      at shelf  usable     0        0
+
+    """
+}
+
+test "a suspension with no end is printed as one" {
+  var school = sample_school()
+  log(edit school, 2, [:enroll("bo", "lower"), :hand_out("L1", "bo")])
+  log(edit school, 2, incident("L1", "crack", :damage(:minor)))
+  expect rows(Standing.of(school, day(3)), :privileges)[1]
+    == ["bo", "1 of 0", "0 of 1", "nothing (over allowance)"]
+}
