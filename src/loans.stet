@@ -40,7 +40,7 @@ pub fn list(school: School, turns: [Turn], today: Date) -> List<Loan> {
   loans.sorted_by(loan => (loan.due, loan.tag[..]))
 }
 
-pub spec fn is_right(loan: Loan, school: School, turns: [Turn], today: Date) -> Bool {
+spec fn is_right(loan: Loan, school: School, turns: [Turn], today: Date) -> Bool {
   asset = school.assets.get(loan.tag) else return false
   has_turn = turns.any(turn => turn.student == loan.student)
   is_replaced =

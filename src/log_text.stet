@@ -14,6 +14,7 @@ pub fn replay(take policy: Policy, text: Str, until: Date) -> Replay fails lines
 
   var current = School.new(policy), snapshot: School? = none, later_entries = 0
   lines.each(text, words => {
+    // The snapshot is taken before the first later entry is applied.
     invariant match snapshot {
       some(kept) => ends_by(kept, until)
       none => ends_by(current, until)

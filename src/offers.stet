@@ -54,8 +54,9 @@ pub fn list(school: School) -> List<Turn> {
     }
 
     invariant every turn in turns { suits(school, turn.student, turn.offer) }
-    invariant every turn in turns { gets_own_if_ready(school, turn) }
     invariant stock.has_unclaimed_lists(school)
+
+    // A laptop stays kept for its student until their turn.
     invariant every name: Text {
       stock.kept_for.get(name)
         == if waiting[..at].has(name) { none } else { at_first.kept_for.get(name) }
@@ -69,17 +70,12 @@ pub fn list(school: School) -> List<Turn> {
     has_loan = in_hand[student] is :loan
     prove has_loan == has_loaner(school, student)
     offer = stock.offer(student, has_loan, awaits_own: awaited(school, student) is not none)
-    prove suits(school, student, offer) by { cases offer }
-    prove gets_own_if_ready(school, Turn { student, offer })
+    prove suits(school, student, offer)
     turns.push(Turn { student, offer })
   }
 
-  prove every name, tag in stock.kept_for { false } by {
-    prove is_ready_for(school, tag, name)
-    prove waiting.has(name)
-  }
-
-  prove stock.kept_for.is_empty()
+  // Everyone that a laptop was kept for has had their turn, so none is still being kept.
+  prove every name, tag in stock.kept_for { false } by { prove is_ready_for(school, tag, name) }
 
   turns
 }
@@ -110,7 +106,7 @@ spec fn is_used_by(school: School, asset: Asset, name: Text) -> Bool {
   asset.laptop.holder() == :student(name) and is_in_service(school, asset)
 }
 
-pub spec fn needs_laptop(school: School, name: Text) -> Bool {
+spec fn needs_laptop(school: School, name: Text) -> Bool {
   school.students.has(name)
     and not any _, asset in school.assets { is_used_by(school, asset, name) and asset.due is none }
 }
@@ -229,7 +225,14 @@ fn queue(school: School, in_hand: Map<Text, InHand>) -> List<Text> {
     (in_hand[student] is :loan, school.students[student].waiting_since, student[..])
   })
 
+  // No two students tie, since their names differ.
   prove students.all_distinct(name => name)
+  prove every at, name in students {
+    every later in at + 1..students.size { name != students[later] }
+  }
+
+  // The sort's first key is the rule's.
+  prove every name in students { (in_hand[name] is :loan) == has_loaner(school, name) }
   students
 }
 

@@ -50,8 +50,6 @@ pub proof fn order_is_ignored(privilege: Privilege, a: [Charge], b: [Charge], to
   require is_permutation(a, b)
 
   claim tallies(privilege, a, today) == tallies(privilege, b, today)
-
-  permutation_filter(a, b, charge => charge.student == privilege.student)
 }
 
 spec fn follows_from(privilege: Privilege, own: [Charge], group: Group, today: Date) -> Bool {

@@ -141,11 +141,9 @@ fn findings(school: School) -> List<Finding> {
     }
   }
 
-  claim every finding in result {
-    school.assets.get(finding.tag) is some(asset)
-      and asset.laptop.problems.any(problem => reports(finding, finding.tag, asset.laptop, problem))
-  }
+  claim every finding in result { is_on_record(finding, school) }
 
+  // The damage on the students' records is just what they're charged for.
   claim is_permutation(charges_in(result), privileges.all_charges(school))
 
   var list = List<Finding>()
@@ -154,6 +152,9 @@ fn findings(school: School) -> List<Finding> {
       == school.assets.values()[..school.assets.size - _rest.size()].flat_map(each => {
         each.laptop.problems.filter_map(problem => each.laptop.charge(problem))
       })
+
+    // Stating this keeps the proof quick.
+    invariant every finding in list { is_on_record(finding, school) }
 
     list.append(findings_on(tag, asset.laptop))
   }
@@ -184,6 +185,11 @@ fn findings_on(tag: Text, record: Laptop) -> List<Finding> {
     is_repaired: problem.is_repaired,
     assignment: record.assignment(problem),
   })
+}
+
+spec fn is_on_record(finding: Finding, school: School) -> Bool {
+  school.assets.get(finding.tag) is some(asset)
+    and asset.laptop.problems.any(problem => reports(finding, finding.tag, asset.laptop, problem))
 }
 
 spec fn reports(finding: Finding, tag: Text, record: Laptop, problem: Problem) -> Bool {
