@@ -29,14 +29,16 @@ type Row = List<Text>
 fn rows(standing: Standing, section: Section) -> List<Row> {
   // Each problem is printed once: on its student's record if it has one, or else on its laptop's.
   claim if section is :students {
-    result.size == standing.findings.count(finding => finding.student() is not none)
+    is_permutation(result, standing.findings.filter_map(student_row))
+      and result.size == standing.findings.count(finding => finding.student() is not none)
       and every finding in standing.findings {
         finding.student() is none or result.any(row => shows_to_student(row, finding))
       }
   }
 
   claim if section is :devices {
-    result.size == standing.findings.count(finding => finding.student() is none)
+    is_permutation(result, standing.findings.filter_map(device_row))
+      and result.size == standing.findings.count(finding => finding.student() is none)
       and every finding in standing.findings {
         finding.student() is not none or result.any(row => shows_on_device(row, finding))
       }
