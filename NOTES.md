@@ -25,8 +25,8 @@
 - If a symptom was newly found twice in a day, `found DATE` means the later problem.
 - A damage record belongs to a name, and outlasts leaving, so names mustn't be reused. It's judged by the student's present group.
 - A student may hold several laptops. A laptop has to be moved to a place before it goes to another student.
-- A student needs a machine unless they hold one that was handed out and isn't due to retire. Those without a usable loaner are served first, then whoever has waited longest since enrolling or giving up their own, and then by name.
-- A student's own laptop is kept for them while they need one, unless it's retired, due to retire or handed out to someone else. Until it's ready, they're offered only a loan.
+- A student needs a machine unless they hold one that was handed out and isn't due to retire. Those without a usable loaner are served first, then whoever has waited longest since enrolling or giving up their own, and then by name. Returning a loaner or changing group doesn't restart that wait.
+- A student's own laptop is the last one handed out to them since they joined. It's kept for them while they need one, even if it's lent in the meantime, unless it's retired, due to retire or handed out to someone else. Until it's ready, they're offered only a loan.
 - A student with no laptop to wait for gets a spare, or else a loan. Spares are lent once the loaners run out. The machine with the fewest defects goes first, and then by tag.
 - A suspension doesn't change what a student is offered, only whether it may go home.
 - Offers are advice. The log accepts a handout of any free regular laptop that hasn't been retired.

@@ -51,15 +51,40 @@ expect standing.turns[0].offer == :spare("L1")
 ```
 
 ## What's proved, and what's only tested
-These are proved of the library, for any events:
-- A problem uses a student's allowance only if it's diagnosed as damage, one check didn't show it and a later one did, and that student held the laptop from the one to the other. A problem that first appears between two checks in a student's hands, with no move or repair between them, is always charged once it's diagnosed as damage.
-- A problem that's recorded as a defect stays one, and uses nobody's allowance.
-- Each laptop has one holder or place. An event moves the laptops that it names to where it says, and no others.
-- A student is suspended exactly when the charges that still count exceed one of their group's allowances.
-- A machine in service is listed to retire exactly when its repeat faults reach the policy's number. Only defects are counted.
-- No machine is offered twice. One that's offered is in stock, isn't retired or due to be, and has nothing unrepaired but wear or minor damage.
-- An event that's refused changes nothing.
+These are proved of the library, for any policy and any events.
 
-These are only tested: reading the text and printing the tables, which events are refused, that a check, diagnosis or repair reaches the right laptop and problem, the date on which a suspension ends, the loaners due back, and that offers go to the right students in the right order. The tests include random logs that are compared with a separate model, and a district of 50,000 students, whose million entries take about a second and 210 MB.
+**Events**
+- An event is accepted exactly when it can have happened: it's in date order, what it names exists, and the laptop, loan or problem is in a state that allows it. One that's refused changes nothing.
+- Each laptop has one holder or place. An event moves the laptops that it names to where it says, and no others.
+- A move, check or repair goes on the record of the laptop that it names, with its date. A repair closes just the problem that it names, and a diagnosis changes just the one that it names. Only a line with `found DATE` can change an earlier diagnosis.
+- Only a handout makes a laptop a student's own. A student's wait starts when they enroll, and restarts only when they give up a laptop that was handed out.
+
+**Damage and faults**
+- A problem uses a student's allowance only if it's diagnosed as damage, one check didn't show it and a later one did, and that student held the laptop from the one to the other. A problem that first appears between two checks in a student's hands, with no move or repair between them, is always charged once it's diagnosed as damage.
+- The "Last sound" date is that of the check just before the one that found the problem, in the same custody.
+- A problem that's recorded as a defect stays one, and uses nobody's allowance.
+- A student is suspended exactly when the charges that still count exceed one of their group's allowances.
+- Each problem is on a student's record or else on its laptop's, and the two have as many rows as there are problems. The damage on a student's record is just what they're charged for.
+- A machine in service is listed to retire exactly when its repeat faults reach the policy's number. Only defects are counted.
+- A laptop needs a check exactly when a student holds it, and it hasn't had one since it was last moved or repaired.
+
+**Offers and loans**
+- Each student who needs a laptop has one turn, and nobody else has any. Those without a usable loaner come first, then whoever has waited longest, and then by name.
+- No machine is offered twice. One that's offered is in stock, isn't retired or due to be, and has nothing unrepaired but wear or minor damage.
+- While a student needs their own laptop, it's offered to nobody else, and is offered to them once it's ready. Until then they're offered only a loan.
+- If anyone has to wait, every machine that's ready has been offered.
+- Each loan is listed once. It's due back exactly when its date has come, the student has their own laptop or is offered one, or the loaner is due to retire, and the reason given is true.
+
+**Where the proofs stop.** They run from `School.apply` to the `Standing`, and on to the rows of the two record tables. They cover the calls that return, and don't rule out a panic. Of the text log, they say only that a replay applies nothing after its day.
+
+These are only tested:
+- Reading the policy and the log, and that a replay has all the entries up to its day.
+- The words and layout of the tables, the rows of the other six, the order of every list but the turns, and the exit codes.
+- Which reason is given for refusing an event.
+- The date on which a suspension ends.
+- Which of the free machines a student is offered, and that one with no laptop to wait for gets a spare ahead of a loan.
+- The inventory's counts, and its conditions other than "to retire".
+
+The tests compare the whole standing with a separate model, on random logs under random policies, both event by event and replayed from text to an earlier day. They also run a district of 50,000 students, whose million entries take about a second and 210 MB.
 
 Asking the library for a standing on a day before the school's last event is checked at run time, and panics.
