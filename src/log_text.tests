@@ -1,4 +1,5 @@
 import ./fixtures { day, sample_policy }
+import ./standing { Standing }
 
 fn event(line: Str) -> Event { parse_event(line.words().list()) }
 
@@ -85,4 +86,31 @@ test "a refusal says what's wrong, and names the right laptop and student" {
     ),
   )
   expect bad_line("{in_term}\n2026-09-02 {entry}", day(2)) == lines.BadLine { number: 10, message }
+}
+
+// Ann is blamed for a battery, and the check after its repair finds it again on the same day.
+const found_twice = """
+  2026-09-01 enroll ann upper
+  2026-09-01 add L1 regular shelf
+  2026-09-01 handout L1 ann
+  2026-09-01 check L1 ok
+  2026-09-05 check L1 battery
+  2026-09-05 diagnose L1 battery major-damage
+  2026-09-05 repair L1 battery
+  2026-09-05 check L1 battery
+  """
+
+test "a defect clears the student, even if its symptom came back on the day it was found" {
+  text = "{found_twice}\n2026-09-08 diagnose L1 battery defect found 2026-09-05 number 1"
+  answer = Standing.of(replay(sample_policy(), text, day(8)).school, day(8))
+  expect answer.findings.map(finding => finding.diagnosis) == [:defect, none]
+  expect not answer.privileges[0].is_suspended
+}
+
+test "a diagnosis that could be about either of two problems is refused" {
+  text = "{found_twice}\n2026-09-08 diagnose L1 battery defect found 2026-09-05"
+  expect bad_line(text, day(8)) == lines.BadLine {
+    number: 9,
+    message: "battery was newly found on L1 more than once that day; for the first, add: number 1",
+  }
 }
