@@ -194,6 +194,11 @@ pub fn Laptop.diagnose(
       or (was.symptom == symptom and found == @history[was.found_at].date)
   }
 
+  // It never guesses: a date alone is only enough if it fits just one problem.
+  claim if result is :recorded and found is some(date) {
+    (old @problems).count(problem => (old self).was_found(problem, symptom, date)) == 1
+  }
+
   at = @problems.find_last_where(problem => match found {
     some(date) => problem.symptom == symptom and @history[problem.found_at].date == date
     none => problem.is_open(symptom) and problem.diagnosis is none
@@ -212,6 +217,20 @@ spec fn Laptop.is_meant(self, at: Int, symptom: Str, found: Date?) -> Bool {
   @history[@problems[at].found_at].date == date and every later in at + 1..@problems.size {
     @problems[later].symptom != symptom or @history[@problems[later].found_at].date != date
   }
+}
+
+spec fn Laptop.was_found(self, problem: Problem, symptom: Str, date: Date) -> Bool {
+  problem.symptom == symptom and @history.get(problem.found_at)?.date == date
+}
+
+// No problem is out of reach, so a student can always be cleared of one that was a defect.
+pub proof fn any_problem_can_be_named(laptop: Laptop, at: Int) {
+  require 0 <= at < laptop.problems.size
+
+  claim any found: Date { laptop.is_meant(at, laptop.problems[at].symptom, found) }
+
+  problem = laptop.problems[at]
+  prove laptop.is_meant(at, problem.symptom, laptop.history[problem.found_at].date)
 }
 
 pub spec fn Laptop.can_diagnose(self, symptom: Str, found: Date?, diagnosis: Diagnosis) -> Bool {
