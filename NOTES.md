@@ -22,7 +22,6 @@
 - What a laptop's first check finds is the device's. So is wear, which doesn't count toward retirement.
 - Each symptom is its own problem, so one drop can use two allowances. Damage to a loaner counts like any other.
 - A report for an earlier day uses only what was logged by then, but the whole log has to be valid.
-- If a symptom was newly found twice in a day, `found DATE` means the later problem.
 - A damage record belongs to a name, and outlasts leaving, so names mustn't be reused. It's judged by the student's present group.
 - A student may hold several laptops. A laptop has to be moved to a place before it goes to another student.
 - A student needs a machine unless they hold one that was handed out and isn't due to retire. Those without a usable loaner are served first, then whoever has waited longest since enrolling or giving up their own, and then by name. Returning a loaner or changing group doesn't restart that wait.

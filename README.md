@@ -33,7 +33,7 @@ Each line begins with its date, as in `2026-09-02 handout L1 ann`, and lines go 
 | `extend LAPTOP due DATE` | Changes a loan's due date. |
 | `move LAPTOP PLACE` | A laptop is returned, or goes to another place. |
 | `check LAPTOP ok\|SYMPTOM...` | A condition check, with all that it found. |
-| `diagnose LAPTOP SYMPTOM defect\|wear\|minor-damage\|major-damage [found DATE]` | Diagnoses an open problem. For one that's already repaired or diagnosed, give the date of the check that first found it. |
+| `diagnose LAPTOP SYMPTOM defect\|wear\|minor-damage\|major-damage [found DATE [number N]]` | Diagnoses an open problem. For one that's already repaired or diagnosed, give the date of the check that first found it. If the symptom was found, repaired and found again on that day, also say which problem, counting from 1. |
 | `repair LAPTOP SYMPTOM` | Closes a problem. |
 | `retire LAPTOP` | Takes a laptop out of service, or writes off a lost one. |
 
@@ -56,7 +56,7 @@ These are proved of the library, for any policy and any events.
 **Events**
 - An event is accepted exactly when it can have happened: it's in date order, what it names exists, and the laptop, loan or problem is in a state that allows it. One that's refused changes nothing.
 - Each laptop has one holder or place. An event moves the laptops that it names to where it says, and no others.
-- A move, check or repair goes on the record of the laptop that it names, with its date. A repair closes just the problem that it names, and a diagnosis changes just the one that it names. Only a line with `found DATE` can change an earlier diagnosis.
+- A move, check or repair goes on the record of the laptop that it names, with its date. A repair closes just the problem that it names, and a diagnosis changes just the one that it names. Only a line with `found DATE` can change an earlier diagnosis. One that could mean either of two problems is refused, and every problem can be named.
 - Only a handout makes a laptop a student's own. A student's wait starts when they enroll, and restarts only when they give up a laptop that was handed out.
 
 **Damage and faults**

@@ -29,7 +29,11 @@ pub type DeviceReason = defect | wear | first_check | changed_hands | unchecked_
 // Damage that counts against a student.
 pub data Charge { student: Text, severity: Severity, found: Date }
 
-pub type DiagnosisOutcome = recorded | no_such_problem | defect_is_final
+// Picks out one of a symptom's problems by the day that it was found. If that day had several,
+// `number` says which, counting from 1.
+pub data Found { on: Date, number: Int? = none }
+
+pub type DiagnosisOutcome = recorded | no_such_problem | ambiguous | defect_is_final
 
 pub type Laptop { pub readonly history: List<Record>, pub readonly problems: List<Problem> = [] }
   // A laptop always has a holder, which changes only when the laptop is moved.
@@ -175,7 +179,7 @@ pub spec fn Laptop.is_after_repair(self, was: Laptop, date: Date, symptom: Str) 
 pub fn Laptop.diagnose(
   edit self,
   symptom: Str,
-  found: Date?,
+  found: Found?,
   diagnosis: Diagnosis,
 ) -> DiagnosisOutcome {
   claim @history == old @history
@@ -191,31 +195,59 @@ pub fn Laptop.diagnose(
   claim every at, was in old @problems {
     was.diagnosis is none
       or @problems[at].diagnosis == was.diagnosis
-      or (was.symptom == symptom and found == @history[was.found_at].date)
+      or (was.symptom == symptom and found?.on == @history[was.found_at].date)
   }
 
   // It never guesses: a date alone is only enough if it fits just one problem.
-  claim if result is :recorded and found is some(date) {
-    (old @problems).count(problem => (old self).was_found(problem, symptom, date)) == 1
+  claim if result is :recorded and found is some(Found { on: date, number: none }) {
+    (old self).times_found(symptom, date, (old @problems).size) == 1
   }
 
-  at = @problems.find_last_where(problem => match found {
-    some(date) => problem.symptom == symptom and @history[problem.found_at].date == date
-    none => problem.is_open(symptom) and problem.diagnosis is none
-  }) else return :no_such_problem
+  meant = match found {
+    some(Found { on: date, number }) => {
+      if number is none and @nth_found(symptom, date, 2) is not none { return :ambiguous }
+      @nth_found(symptom, date, number else 1)
+    }
+    none => @problems.find_where(problem => problem.is_open(symptom) and problem.diagnosis is none)
+  }
 
+  at = meant else return :no_such_problem
   if @problems[at].diagnosis == :defect and diagnosis != :defect { return :defect_is_final }
   @problems[at].diagnosis = diagnosis
   :recorded
 }
 
-// Says whether a diagnosis of `symptom` is about the problem at `at`. With a date, that's the last
-// one found on that day, and without, it's the open one if that has no diagnosis yet.
-spec fn Laptop.is_meant(self, at: Int, symptom: Str, found: Date?) -> Bool {
+// Returns the position of the problem that was the `number`th with this symptom on this day.
+fn Laptop.nth_found(self, symptom: Str, date: Date, number: Int) -> Size? {
+  claim (result is not none) == (1 <= number <= @times_found(symptom, date, @problems.size))
+  claim if result is some(at) { at < @problems.size }
+  claim every at, problem in @problems {
+    (result == at)
+      == (@was_found(problem, symptom, date) and @times_found(symptom, date, at) == number - 1)
+  }
+
+  var times = 0
+  for at, problem in @problems {
+    invariant times == @times_found(symptom, date, at)
+    invariant number < 1 or times < number
+
+    if problem.symptom != symptom or @history[problem.found_at].date != date { continue }
+    times += 1
+    if times == number { return at }
+  }
+
+  none
+}
+
+// Says whether a diagnosis of `symptom` is about the problem at `at`. With a date, that's the only
+// one found on that day, or the one with the number. Without, it's the open one if that has no
+// diagnosis yet.
+spec fn Laptop.is_meant(self, at: Int, symptom: Str, found: Found?) -> Bool {
   if not (0 <= at < @problems.size and @problems[at].symptom == symptom) { return false }
-  date = found else return not @problems[at].is_repaired and @problems[at].diagnosis is none
-  @history[@problems[at].found_at].date == date and every later in at + 1..@problems.size {
-    @problems[later].symptom != symptom or @history[@problems[later].found_at].date != date
+  named = found else return not @problems[at].is_repaired and @problems[at].diagnosis is none
+  @was_found(@problems[at], symptom, named.on) and match named.number {
+    some(number) => @times_found(symptom, named.on, at) == number - 1
+    none => @times_found(symptom, named.on, @problems.size) == 1
   }
 }
 
@@ -223,17 +255,24 @@ spec fn Laptop.was_found(self, problem: Problem, symptom: Str, date: Date) -> Bo
   problem.symptom == symptom and @history.get(problem.found_at)?.date == date
 }
 
+// Counts among the problems before position `end`.
+spec fn Laptop.times_found(self, symptom: Str, date: Date, end: Int) -> Int {
+  @problems[..end.clamp(0, @problems.size)].count(problem => @was_found(problem, symptom, date))
+}
+
 // No problem is out of reach, so a student can always be cleared of one that was a defect.
 pub proof fn any_problem_can_be_named(laptop: Laptop, at: Int) {
   require 0 <= at < laptop.problems.size
 
-  claim any found: Date { laptop.is_meant(at, laptop.problems[at].symptom, found) }
+  claim any found: Found { laptop.is_meant(at, laptop.problems[at].symptom, found) }
 
   problem = laptop.problems[at]
-  prove laptop.is_meant(at, problem.symptom, laptop.history[problem.found_at].date)
+  date = laptop.history[problem.found_at].date
+  number = laptop.times_found(problem.symptom, date, at) + 1
+  prove laptop.is_meant(at, problem.symptom, Found { on: date, number })
 }
 
-pub spec fn Laptop.can_diagnose(self, symptom: Str, found: Date?, diagnosis: Diagnosis) -> Bool {
+pub spec fn Laptop.can_diagnose(self, symptom: Str, found: Found?, diagnosis: Diagnosis) -> Bool {
   any at, problem in @problems {
     @is_meant(at, symptom, found) and (problem.diagnosis != :defect or diagnosis == :defect)
   }
@@ -244,7 +283,7 @@ pub spec fn Laptop.is_after_diagnosis(
   self,
   was: Laptop,
   symptom: Str,
-  found: Date?,
+  found: Found?,
   diagnosis: Diagnosis,
 ) -> Bool {
   @history == was.history and any at, problem in was.problems {

@@ -94,11 +94,12 @@ test "a second opinion names the day of the check, and can't undo a defect" {
   var laptop = sound_with_ann()
   laptop.check(day(5), ["hinge"])
   expect laptop.diagnose("hinge", none, :damage(:minor)) == :recorded
-  expect laptop.diagnose("hinge", each(none, some(day(4))), :defect) == :no_such_problem
+  expect laptop.diagnose("hinge", each(none, some(Found { on: day(4) })), :defect)
+    == :no_such_problem
 
   expect laptop.repair(day(6), "hinge")
-  expect laptop.diagnose("hinge", day(5), :defect) == :recorded
-  expect laptop.diagnose("hinge", day(5), :damage(:minor)) == :defect_is_final
+  expect laptop.diagnose("hinge", Found { on: day(5) }, :defect) == :recorded
+  expect laptop.diagnose("hinge", Found { on: day(5) }, :damage(:minor)) == :defect_is_final
   expect laptop.charges() == []
 }
 
@@ -134,15 +135,22 @@ test "a diagnosis leaves an earlier student's alone, unless it gives that one's 
   expect laptop.diagnose("crack", none, :damage(:major)) == :recorded
   expect laptop.diagnoses() == [:damage(:minor), :damage(:major), none]
 
-  expect laptop.diagnose("crack", day(3), :wear) == :recorded
+  expect laptop.diagnose("crack", Found { on: day(3) }, :wear) == :recorded
   expect laptop.diagnoses() == [:wear, :damage(:major), none]
 }
 
-test "a date on which a symptom was found twice means the later problem" {
+test "a date on which a symptom was found twice needs a number" {
   var laptop = sound_with_ann()
   laptop.check(day(3), ["crack"])
   expect laptop.repair(day(3), "crack")
   laptop.check(day(3), ["crack"])
-  expect laptop.diagnose("crack", day(3), :defect) == :recorded
+  expect laptop.diagnose("crack", Found { on: day(3) }, :defect) == :ambiguous
+  missing = Found { on: day(3), number: each(Int.min_value(), 0, 3, Int.max_value()) }
+  expect laptop.diagnose("crack", missing, :defect) == :no_such_problem
+
+  expect laptop.diagnose("crack", Found { on: day(3), number: 2 }, :defect) == :recorded
   expect laptop.diagnoses() == [none, :defect]
+
+  expect laptop.diagnose("crack", Found { on: day(3), number: 1 }, :wear) == :recorded
+  expect laptop.diagnoses() == [:wear, :defect]
 }

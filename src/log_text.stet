@@ -1,6 +1,6 @@
 // Reads a log, in the form that README.md gives, and replays it.
 import time { Date }
-import ./laptop { Diagnosis }
+import ./laptop { Diagnosis, Found }
 import ./lines { Mistake }
 import ./policy { Policy }
 import ./school { Event, Refusal, Role, School }
@@ -48,7 +48,7 @@ table Verb | operands: Str {
   extend   | "LAPTOP due DATE"
   move     | "LAPTOP PLACE"
   check    | "LAPTOP ok|SYMPTOM..."
-  diagnose | "LAPTOP SYMPTOM defect|wear|minor-damage|major-damage [found DATE]"
+  diagnose | "LAPTOP SYMPTOM defect|wear|minor-damage|major-damage [found DATE [number N]]"
   repair   | "LAPTOP SYMPTOM"
   retire   | "LAPTOP"
 }
@@ -74,8 +74,12 @@ fn event_of(verb: Verb, operands: [Str]) -> Event? fails Mistake {
     (:check, [tag, "ok"]) => :check(tag, [])
     (:check, [tag, _, ..]) => :check(tag, operands[1..].map(symptom => Text(symptom)))
     (:diagnose, [tag, symptom, word]) => :diagnose(tag, symptom, none, try diagnosis_named(word))
-    (:diagnose, [tag, symptom, word, "found", found]) => {
-      :diagnose(tag, symptom, parse_date(found), try diagnosis_named(word))
+    (:diagnose, [tag, symptom, word, "found", date]) => {
+      :diagnose(tag, symptom, Found { on: parse_date(date) }, try diagnosis_named(word))
+    }
+    (:diagnose, [tag, symptom, word, "found", date, "number", number]) => {
+      found = Found { on: parse_date(date), number: try number.to_int() }
+      :diagnose(tag, symptom, found, try diagnosis_named(word))
     }
     (:repair, [tag, symptom]) => :repair(tag, symptom)
     (:retire, [tag]) => :retire(tag)
@@ -111,10 +115,15 @@ fn explain(refusal: Refusal) -> Text {
     :not_on_loan(tag) => "{tag} isn't on loan"
     :due_in_past(due) => "the due date {due} is before this entry"
     :not_open(tag, symptom) => "no check has found {symptom} on {tag} that isn't yet repaired"
-    :nothing_to_diagnose(tag, symptom, some(found)) =>
-      "{symptom} wasn't newly found on {tag} on {found}"
+    :nothing_to_diagnose(tag, symptom, some(found)) => match found.number {
+      some(number) => "no {symptom} that was newly found on {tag} on {found.on} is number {number}"
+      none => "{symptom} wasn't newly found on {tag} on {found.on}"
+    }
     :nothing_to_diagnose(tag, symptom, none) => {
       "{tag} has no open {symptom} that awaits diagnosis; for an earlier one, add: found DATE"
+    }
+    :ambiguous(tag, symptom) => {
+      "{symptom} was newly found on {tag} more than once that day; for the first, add: number 1"
     }
     :defect_is_final(tag, symptom) => "{symptom} on {tag} was diagnosed as a defect, which is final"
   }

@@ -14,7 +14,14 @@ expect event("move L1 shelf") == :move("L1", "shelf")
 expect event("check L1 ok") == :check("L1", [])
 expect event("check L1 crack battery") == :check("L1", ["crack", "battery"])
 expect event("diagnose L1 crack minor-damage") == :diagnose("L1", "crack", none, :damage(:minor))
-expect event("diagnose L1 crack wear found 2026-09-02") == :diagnose("L1", "crack", day(2), :wear)
+
+expect event("diagnose L1 crack wear found 2026-09-02")
+  == :diagnose("L1", "crack", Found { on: day(2) }, :wear)
+
+expect event("diagnose L1 crack wear found 2026-09-02 number 3")
+  == :diagnose("L1", "crack", Found { on: day(2), number: 3 }, :wear)
+
+expect event("diagnose L1 crack wear found 2026-09-02 number one") fails Mistake { .. }
 expect event("repair L1 crack") == :repair("L1", "crack")
 expect event("retire L1") == :retire("L1")
 
@@ -76,6 +83,10 @@ test "a refusal says what's wrong, and names the right laptop and student" {
     ("lend X1 ann due 2026-09-01", "the due date 2026-09-01 is before this entry"),
     ("repair L1 battery", "no check has found battery on L1 that isn't yet repaired"),
     ("diagnose L1 battery wear found 2026-09-02", "battery wasn't newly found on L1 on 2026-09-02"),
+    (
+      "diagnose L1 battery defect found 2026-09-01 number 2",
+      "no battery that was newly found on L1 on 2026-09-01 is number 2",
+    ),
     (
       "diagnose L1 battery wear",
       "L1 has no open battery that awaits diagnosis; for an earlier one, add: found DATE",

@@ -3,7 +3,7 @@
 import random
 import time { Date }
 import ./fixtures { day, sample_policy }
-import ./laptop { Assignment, Custody, Diagnosis, Holder, Severity }
+import ./laptop { Assignment, Custody, Diagnosis, Found, Holder, Severity }
 import ./loans { Loan, Recall }
 import ./log_text
 import ./offers { Offer, Turn }
@@ -66,10 +66,15 @@ fn faults_in(log: [Entry]) -> List<Fault> {
         if fault.tag == tag and fault.symptom == symptom { fault.is_open = false }
       }
       :diagnose(tag, symptom, found, diagnosis) => {
-        index = faults.find_last_where(it => {
-          it.tag == tag and it.symptom == symptom and (found is none or found == day(log[it.at].on))
-        }) else panic("a diagnosis was accepted for no problem")
+        fits = faults.filter(
+          it => it.tag == tag and it.symptom == symptom and match found {
+            some(named) => named.on == day(log[it.at].on)
+            none => it.is_open
+          }
+        )
 
+        expect fits.size == 1 or found?.number is not none
+        index = faults.find(fits[(found?.number else 1) - 1]) else panic("it's one of them")
         expect faults[index].diagnosis != :defect or diagnosis == :defect
         faults[index].diagnosis = diagnosis
       }
@@ -335,7 +340,11 @@ fn random_event(edit rng: random.Rng, today: Int) -> Event {
     100..=129 => :check(tag, [symptom])
     130..=132 => :check(tag, ["crack", "battery"])
     133..=169 => :diagnose(tag, symptom, none, pick(edit rng, diagnoses))
-    170..=179 => :diagnose(tag, symptom, day(today - rng.below(3)), pick(edit rng, diagnoses))
+    170..=179 => {
+      number: Int? = if rng.below(2) == 0 { none } else { 1 + rng.below(2) }
+      found = Found { on: day(today - rng.below(3)), number }
+      :diagnose(tag, symptom, found, pick(edit rng, diagnoses))
+    }
     else => :repair(tag, symptom)
   }
 }
@@ -390,7 +399,9 @@ fn line_of(entry: Entry) -> Text {
         :damage(severity) => "{severity.name}-damage"
       }
 
-      "diagnose {tag} {symptom} {word}{found.map(date => " found {date}") else ""}"
+      date = found.map(it => " found {it.on}") else ""
+      number = (found?.number).map(it => " number {it}") else ""
+      "diagnose {tag} {symptom} {word}{date}{number}"
     }
     :repair(tag, symptom) => "repair {tag} {symptom}"
     :retire(tag) => "retire {tag}"

@@ -1,6 +1,6 @@
 // A school's laptops and students, built up by applying the log's events in order.
 import time { Date }
-import ./laptop { Diagnosis, Holder, Laptop }
+import ./laptop { Diagnosis, Found, Holder, Laptop }
 import ./policy { Policy }
 
 pub type Role = regular | loaner
@@ -15,7 +15,7 @@ pub type Event =
   | extend(tag: Text, due: Date)
   | move(tag: Text, place: Text)
   | check(tag: Text, symptoms: List<Text>)
-  | diagnose(tag: Text, symptom: Text, found: Date?, diagnosis: Diagnosis)
+  | diagnose(tag: Text, symptom: Text, found: Found?, diagnosis: Diagnosis)
   | repair(tag: Text, symptom: Text)
   | retire(tag: Text)
 
@@ -34,7 +34,8 @@ pub type Refusal =
   | not_on_loan(tag: Text)
   | due_in_past(due: Date)
   | not_open(tag: Text, symptom: Text)
-  | nothing_to_diagnose(tag: Text, symptom: Text, found: Date?)
+  | nothing_to_diagnose(tag: Text, symptom: Text, found: Found?)
+  | ambiguous(tag: Text, symptom: Text)  // It was found more than once on the day given.
   | defect_is_final(tag: Text, symptom: Text)
 
 // A laptop in the school's inventory.
@@ -339,13 +340,14 @@ fn School.check(edit self, date: Date, tag: Str, symptoms: [Text]) fails Refusal
   asset.laptop.check(date, symptoms)
 }
 
-fn School.diagnose(edit self, tag: Str, symptom: Str, found: Date?, diagnosis: Diagnosis)
+fn School.diagnose(edit self, tag: Str, symptom: Str, found: Found?, diagnosis: Diagnosis)
     fails Refusal {
   @ensure_symptom(symptom)
   edit asset = @assets.get(tag) else fail :unknown_laptop(tag)
   match asset.laptop.diagnose(symptom, found, diagnosis) {
     :recorded => {}
     :no_such_problem => fail :nothing_to_diagnose(tag, symptom, found)
+    :ambiguous => fail :ambiguous(tag, symptom)
     :defect_is_final => fail :defect_is_final(tag, symptom)
   }
 }

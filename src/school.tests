@@ -52,7 +52,7 @@ test "an event that can't have happened is refused, with the reason" {
     (:check("L1", ["crack", "crakc"]), :unknown_symptom("crakc")),
     (:repair("L1", "battery"), :not_open("L1", "battery")),
     (:diagnose("L1", "crack", none, :wear), :nothing_to_diagnose("L1", "crack", none)),
-    (:diagnose("L1", "battery", day(2), :wear), :defect_is_final("L1", "battery")),
+    (:diagnose("L1", "battery", Found { on: day(2) }, :wear), :defect_is_final("L1", "battery")),
     (:retire("L1"), :in_use("L1", "ann")),
   ]
   for (event, expected) in cases { expect refusal(edit school, day(3), event) == expected }
