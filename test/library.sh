@@ -24,3 +24,15 @@ fn main() {
 END
 
 test "$(stet run)" = L1
+
+# All that the command does, a caller can do, and a caller can name the types of every module.
+sed 's|^import \./|import laptops/school/|' "$top/src/main.stet" > src/main.stet
+for file in "$top"/src/*.stet; do
+  module=$(basename "$file" .stet)
+  case $module in main | school) continue ;; esac
+  echo "import laptops/school/$module"
+done > src/every_module.stet
+
+stet needs src/main.stet --fix
+stet check
+stet check src/every_module.stet
