@@ -40,7 +40,9 @@ Each line begins with its date, as in `2026-09-02 handout L1 ann`, and lines go 
 **Log a check just after a laptop goes out, and just before it comes back.** Damage counts against a student only if they held the laptop at the check that found it, at the check before, and all the time between. The report's "Checks to do" lists the laptops that still need the first of those.
 
 ## The library
-The library is all of src/ but main.stet, and reads no file or clock. `policy_text.parse` and `log_text.replay` read the text above, or you can apply events yourself:
+The library is all of src/ but main.stet, and reads no file or clock. To use it in another project, run `stet add DIR/src laptops/school` there, where DIR is this folder. Then import `laptops/school` for `School`, and any other module as in `laptops/school/standing`.
+
+`policy_text.parse` and `log_text.replay` read the text above, or you can apply events yourself:
 
 ```stet
 var school = School.new(policy)

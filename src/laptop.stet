@@ -1,4 +1,6 @@
 // One laptop's own record: who has had it, what checks found, and what each problem is put down to.
+pub module
+
 import time { Date }
 
 pub type Holder = student(Text) | place(Text)

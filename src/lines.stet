@@ -1,13 +1,14 @@
 // What the policy and the log have in common: lines of words, with comments.
+pub module
 
 pub data BadLine { number: Int, message: Text }
 
 // What's wrong with a line, before its number is known.
-pub data Mistake { message: Text }
+internal data Mistake { message: Text }
 
 // Calls `handle` with the words of each line that has any. A comment is a line that begins with #,
 // or the rest of a line after a lone #. So an asset tag such as #12 is an ordinary word.
-pub fn each(text: Str, handle: fn([Str]) fails Mistake) fails BadLine {
+internal fn each(text: Str, handle: fn([Str]) fails Mistake) fails BadLine {
   for index, line in text.trim_prefix("\u{feff}").lines() {
     if line.trim_start().starts_with("#") { continue }
     var words = line.words().list()

@@ -1,4 +1,6 @@
 // Which laptops are out on loan, and which of those are due back.
+pub module
+
 import time { Date }
 import ./offers { Turn }
 import ./school { School }
@@ -9,7 +11,7 @@ pub type Recall = overdue | due_today | has_own | replacement_ready | retiring
 pub data Loan { tag: Text, student: Text, due: Date, recall: Recall? }
 
 // Lists the loans by due date. `turns` are the school's present offers.
-pub fn list(school: School, turns: [Turn], today: Date) -> List<Loan> {
+internal fn list(school: School, turns: [Turn], today: Date) -> List<Loan> {
   // Each laptop that's on loan is listed, and each loan that's listed is real.
   claim result.size == school.assets.values().count(asset => asset.due is not none)
   claim every tag, asset in school.assets {

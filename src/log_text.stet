@@ -1,4 +1,6 @@
 // Reads a log, in the form that README.md gives, and replays it.
+pub module
+
 import time { Date }
 import ./laptop { Diagnosis, Found }
 import ./lines { Mistake }

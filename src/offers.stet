@@ -1,4 +1,6 @@
 // Decides who gets what machine next. An offer changes nothing until its handout or loan is logged.
+pub module
+
 import ./school { Asset, School }
 
 pub type Offer =

@@ -1,4 +1,6 @@
 // What the technician decides, as opposed to what she logs.
+pub module
+
 import ./laptop { Laptop }
 
 pub type Positive = Int where it >= 1

@@ -1,4 +1,6 @@
 // Reads a policy, in the form that README.md gives.
+pub module
+
 import ./lines { Mistake }
 import ./policy { Group, Place, Policy, Positive, TakeHome }
 

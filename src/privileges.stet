@@ -1,4 +1,6 @@
 // How much of their allowances each student has used, and what they may take home.
+pub module
+
 import time { Date }
 import ./laptop { Charge, Severity }
 import ./policy { Group, TakeHome }
@@ -15,7 +17,7 @@ pub data Privilege {
 }
 
 // Lists the enrolled students by name.
-pub fn list(school: School, today: Date) -> List<Privilege> {
+internal fn list(school: School, today: Date) -> List<Privilege> {
   claim every privilege in result { is_right(privilege, school, today) }
   claim every name, _ in school.students { result.any(privilege => privilege.student == name) }
   claim result.size == school.students.size

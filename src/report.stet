@@ -1,4 +1,6 @@
 // Lays a standing out as plain-text tables.
+pub module
+
 import unicode
 import ./laptop { Assignment, Diagnosis, Holder }
 import ./loans { Loan }

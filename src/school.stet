@@ -1,4 +1,6 @@
 // A school's laptops and students, built up by applying the log's events in order.
+pub module
+
 import time { Date }
 import ./laptop { Diagnosis, Found, Holder, Laptop }
 import ./policy { Policy }

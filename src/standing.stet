@@ -1,4 +1,6 @@
 // The library's whole answer for one day.
+pub module
+
 import time { Date }
 import ./laptop { Assignment, Charge, Diagnosis, Holder, Laptop, Problem }
 import ./loans { Loan }
