@@ -125,3 +125,8 @@ test "a diagnosis that could be about either of two problems is refused" {
     message: "battery was newly found on L1 more than once that day; for the first, add: number 1",
   }
 }
+
+test "a log whose lines end in CR alone isn't taken for one long comment" {
+  text = "# September\r2026-09-01 add L1 regular shelf\r"
+  expect replay(sample_policy(), text, day(1)).school.holder_of("L1") == :place("shelf")
+}
