@@ -23,3 +23,19 @@ test "comments, blank lines, CR LF and a byte-order mark are skipped" {
   each("\u{feff}# a\r\n\r\n b\t#1  c # d\r\n  #e\nf", words => seen.push(words.join("|")))
   expect seen == ["b|#1|c", "f"]
 }
+
+test "every line is read and numbered, whatever ends the others" (shapes: List<(u8, u8)>) {
+  var text = "", expected = List<Text>(), seen = List<Text>()
+  for at, (form, ending) in shapes {
+    text.add([" ", "# note", "entry {at}", "entry {at} # note"][form % 4])
+    text.add(["\n", "\r\n", "\r"][ending % 3])
+    if form % 4 >= 2 { expected.push("entry|{at}") }
+  }
+
+  expect each("{text}last", words => {
+    if words == ["last"] { fail Mistake { message: "the end" } }
+    seen.push(words.join("|"))
+  }) fails BadLine { number, .. } and number == shapes.size + 1
+
+  expect seen == expected
+}
