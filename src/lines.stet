@@ -9,12 +9,17 @@ internal data Mistake { message: Text }
 // Calls `handle` with the words of each line that has any. A comment is a line that begins with #,
 // or the rest of a line after a lone #. So an asset tag such as #12 is an ordinary word.
 internal fn each(text: Str, handle: fn([Str]) fails Mistake) fails BadLine {
-  for index, line in text.trim_prefix("\u{feff}").lines() {
-    if line.trim_start().starts_with("#") { continue }
-    var words = line.words().list()
-    if words.find("#") is some(at) { words.truncate(at) }
-    if words.is_empty() { continue }
-    handle(words) catch mistake { fail BadLine { number: index + 1, message: mistake.message } }
+  var number = 0
+  for part in text.lines() {
+    // `lines` splits at LF and CR LF, but CR alone ends a line too.
+    for line in part.split('\r') {
+      number += 1
+      if line.trim_start().starts_with("#") { continue }
+      var words = line.words().list()
+      if words.find("#") is some(at) { words.truncate(at) }
+      if words.is_empty() { continue }
+      handle(words) catch mistake { fail BadLine { number, message: mistake.message } }
+    }
   }
 }
 
