@@ -25,6 +25,12 @@ expect event("diagnose L1 crack wear found 2026-09-02 number one") fails Mistake
 expect event("repair L1 crack") == :repair("L1", "crack")
 expect event("retire L1") == :retire("L1")
 
+// A symptom that was lost from the check at a handout would later be charged to the student.
+test "a check keeps every symptom that it lists" (numbers: List<u8>) {
+  symptoms = numbers.map(number => "symptom{number}") + ["crack"]
+  expect event("check L1 {symptoms.join(" ")}") == :check("L1", symptoms)
+}
+
 const start = """
   2026-09-01 add L1 regular shelf
   2026-09-02 move L1 bench

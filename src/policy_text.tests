@@ -41,3 +41,17 @@ test "any limits are read as they were written" (retire_after: Positive, group: 
     """)
   expect read.retire_after == retire_after and read.groups == Map.of_pairs([("all", group)])
 }
+
+test "every place and symptom is read, however they're spread over lines" {
+  read = parse("""
+    retire-after 1
+    stock shelf cart library
+    aside bench vendor
+    stock office
+    symptoms crack battery hinge
+    symptoms keys
+    """)
+  expect read.places.keys() == ["shelf", "cart", "library", "bench", "vendor", "office"]
+  expect read.places.values() == [:stock, :stock, :stock, :aside, :aside, :stock]
+  expect read.symptoms.keys() == ["crack", "battery", "hinge", "keys"]
+}

@@ -122,3 +122,12 @@ test "a suspension with no end is printed as one" {
   expect rows(Standing.of(school, day(3)), :privileges)[1]
     == ["bo", "1 of 0", "0 of 1", "nothing (over allowance)"]
 }
+
+test "a check is asked for whatever the laptop's condition" {
+  var school = sample_school()
+  for _ in 0..2 { log(edit school, 2, incident("L2", "battery", :defect)) }
+  log(edit school, 2, [:check("L1", ["crack"]), :hand_out("L1", "ann"), :hand_out("L2", "bo")])
+  school.apply(day(2), :lend("X1", "bo", day(9)))
+  expect rows(Standing.of(school, day(3)), :checks)
+    == [["L1", "with ann"], ["L2", "with bo"], ["X1", "with bo"]]
+}

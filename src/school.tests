@@ -40,6 +40,8 @@ test "an event that can't have happened is refused, with the reason" {
     (:lend("L1", "bo", day(9)), :in_use("L1", "ann")),
     (:lend("X1", "bo", day(2)), :due_in_past(day(2))),
     (:swap("L2", "X1", "bench", day(9)), :not_with_student("L2")),
+    (:swap("L3", "X1", "bench", day(9)), :unknown_laptop("L3")),
+    (:swap("L1", "X2", "bench", day(9)), :unknown_laptop("X2")),
     (:swap("L1", "L1", "bench", day(9)), :in_use("L1", "ann")),
     (:swap("L1", "X1", "roof", day(9)), :unknown_place("roof")),
     (:extend("L1", day(9)), :not_on_loan("L1")),
