@@ -74,7 +74,7 @@ These are proved of the library, for any policy and any events.
 - Each student who needs a laptop has one turn, and nobody else has any. Those without a usable loaner come first, then whoever has waited longest, and then by name.
 - No machine is offered twice. One that's offered is in stock, isn't retired or due to be, and has nothing unrepaired but wear or minor damage.
 - While a student needs their own laptop, it's offered to nobody else, and is offered to them once it's ready. Until then they're offered only a loan.
-- If anyone has to wait, every machine that's ready has been offered.
+- If anyone has to wait, every machine that's ready has been offered. If a student with no laptop to wait for is left with a loan, every regular laptop that's ready has been offered.
 - Each loan is listed once. It's due back exactly when its date has come, the student has their own laptop or is offered one, or the loaner is due to retire, and the reason given is true.
 
 **Where the proofs stop.** They run from `School.apply` to the `Standing`, and on to the rows of the two record tables. They cover the calls that return, and don't rule out a panic. Of the text log, they say only that a replay applies nothing after its day.
@@ -84,7 +84,7 @@ These are only tested:
 - The words and layout of the tables, the rows of the other six, the order of every list but the turns, and the exit codes.
 - Which reason is given for refusing an event.
 - The date on which a suspension ends.
-- Which of the free machines a student is offered, and that one with no laptop to wait for gets a spare ahead of a loan.
+- Which of the free machines goes to which student.
 - The inventory's counts, and its conditions other than "to retire".
 
 The tests compare the whole standing with a separate model, on random logs under random policies, both event by event and replayed from text to an earlier day. They also run a district of 50,000 students, whose million entries take about a second and 210 MB.

@@ -45,6 +45,14 @@ pub fn list(school: School) -> List<Turn> {
     }
   }
 
+  // Nobody is left borrowing, with no laptop to wait for, while a spare is left over.
+  claim if result.any(turn => lacks_own(school, turn)) {
+    every tag, asset in school.assets {
+      asset.role is :loaner
+        or result.count(turn => gives(turn.offer, tag)) == most_offers(school, tag)
+    }
+  }
+
   in_hand = in_hand_by_student(school)
   var stock = Stock.of(school, in_hand), turns = List<Turn>()
   spec at_first = stock
@@ -68,16 +76,27 @@ pub fn list(school: School) -> List<Turn> {
       stock.spares.is_empty() and stock.loaners.is_empty()
     }
 
+    invariant if turns.any(turn => lacks_own(school, turn)) { stock.spares.is_empty() }
+
     prove needs_laptop(school, student) and not waiting[..at].has(student)
     has_loan = in_hand[student] is :loan
     prove has_loan == has_loaner(school, student)
     offer = stock.offer(student, has_loan, awaits_own: awaited(school, student) is not none)
     prove suits(school, student, offer)
+    prove if lacks_own(school, Turn { student, offer }) { awaited(school, student) is none } by {
+      prove if awaited(school, student) is some(tag) {
+        school.assets.has(tag) and is_kept_for(school, tag, student)
+      }
+    }
+
     turns.push(Turn { student, offer })
   }
 
   // Everyone that a laptop was kept for has had their turn, so none is still being kept.
   prove every name, tag in stock.kept_for { false } by { prove is_ready_for(school, tag, name) }
+  prove every tag, asset in school.assets {
+    asset.role is :loaner or stock.loaners.count(each => each == tag) == 0
+  }
 
   turns
 }
@@ -135,6 +154,12 @@ spec fn gets_own_if_ready(school: School, turn: Turn) -> Bool {
   every tag, _ in school.assets {
     if is_ready_for(school, tag, turn.student) { turn.offer == :own(tag) }
   }
+}
+
+spec fn lacks_own(school: School, turn: Turn) -> Bool {
+  opaque
+  turn.offer is :loan(_) | :keep_loan | :wait
+    and every tag, _ in school.assets { not is_kept_for(school, tag, turn.student) }
 }
 
 spec fn is_unclaimed(school: School, tag: Text) -> Bool {
@@ -301,9 +326,12 @@ spec fn Stock.copies(self, tag: Text) -> Int {
 }
 
 spec fn Stock.has_unclaimed_lists(self, school: School) -> Bool {
-  (every tag in @loaners { is_unclaimed(school, tag) }) and every tag in @spares {
-    is_unclaimed(school, tag) and school.assets.get(tag)?.role == :regular
-  }
+  (every tag in @loaners {
+    is_unclaimed(school, tag) and school.assets.get(tag)?.role == :loaner
+  })
+    and every tag in @spares {
+      is_unclaimed(school, tag) and school.assets.get(tag)?.role == :regular
+    }
 }
 
 fn Stock.offer(edit self, student: Str, has_loan: Bool, awaits_own: Bool) -> Offer {
@@ -313,6 +341,7 @@ fn Stock.offer(edit self, student: Str, has_loan: Bool, awaits_own: Bool) -> Off
 
   // Nobody goes without while a machine is to spare.
   claim if result is :wait { @spares.is_empty() and @loaners.is_empty() }
+  claim if not awaits_own and result is :loan(_) | :keep_loan { @spares.is_empty() }
 
   // It takes the student's own or else the best that's left, and lends a spare only as a last
   // resort.
