@@ -1,11 +1,18 @@
 # Notes
 
 ## Open questions about the spec
+- **Who pays when unrepaired damage gets worse with the next student?** A check records symptoms and not how bad they are, so here it's still one problem, and diagnosing it as major charges the first student. The technician has to log the worse damage as another symptom. The alternatives are to record severity at checks, or to refuse a harsher diagnosis once another student has had the laptop, which would refuse honest late ones too.
 - **Does a check just before a handout, or just after a return, count as "during their sole custody"?** Not here. Both checks have to be logged while the student holds the laptop, which is the reading that can't wrong a student.
 - **Where does damage go if the laptop changed hands between the checks?** The spec offers a period of custody or the device. No one period can be shown, so it goes on the device's record, where it counts neither against a student nor toward retirement.
 - **Does a problem count before it's diagnosed?** Not here, since it may turn out to be a defect.
 - **Can a defect be diagnosed again as damage?** Not here, since the spec says "never". A mistaken line has to be corrected in the log.
 - **What is a repeat fault?** Here, a defect with the same symptom as another defect of that laptop, not counting the first. Three dead batteries are two repeats.
+- **Does a student who holds a broken machine need another?** Not here, until it's handed in or due to retire, since a loose hinge and a dead battery are both defects. So a dead loaner isn't replaced, and a loaner is recalled from a student who holds their own dead laptop. The alternative is to leave out any machine that needs work.
+- **Should a student's own laptop be recalled from a borrower?** Here it isn't, even if its student has nothing and has to wait.
+- **Which laptop is kept for a student who was handed two?** Here, the later one. If that's returned and the first then goes for repair, the first becomes a spare. The alternative is the one that they gave up last.
+- **When does the wait start if a laptop in hand becomes due to retire?** Here it isn't restarted, so that student can go ahead of one who has nothing, and drops behind on handing it in.
+- **Does losing a laptop use an allowance?** Not here, since no check can find that.
+- **Can a new student have a leaver's name?** Here they're taken for the same student, and get that record with no warning. The alternative is to make a return an entry of its own.
 
 ## Rules that must always hold
 1. Damage counts against a student only if it arose between two condition checks during their sole custody.
@@ -24,7 +31,7 @@
 - A report for an earlier day uses only what was logged by then, but the whole log has to be valid.
 - A damage record belongs to a name, and outlasts leaving, so names mustn't be reused. It's judged by the student's present group.
 - A student may hold several laptops. A laptop has to be moved to a place before it goes to another student.
-- A student needs a machine unless they hold one that was handed out and isn't due to retire. Those without a usable loaner are served first, then whoever has waited longest since enrolling or giving up their own, and then by name. Returning a loaner or changing group doesn't restart that wait.
+- A student needs a machine unless they hold one that was handed out and isn't due to retire. Those with no loaner, or only one that's due to retire, are served first, then whoever has waited longest since enrolling or giving up their own, and then by name. Returning a loaner or changing group doesn't restart that wait.
 - A student's own laptop is the last one handed out to them since they joined. It's kept for them while they need one, even if it's lent in the meantime, unless it's retired, due to retire or handed out to someone else. Until it's ready, they're offered only a loan.
 - A student with no laptop to wait for gets a spare, or else a loan. Spares are lent once the loaners run out. The machine with the fewest defects goes first, and then by tag.
 - A suspension doesn't change what a student is offered, only whether it may go home.

@@ -39,6 +39,8 @@ Each line begins with its date, as in `2026-09-02 handout L1 ann`, and lines go 
 
 **Log a check just after a laptop goes out, and just before it comes back.** Damage counts against a student only if they held the laptop at the check that found it, at the check before, and all the time between. The report's "Checks to do" lists the laptops that still need the first of those.
 
+**If unrepaired damage gets worse, log that as another symptom.** A diagnosis counts against whoever had the laptop when the problem was first found, however much later it's made.
+
 ## The library
 The library is all of src/ but main.stet, and reads no file or clock. To use it in another project, run `stet add DIR/src laptops/school` there, where DIR is this folder. Then import `laptops/school` for `School`, and any other module as in `laptops/school/standing`.
 
@@ -71,7 +73,9 @@ These are proved of the library, for any policy and any events.
 - A laptop needs a check exactly when a student holds it, and it hasn't had one since it was last moved or repaired.
 
 **Offers and loans**
-- Each student who needs a laptop has one turn, and nobody else has any. Those without a usable loaner come first, then whoever has waited longest, and then by name.
+
+Here a laptop or loaner in a student's hands counts even if it's broken, unless it's due to retire. The laptop that's kept for a student is only the last one handed out to them.
+- Each student who needs a laptop has one turn, and nobody else has any. Those without a loaner come first, then whoever has waited longest, and then by name.
 - No machine is offered twice. One that's offered is in stock, isn't retired or due to be, and has nothing unrepaired but wear or minor damage.
 - While a student needs their own laptop, it's offered to nobody else, and is offered to them once it's ready. Until then they're offered only a loan.
 - If anyone has to wait, every machine that's ready has been offered. If a student with no laptop to wait for is left with a loan, every regular laptop that's ready has been offered.
@@ -87,6 +91,6 @@ These are only tested:
 - Which of the free machines goes to which student.
 - The inventory's counts, and its conditions other than "to retire".
 
-The tests compare the whole standing with a separate model, on random logs under random policies, both event by event and replayed from text to an earlier day. They also run a district of 50,000 students, whose million entries take about a second and 210 MB.
+The tests compare the whole standing with a separate model, on random logs under random policies, both event by event and replayed from text to an earlier day. They also run a district of 50,000 students, whose million entries take about a second and 210 MB. Time grows with the square of the problems on any one laptop, which starts to show at about 10,000.
 
 Asking the library for a standing on a day before the school's last event is checked at run time, and panics.
