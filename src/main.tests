@@ -66,3 +66,142 @@ test "damaged input is read or refused, with no panic" (in_log: Bool, at: u16, b
     expect report.section_text(standing, section).starts_with(section.title)
   }
 }
+
+const year9_policy = """
+  retire-after 1
+  group year9 minor 1 major 0 home own-laptop
+  stock shelf
+  aside bench
+  symptoms screen battery hinge
+  """
+
+fn expect_on_october_2(log: Str, options: Str, expected: CommandResult) {
+  with_tool(() => {
+    write_file("policy", year9_policy)
+    write_file("log", log)
+    expect run_command("policy log --on 2026-10-02 {options}") == expected
+  })
+}
+
+const passed_on = "went unrepaired to another student, so its diagnosis can't be made harsher; "
+  + "log worse damage as another symptom, or else correct the earlier line"
+
+test "a student isn't suspended for what the next one did" with scenarios {
+  log = """
+    2026-09-01 enroll ann year9
+    2026-09-01 enroll bo year9
+    2026-09-01 add L1 regular shelf
+    2026-09-02 handout L1 ann
+    2026-09-02 check L1 ok
+    2026-09-10 check L1 screen
+    2026-09-10 diagnose L1 screen minor-damage
+    2026-09-10 move L1 shelf
+    2026-09-11 handout L1 bo
+    2026-09-11 check L1 screen
+    2026-10-01 check L1 screen
+    2026-10-01 diagnose L1 screen major-damage found 2026-09-10
+    """
+  expect_on_october_2(log, "", refused(1, "log:12: screen on L1 {passed_on}"))
+}
+
+test "a loaner's wear can't become damage after the next loan, even once repaired" with scenarios {
+  log = """
+    2026-09-01 enroll ann year9
+    2026-09-01 enroll bo year9
+    2026-09-01 add L1 regular shelf
+    2026-09-01 add X1 loaner shelf
+    2026-09-02 handout L1 bo
+    2026-09-02 lend X1 ann due 2026-09-10
+    2026-09-02 check X1 ok
+    2026-09-10 check X1 hinge
+    2026-09-10 diagnose X1 hinge wear
+    2026-09-10 move X1 shelf
+    2026-09-11 swap L1 X1 bench due 2026-09-20
+    2026-09-20 move X1 bench
+    2026-09-20 repair X1 hinge
+    2026-09-20 diagnose X1 hinge minor-damage found 2026-09-10
+    """
+  expect_on_october_2(log, "", refused(1, "log:14: hinge on X1 {passed_on}"))
+}
+
+// L1 was repaired before Zed got it, L2 went back to Bo, and L3's damage is the device's. L4's
+// diagnoses are milder than before, and L5's is its first.
+test "other late diagnoses are accepted" with scenarios {
+  log = """
+    2026-09-01 enroll ann year9
+    2026-09-01 enroll bo year9
+    2026-09-01 enroll cy year9
+    2026-09-01 enroll di year9
+    2026-09-01 enroll ed year9
+    2026-09-01 enroll zed year9
+    2026-09-01 add L1 regular shelf
+    2026-09-01 add L2 regular shelf
+    2026-09-01 add L3 regular shelf
+    2026-09-01 add L4 regular shelf
+    2026-09-01 add L5 regular shelf
+    2026-09-02 handout L1 ann
+    2026-09-02 check L1 ok
+    2026-09-02 handout L2 bo
+    2026-09-02 check L2 ok
+    2026-09-02 handout L3 cy
+    2026-09-02 check L3 screen
+    2026-09-02 diagnose L3 screen minor-damage
+    2026-09-02 handout L4 di
+    2026-09-02 check L4 ok
+    2026-09-02 handout L5 ed
+    2026-09-02 check L5 ok
+    2026-09-10 check L1 screen
+    2026-09-10 diagnose L1 screen minor-damage
+    2026-09-10 move L1 bench
+    2026-09-10 repair L1 screen
+    2026-09-10 check L2 screen
+    2026-09-10 diagnose L2 screen minor-damage
+    2026-09-10 move L2 bench
+    2026-09-10 move L3 shelf
+    2026-09-10 check L4 screen battery
+    2026-09-10 diagnose L4 screen major-damage
+    2026-09-10 diagnose L4 battery minor-damage
+    2026-09-10 move L4 shelf
+    2026-09-10 check L5 screen
+    2026-09-10 move L5 shelf
+    2026-09-11 handout L1 zed
+    2026-09-11 handout L2 bo
+    2026-09-11 handout L3 zed
+    2026-09-11 handout L4 zed
+    2026-09-11 handout L5 zed
+    2026-10-01 diagnose L1 screen major-damage found 2026-09-10
+    2026-10-01 diagnose L2 screen major-damage found 2026-09-10
+    2026-10-01 diagnose L3 screen major-damage found 2026-09-02
+    2026-10-01 diagnose L4 screen minor-damage found 2026-09-10
+    2026-10-01 diagnose L4 battery defect found 2026-09-10
+    2026-10-01 diagnose L5 screen minor-damage
+    """
+  stdout = """
+    Standing on 2026-10-02
+
+    Take-home privileges
+    Student  Minor   Major   May take home
+    ann      0 of 1  1 of 0  nothing (over allowance)
+    bo       0 of 1  1 of 0  nothing (over allowance)
+    cy       0 of 1  0 of 0  own laptop
+    di       1 of 1  0 of 0  own laptop
+    ed       1 of 1  0 of 0  own laptop
+    zed      0 of 1  0 of 0  own laptop
+
+    Students' damage records
+    Student  Found       Laptop  Symptom  Diagnosis     Last sound
+    ann      2026-09-10  L1      screen   major damage  2026-09-02
+    bo       2026-09-10  L2      screen   major damage  2026-09-02
+    di       2026-09-10  L4      screen   minor damage  2026-09-02
+    ed       2026-09-10  L5      screen   minor damage  2026-09-02
+
+    Laptops' fault records
+    Laptop  Found       Symptom  Diagnosis     Repaired  Put down to
+    L3      2026-09-02  screen   major damage  no        the device (no earlier check)
+    L4      2026-09-10  battery  defect        no        the device
+
+    """
+  expect_on_october_2(log, "--show privileges --show students --show devices", CommandResult {
+    stdout,
+  })
+}
