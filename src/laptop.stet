@@ -8,7 +8,7 @@ pub type Holder = student(Text) | place(Text)
 // A period with one holder, which lasts until the laptop next moves.
 pub data Custody { holder: Holder, since: Date }
 
-pub type Happening = moved | checked(symptoms: List<Text>) | repaired
+pub type Happening = moved | checked(symptoms: List<Text>) | repaired(symptom: Text)
 
 // A line of a laptop's history, with the custody that the laptop was in afterward.
 pub data Record { date: Date, what: Happening, custody: Custody }
@@ -71,6 +71,40 @@ pub type Laptop { pub readonly history: List<Record>, pub readonly problems: Lis
         and (was.diagnosis != :defect or @problems[at].diagnosis == :defect)
     }
   }
+
+  // Once another student has held it with a diagnosed problem unrepaired, that stays on record, and
+  // nothing raises what the problem costs the first.
+  claim every method {
+    every at, was in old @problems {
+      every student: Text {
+        if was.diagnosis is not none and (old self).reached_another(was, student) {
+          at < @problems.size
+            and @problems[at].diagnosis is not none
+            and @reached_another(@problems[at], student)
+            and @cost(@problems[at], student) <= (old self).cost(was, student)
+        }
+      }
+    }
+  }
+
+// Says whether a student other than `student` has held the laptop since the problem was found, and
+// before it was repaired.
+spec fn Laptop.reached_another(self, problem: Problem, student: Text) -> Bool {
+  any at in problem.found_at..@history.size {
+    @history[at].custody.holder is :student(other)
+      and other != student
+      and every earlier in problem.found_at..=at {
+        @history[earlier].what != :repaired(problem.symptom)
+      }
+  }
+}
+
+// Ranks what the student is charged for the problem: nothing, minor damage or major damage.
+spec fn Laptop.cost(self, problem: Problem, student: Text) -> Int {
+  if not (0 < problem.found_at < @history.size) { return 0 }
+  charge = @charge(problem) else return 0
+  if charge.student != student { 0 } else if charge.severity is :minor { 1 } else { 2 }
+}
 
 spec fn shows(record: Record, symptom: Str) -> Bool {
   record.what is :checked(symptoms) and symptoms.has(symptom)
@@ -157,14 +191,14 @@ pub fn Laptop.repair(edit self, date: Date, symptom: Str) -> Bool {
   claim if result { @is_after_repair(old self, date, symptom) }
 
   at = @problems.find_where(problem => problem.is_open(symptom)) else return false
-  @history.push(Record { date, what: :repaired, custody: @custody() })
+  @history.push(Record { date, what: :repaired(symptom), custody: @custody() })
   @problems[at].is_repaired = true
   true
 }
 
 // The repair is on record, and the problems change only in that none with the symptom is open.
 pub spec fn Laptop.is_after_repair(self, was: Laptop, date: Date, symptom: Str) -> Bool {
-  @history == was.history + [Record { date, what: :repaired, custody: was.custody() }]
+  @history == was.history + [Record { date, what: :repaired(symptom), custody: was.custody() }]
     and @problems.size == was.problems.size
     and every at, problem in was.problems {
       @problems[at]
@@ -320,7 +354,7 @@ pub fn Laptop.assignment(self, problem: Problem) -> Assignment {
     return :device(:first_check)
   }
 
-  :device(if before.what is :repaired { :unchecked_since_repair } else { :changed_hands })
+  :device(if before.what is :repaired(_) { :unchecked_since_repair } else { :changed_hands })
 }
 
 // Says whether the history bears an assignment out. It bears out just one for each problem.
@@ -340,7 +374,8 @@ pub spec fn Laptop.explains(self, problem: Problem, assignment: Assignment) -> B
     :device(:wear) => problem.diagnosis == :wear
     :device(:first_check) => may_be_damage and not was_checked
     :device(:changed_hands) => may_be_damage and was_checked and before.what is :moved
-    :device(:unchecked_since_repair) => may_be_damage and was_checked and before.what is :repaired
+    :device(:unchecked_since_repair) =>
+      may_be_damage and was_checked and before.what is :repaired(_)
   }
 }
 

@@ -76,6 +76,7 @@ fn faults_in(log: [Entry]) -> List<Fault> {
         expect fits.size == 1 or found?.number is not none
         index = faults.find(fits[(found?.number else 1) - 1]) else panic("it's one of them")
         expect faults[index].diagnosis != :defect or diagnosis == :defect
+        expect not is_unfair(log[..at], faults[index], diagnosis)
         faults[index].diagnosis = diagnosis
       }
       else => {}
@@ -95,6 +96,23 @@ fn sole_holder(log: [Entry], fault: Fault) -> Text? {
   }
 
   none
+}
+
+// The diagnosis is harsher, and would count against a student, though another has had the laptop
+// with the fault unrepaired.
+fn is_unfair(log: [Entry], fault: Fault, diagnosis: Diagnosis) -> Bool {
+  order: List<Diagnosis?> = [:wear, :damage(:minor), :damage(:major)]
+  present = order.find(fault.diagnosis) else return false
+  if not order[present + 1..].has(diagnosis) { return false }
+  first = sole_holder(log, fault) else return false
+  for at in fault.at..log.size {
+    if log[at].event == :repair(fault.tag, fault.symptom) { return false }
+    if holder_after(log[..at + 1], fault.tag) is some(:student(name)) and name != first {
+      return true
+    }
+  }
+
+  false
 }
 
 fn used(days_found: [Int], group: Group, today: Int) -> Int {
@@ -362,6 +380,25 @@ fn desk_event(edit rng: random.Rng, today: Int) -> Event {
   }
 }
 
+// One laptop goes from student to student, and its problems keep being diagnosed again.
+fn second_opinion_event(edit rng: random.Rng, today: Int) -> Event {
+  diagnoses: List<Diagnosis> = [:wear, :damage(:minor), :damage(:major)]
+  symptom = pick(edit rng, ["crack", "battery"])
+  match rng.below(20) {
+    0..=1 => :move("L1", "shelf")
+    2 => :hand_out("L1", pick(edit rng, names))
+    3 => :lend("L1", pick(edit rng, names), day(today + 9))
+    4 => :enroll(pick(edit rng, names), "upper")
+    5..=8 => :check("L1", [symptom])
+    9..=10 => :repair("L1", symptom)
+    11..=17 => {
+      found = Found { on: day(today - rng.below(3)), number: 1 }
+      :diagnose("L1", symptom, found, pick(edit rng, diagnoses))
+    }
+    else => random_event(edit rng, today)
+  }
+}
+
 // Damage counts for under 20 days or for good, which is as far ahead as the model looks.
 fn random_group(edit rng: random.Rng) -> Group {
   Group {
@@ -465,4 +502,10 @@ test "the standing agrees with the model when laptops keep changing hands" (seed
   var rng = random.new(seed)
   rules = random_policy(edit rng)
   compare_on_random_log(edit rng, rules, desk_event)
+}
+
+test "the standing agrees with the model when diagnoses keep changing" (seed: u64) {
+  var rng = random.new(seed)
+  rules = random_policy(edit rng)
+  compare_on_random_log(edit rng, rules, second_opinion_event)
 }
