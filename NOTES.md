@@ -1,7 +1,6 @@
 # Notes
 
 ## Open questions about the spec
-- **Who pays when unrepaired damage gets worse with the next student?** A check records symptoms and not how bad they are, so here it's still one problem, and diagnosing it as major charges the first student. The technician has to log the worse damage as another symptom. The alternatives are to record severity at checks, or to refuse a harsher diagnosis once another student has had the laptop, which would refuse honest late ones too.
 - **Does a check just before a handout, or just after a return, count as "during their sole custody"?** Not here. Both checks have to be logged while the student holds the laptop, which is the reading that can't wrong a student.
 - **Where does damage go if the laptop changed hands between the checks?** The spec offers a period of custody or the device. No one period can be shown, so it goes on the device's record, where it counts neither against a student nor toward retirement.
 - **Does a problem count before it's diagnosed?** Not here, since it may turn out to be a defect.
@@ -22,11 +21,13 @@
 5. A machine is listed for retirement when its repeat faults reach the technician's number, and never for a student's damage.
 6. No machine is offered to two students, and nobody is offered one that is in use, broken or due to retire.
 7. An entry that's refused changes nothing.
+8. Once another student has held a laptop with a diagnosed problem unrepaired, no later diagnosis raises what that problem costs the first student.
 
 ## Other rules
 - An open problem stays open until its repair is logged, even if a check leaves it out. Seeing it again isn't a new problem.
 - A repair interrupts sole custody. What the next check finds is the device's, since the repair may have failed or caused it.
 - What a laptop's first check finds is the device's. So is wear, which doesn't count toward retirement.
+- A harsher diagnosis is refused after another student has had the laptop even if the first has left, or the damage is too old to count today, since it would still go on their record.
 - Each symptom is its own problem, so one drop can use two allowances. Damage to a loaner counts like any other.
 - A report for an earlier day uses only what was logged by then, but the whole log has to be valid.
 - A damage record belongs to a name, and outlasts leaving, so names mustn't be reused. It's judged by the student's present group.

@@ -39,7 +39,9 @@ Each line begins with its date, as in `2026-09-02 handout L1 ann`, and lines go 
 
 **Log a check just after a laptop goes out, and just before it comes back.** Damage counts against a student only if they held the laptop at the check that found it, at the check before, and all the time between. The report's "Checks to do" lists the laptops that still need the first of those.
 
-**If unrepaired damage gets worse, log that as another symptom.** A diagnosis counts against whoever had the laptop when the problem was first found, however much later it's made.
+**If unrepaired damage gets worse, log that as another symptom.** A diagnosis counts against whoever had the laptop when the problem was first found. So once another student has held the laptop with that problem unrepaired, even on loan, a diagnosis is refused if it would count against a student and is harsher than the present one, in the order wear, minor damage, major damage. If the earlier diagnosis was a mistake, correct its line.
+
+**Diagnose a problem before the laptop goes to another student.** A first diagnosis is accepted however late it comes. Checks record no severity, so the log can't tell whether the damage got worse in the meantime, and all of it counts against the first student.
 
 ## The library
 The library is all of src/ but main.stet, and reads no file or clock. To use it in another project, run `stet add DIR/src laptops/school` there, where DIR is this folder. Then import `laptops/school` for `School`, and any other module as in `laptops/school/standing`.
@@ -67,6 +69,7 @@ These are proved of the library, for any policy and any events.
 - A problem uses a student's allowance only if it's diagnosed as damage, one check didn't show it and a later one did, and that student held the laptop from the one to the other. A problem that first appears between two checks in a student's hands, with no move or repair between them, is always charged once it's diagnosed as damage.
 - The "Last sound" date is that of the check just before the one that found the problem, in the same custody.
 - A problem that's recorded as a defect stays one, and uses nobody's allowance.
+- Once another student has held a laptop with a diagnosed problem unrepaired, nothing raises what the first is charged for it, in the order nothing, minor damage, major damage.
 - A student is suspended exactly when the charges that still count exceed one of their group's allowances.
 - Each problem is on a student's record or else on its laptop's, and the two have as many rows as there are problems. The damage on a student's record is just what they're charged for.
 - A machine in service is listed to retire exactly when its repeat faults reach the policy's number. Only defects are counted.

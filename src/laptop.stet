@@ -35,7 +35,7 @@ pub data Charge { student: Text, severity: Severity, found: Date }
 // `number` says which, counting from 1.
 pub data Found { on: Date, number: Int? = none }
 
-pub type DiagnosisOutcome = recorded | no_such_problem | ambiguous | defect_is_final
+pub type DiagnosisOutcome = recorded | no_such_problem | ambiguous | defect_is_final | passed_on
 
 pub type Laptop { pub readonly history: List<Record>, pub readonly problems: List<Problem> = [] }
   // A laptop always has a holder, which changes only when the laptop is moved.
@@ -249,8 +249,34 @@ pub fn Laptop.diagnose(
 
   at = meant else return :no_such_problem
   if @problems[at].diagnosis == :defect and diagnosis != :defect { return :defect_is_final }
+
+  // Checks record no severity, so the other student may be the one who made it worse.
+  if is_harsher(diagnosis, @problems[at].diagnosis)
+      and @charge(Problem { ..@problems[at], diagnosis }) is some(charge)
+      and @was_passed_on(@problems[at], charge.student) {
+    return :passed_on
+  }
+
   @problems[at].diagnosis = diagnosis
   :recorded
+}
+
+table is_harsher(diagnosis: Diagnosis, present: Diagnosis?) -> Bool {
+  :damage(_)      | some(:wear)           => true
+  :damage(:major) | some(:damage(:minor)) => true
+  _               | _                     => false
+}
+
+fn Laptop.was_passed_on(self, problem: Problem, student: Text) -> Bool {
+  claim result == @reached_another(problem, student)
+
+  for at in problem.found_at..@history.size {
+    record = @history[at]
+    if record.what is :repaired(symptom) and symptom == problem.symptom { return false }
+    if record.custody.holder is :student(other) and other != student { return true }
+  }
+
+  false
 }
 
 // Returns the position of the problem that was the `number`th with this symptom on this day.
@@ -310,8 +336,20 @@ pub proof fn any_problem_can_be_named(laptop: Laptop, at: Int) {
 
 pub spec fn Laptop.can_diagnose(self, symptom: Str, found: Found?, diagnosis: Diagnosis) -> Bool {
   any at, problem in @problems {
-    @is_meant(at, symptom, found) and (problem.diagnosis != :defect or diagnosis == :defect)
+    @is_meant(at, symptom, found)
+      and (problem.diagnosis != :defect or diagnosis == :defect)
+      and not @may_blame_wrongly(problem, diagnosis)
   }
+}
+
+// The diagnosis is harsher than the present one and would count against a student, though another
+// has held the laptop with the problem unrepaired.
+spec fn Laptop.may_blame_wrongly(self, problem: Problem, diagnosis: Diagnosis) -> Bool {
+  problem.diagnosis is not none
+    and @history.get(problem.found_at) is some(record)
+    and record.custody.holder is :student(student)
+    and @cost(Problem { ..problem, diagnosis }, student) > @cost(problem, student)
+    and @reached_another(problem, student)
 }
 
 // The problem that's meant has the diagnosis, and nothing else changes.

@@ -154,3 +154,27 @@ test "a date on which a symptom was found twice needs a number" {
   expect laptop.diagnose("crack", Found { on: day(3), number: 1 }, :wear) == :recorded
   expect laptop.diagnoses() == [:wear, :defect]
 }
+
+test "a milder or a late first diagnosis can't be raised once another student has had the laptop" {
+  var laptop = sound_with_ann()
+  laptop.check(day(3), ["crack", "hinge"])
+  expect laptop.repair(day(3), "hinge")  // This leaves the crack unrepaired.
+  for name in ["bo", "ann"] { laptop.move(day(3), :student(name)) }
+
+  found = Found { on: day(3) }
+  expect laptop.diagnose("crack", none, :damage(:major)) == :recorded
+  expect laptop.diagnose("crack", found, :damage(:major)) == :recorded
+  expect laptop.diagnose("crack", found, :damage(:minor)) == :recorded
+  expect laptop.diagnose("crack", found, :damage(:major)) == :passed_on
+  expect laptop.charges() == [Charge { student: "ann", severity: :minor, found: day(3) }]
+}
+
+test "damage that was repaired in time can be raised, though the next student has its symptom" {
+  var laptop = sound_with_ann()
+  laptop.check(day(3), ["crack"])
+  expect laptop.diagnose("crack", none, :wear) == :recorded
+  expect laptop.repair(day(3), "crack")
+  laptop.move(day(3), :student("bo"))
+  laptop.check(day(4), ["crack"])
+  expect laptop.diagnose("crack", Found { on: day(3) }, :damage(:major)) == :recorded
+}

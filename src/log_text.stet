@@ -128,5 +128,9 @@ fn explain(refusal: Refusal) -> Text {
       "{symptom} was newly found on {tag} more than once that day; for the first, add: number 1"
     }
     :defect_is_final(tag, symptom) => "{symptom} on {tag} was diagnosed as a defect, which is final"
+    :passed_on(tag, symptom) => {
+      "{symptom} on {tag} went unrepaired to another student, so its diagnosis can't be made "
+        + "harsher; log worse damage as another symptom, or else correct the earlier line"
+    }
   }
 }

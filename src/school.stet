@@ -39,6 +39,7 @@ pub type Refusal =
   | nothing_to_diagnose(tag: Text, symptom: Text, found: Found?)
   | ambiguous(tag: Text, symptom: Text)  // It was found more than once on the day given.
   | defect_is_final(tag: Text, symptom: Text)
+  | passed_on(tag: Text, symptom: Text)  // It's harsher, and another student has had the laptop.
 
 // A laptop in the school's inventory.
 pub data Asset {
@@ -351,6 +352,7 @@ fn School.diagnose(edit self, tag: Str, symptom: Str, found: Found?, diagnosis: 
     :no_such_problem => fail :nothing_to_diagnose(tag, symptom, found)
     :ambiguous => fail :ambiguous(tag, symptom)
     :defect_is_final => fail :defect_is_final(tag, symptom)
+    :passed_on => fail :passed_on(tag, symptom)
   }
 }
 
