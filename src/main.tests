@@ -205,3 +205,129 @@ test "other late diagnoses are accepted" with scenarios {
     stdout,
   })
 }
+
+test "a student with a dead machine is offered a loan, or keeps a working one" with scenarios {
+  log = """
+    2026-09-01 enroll ann year9
+    2026-09-01 enroll bo year9
+    2026-09-01 enroll cy year9
+    2026-09-01 add L1 regular shelf
+    2026-09-01 add L2 regular shelf
+    2026-09-01 add L3 regular shelf
+    2026-09-01 add X1 loaner shelf
+    2026-09-01 add X2 loaner shelf
+    2026-09-01 add X3 loaner shelf
+    2026-09-01 add X4 loaner shelf
+    2026-09-02 handout L1 ann
+    2026-09-02 handout L2 bo
+    2026-09-02 handout L3 cy
+    2026-10-01 check L1 battery
+    2026-10-01 check L2 battery
+    2026-10-01 diagnose L2 battery defect
+    2026-10-01 lend X1 bo due 2026-10-20
+    2026-10-01 swap L3 X2 bench due 2026-10-20
+    2026-10-02 check X2 battery
+    """
+  stdout = """
+    Standing on 2026-10-02
+
+    Loaners
+    Laptop  Student  Due         Due back now
+    X1      bo       2026-10-20  no
+    X2      cy       2026-10-20  yes, it needs work
+
+    Who gets what next
+    Student  Gets
+    ann      X3 on loan
+    cy       X4 on loan
+    bo       still needs their loaner
+
+    """
+  expect_on_october_2(log, "--show loaners --show next", CommandResult { stdout })
+}
+
+test "major damage calls for a loan, but not wear, minor damage or a repaired defect"
+    with scenarios {
+  log = """
+    2026-09-01 enroll ann year9
+    2026-09-01 enroll bo year9
+    2026-09-01 enroll cy year9
+    2026-09-01 add L1 regular shelf
+    2026-09-01 add L2 regular shelf
+    2026-09-01 add L3 regular shelf
+    2026-09-01 add L4 regular shelf
+    2026-09-02 handout L1 ann
+    2026-09-02 handout L2 bo
+    2026-09-02 handout L3 cy
+    2026-10-01 check L1 screen hinge
+    2026-10-01 diagnose L1 screen minor-damage
+    2026-10-01 diagnose L1 hinge wear
+    2026-10-01 check L2 battery
+    2026-10-01 diagnose L2 battery defect
+    2026-10-01 repair L2 battery
+    2026-10-01 check L3 screen
+    2026-10-01 diagnose L3 screen major-damage
+    """
+  stdout = """
+    Standing on 2026-10-02
+
+    Who gets what next
+    Student  Gets
+    cy       L4 on loan
+
+    """
+  expect_on_october_2(log, "--show next", CommandResult { stdout })
+}
+
+test "a loaner is due back because it needs work only if there's no other reason" with scenarios {
+  log = """
+    2026-09-01 enroll ann year9
+    2026-09-01 enroll bo year9
+    2026-09-01 enroll cy year9
+    2026-09-01 enroll di year9
+    2026-09-01 enroll ed year9
+    2026-09-01 add L1 regular shelf
+    2026-09-01 add L2 regular shelf
+    2026-09-01 add X1 loaner shelf
+    2026-09-01 add X2 loaner shelf
+    2026-09-01 add X3 loaner shelf
+    2026-09-01 add X4 loaner shelf
+    2026-09-01 add X5 loaner shelf
+    2026-09-02 handout L1 ann
+    2026-09-02 handout L2 bo
+    2026-09-02 check X4 battery
+    2026-09-02 diagnose X4 battery defect
+    2026-09-02 repair X4 battery
+    2026-09-20 lend X1 ann due 2026-10-20
+    2026-09-20 swap L2 X2 shelf due 2026-10-20
+    2026-09-20 lend X3 cy due 2026-10-01
+    2026-09-20 lend X4 di due 2026-10-20
+    2026-09-20 lend X5 ed due 2026-10-20
+    2026-10-02 check X1 battery
+    2026-10-02 check X2 battery
+    2026-10-02 check X3 battery
+    2026-10-02 check X4 battery
+    2026-10-02 check X5 battery
+    2026-10-02 diagnose X4 battery defect
+    """
+  stdout = """
+    Standing on 2026-10-02
+
+    Loaners
+    Laptop  Student  Due         Due back now
+    X3      cy       2026-10-01  yes, overdue
+    X1      ann      2026-10-20  yes, they have their own
+    X2      bo       2026-10-20  yes, a laptop is ready for them
+    X4      di       2026-10-20  yes, it's due to retire
+    X5      ed       2026-10-20  yes, it needs work
+
+    Who gets what next
+    Student  Gets
+    cy       waits, as nothing is free
+    di       waits, as nothing is free
+    ed       waits, as nothing is free
+    bo       L2, their own, back
+
+    """
+  expect_on_october_2(log, "--show loaners --show next", CommandResult { stdout })
+}
