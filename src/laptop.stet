@@ -458,7 +458,15 @@ pub spec fn Laptop.justifies(self, problem: Problem, charge: Charge) -> Bool {
 pub fn Laptop.was_just_checked(self) -> Bool { @history[@history.size - 1].what is :checked(_) }
 
 // Wear and minor damage often go unrepaired, and don't keep a laptop from being used.
+pub spec fn Laptop.works(self) -> Bool {
+  every problem in @problems {
+    problem.is_repaired or problem.diagnosis == :wear or problem.diagnosis == :damage(:minor)
+  }
+}
+
 pub fn Laptop.needs_work(self) -> Bool {
+  claim result == not @works()
+
   @problems.any(problem => {
     not problem.is_repaired and problem.diagnosis is none | some(:defect) | some(:damage(:major))
   })

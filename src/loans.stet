@@ -20,6 +20,11 @@ internal fn list(school: School, turns: [Turn], today: Date) -> List<Loan> {
 
   claim every loan in result { is_right(loan, school, turns, today) }
 
+  // Nobody is left with a broken loaner.
+  claim every loan in result {
+    loan.recall is not none or (school.assets.get(loan.tag) is some(asset) and asset.laptop.works())
+  }
+
   offer_to = Map.of(turns, turn => (turn.student, turn.offer))
   var loans = List<Loan>()
   for tag, asset in school.assets {

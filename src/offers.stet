@@ -34,6 +34,15 @@ pub fn list(school: School) -> List<Turn> {
     every later in at + 1..result.size { goes_before(school, turn.student, result[later].student) }
   }
 
+  // A student with nothing sound in hand has a turn, and isn't told to keep a broken loaner.
+  claim every name, _ in school.students {
+    has_sound_machine(school, name) or result.any(turn => turn.student == name)
+  }
+
+  claim every turn in result {
+    if turn.offer is :keep_loan { has_sound_machine(school, turn.student) }
+  }
+
   // A student's own laptop goes back to them once it's ready, and is offered to nobody else.
   claim every turn in result { suits(school, turn.student, turn.offer) }
   claim every turn in result { gets_own_if_ready(school, turn) }
@@ -112,11 +121,17 @@ spec fn most_offers(school: School, tag: Text) -> Int {
 spec fn is_offerable(school: School, asset: Asset) -> Bool {
   asset.laptop.holder() is :place(place)
     and school.policy.places.get(place) == :stock
-    and not asset.is_retired
-    and asset.laptop.repeat_faults() < school.policy.retire_after
-    and every problem in asset.laptop.problems {
-      problem.is_repaired or problem.diagnosis == :wear or problem.diagnosis == :damage(:minor)
-    }
+    and is_sound(school, asset)
+}
+
+spec fn is_sound(school: School, asset: Asset) -> Bool {
+  is_in_service(school, asset) and asset.laptop.works()
+}
+
+spec fn has_sound_machine(school: School, name: Text) -> Bool {
+  any _, asset in school.assets {
+    asset.laptop.holder() == :student(name) and is_sound(school, asset)
+  }
 }
 
 spec fn is_in_service(school: School, asset: Asset) -> Bool {
