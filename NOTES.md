@@ -6,7 +6,6 @@
 - **Does a problem count before it's diagnosed?** Not here, since it may turn out to be a defect.
 - **Can a defect be diagnosed again as damage?** Not here, since the spec says "never". A mistaken line has to be corrected in the log.
 - **What is a repeat fault?** Here, a defect with the same symptom as another defect of that laptop, not counting the first. Three dead batteries are two repeats.
-- **Does a student who holds a broken machine need another?** Not here, until it's handed in or due to retire, since a loose hinge and a dead battery are both defects. So a dead loaner isn't replaced, and a loaner is recalled from a student who holds their own dead laptop. The alternative is to leave out any machine that needs work.
 - **Should a student's own laptop be recalled from a borrower?** Here it isn't, even if its student has nothing and has to wait.
 - **Which laptop is kept for a student who was handed two?** Here, the later one. If that's returned and the first then goes for repair, the first becomes a spare. The alternative is the one that they gave up last.
 - **When does the wait start if a laptop in hand becomes due to retire?** Here it isn't restarted, so that student can go ahead of one who has nothing, and drops behind on handing it in.
@@ -22,6 +21,7 @@
 6. No machine is offered to two students, and nobody is offered one that is in use, broken or due to retire.
 7. An entry that's refused changes nothing.
 8. Once another student has held a laptop with a diagnosed problem unrepaired, no later diagnosis raises what that problem costs the first student.
+9. A student with no sound machine in hand always has a turn, and is never told that they still need a broken loaner.
 
 ## Other rules
 - An open problem stays open until its repair is logged, even if a check leaves it out. Seeing it again isn't a new problem.
@@ -32,9 +32,9 @@
 - A report for an earlier day uses only what was logged by then, but the whole log has to be valid.
 - A damage record belongs to a name, and outlasts leaving, so names mustn't be reused. It's judged by the student's present group.
 - A student may hold several laptops. A laptop has to be moved to a place before it goes to another student.
-- A student needs a machine unless they hold one that was handed out and isn't due to retire. Those with no loaner, or only one that's due to retire, are served first, then whoever has waited longest since enrolling or giving up their own, and then by name. Returning a loaner or changing group doesn't restart that wait.
-- A student's own laptop is the last one handed out to them since they joined. It's kept for them while they need one, even if it's lent in the meantime, unless it's retired, due to retire or handed out to someone else. Until it's ready, they're offered only a loan.
+- A student needs a machine unless they hold one that was handed out and is sound. Those with no sound loaner are served first, then whoever has waited longest since enrolling or giving up their own, and then by name. Returning a loaner or changing group doesn't restart that wait.
+- A student's own laptop is the last one handed out to them since they joined. It's kept for them while they need one, even if they hold it while it needs work or it's lent in the meantime, unless it's retired, due to retire or handed out to someone else. Until it's ready, they're offered only a loan.
 - A student with no laptop to wait for gets a spare, or else a loan. Spares are lent once the loaners run out. The machine with the fewest defects goes first, and then by tag.
 - A suspension doesn't change what a student is offered, only whether it may go home.
 - Offers are advice. The log accepts a handout of any free regular laptop that hasn't been retired.
-- A loaner is due back from its due date, or sooner if the student has their own laptop, one is ready for them, or the loaner is due to retire.
+- A loaner is due back from its due date, or sooner if the student has a sound laptop of their own, one is ready for them, the loaner is due to retire, or it needs work. The reason given is the first of those that applies.

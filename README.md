@@ -77,12 +77,13 @@ These are proved of the library, for any policy and any events.
 
 **Offers and loans**
 
-Here a laptop or loaner in a student's hands counts even if it's broken, unless it's due to retire. The laptop that's kept for a student is only the last one handed out to them.
-- Each student who needs a laptop has one turn, and nobody else has any. Those without a loaner come first, then whoever has waited longest, and then by name.
+A machine needs work if it has an unrepaired problem that's undiagnosed, a defect or major damage. It's sound if it neither needs work nor is due to retire. A student needs a laptop unless they hold a sound one that was handed out. The laptop that's kept for a student is only the last one handed out to them.
+- Each student who needs a laptop has one turn, and nobody else has any. Those without a sound loaner come first, then whoever has waited longest, and then by name.
+- A student with no sound machine in hand always has a turn, and is never told that they still need their loaner.
 - No machine is offered twice. One that's offered is in stock, isn't retired or due to be, and has nothing unrepaired but wear or minor damage.
 - While a student needs their own laptop, it's offered to nobody else, and is offered to them once it's ready. Until then they're offered only a loan.
 - If anyone has to wait, every machine that's ready has been offered. If a student with no laptop to wait for is left with a loan, every regular laptop that's ready has been offered.
-- Each loan is listed once. It's due back exactly when its date has come, the student has their own laptop or is offered one, or the loaner is due to retire, and the reason given is true.
+- Each loan is listed once. It's due back exactly when its date has come, the student has a sound laptop of their own or is offered one, or the loaner is due to retire or needs work, and the reason given is true.
 
 **Where the proofs stop.** They run from `School.apply` to the `Standing`, and on to the rows of the two record tables. They cover the calls that return, and don't rule out a panic. Of the text log, they say only that a replay applies nothing after its day.
 

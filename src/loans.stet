@@ -5,7 +5,7 @@ import time { Date }
 import ./offers { Turn }
 import ./school { School }
 
-pub type Recall = overdue | due_today | has_own | replacement_ready | retiring
+pub type Recall = overdue | due_today | has_own | replacement_ready | retiring | needs_work
 
 // A loan is due back if it has a recall.
 pub data Loan { tag: Text, student: Text, due: Date, recall: Recall? }
@@ -38,6 +38,7 @@ internal fn list(school: School, turns: [Turn], today: Date) -> List<Loan> {
       none => :has_own
       some(:own(_) | :spare(_)) => :replacement_ready
       _ if school.policy.retires(asset.laptop) => :retiring
+      _ if asset.laptop.needs_work() => :needs_work
       _ => none
     }
 
@@ -55,12 +56,14 @@ spec fn is_right(loan: Loan, school: School, turns: [Turn], today: Date) -> Bool
   is_needed =
     turns.any(turn => turn.student == loan.student and turn.offer is :loan(_) | :keep_loan | :wait)
   is_retiring = asset.laptop.repeat_faults() >= school.policy.retire_after
+  works = asset.laptop.works()
   asset.due == loan.due and asset.laptop.holder() == :student(loan.student) and match loan.recall {
     some(:overdue) => today > loan.due
     some(:due_today) => today == loan.due
     some(:has_own) => today < loan.due and not has_turn
     some(:replacement_ready) => today < loan.due and is_replaced
     some(:retiring) => today < loan.due and is_needed and is_retiring
-    none => today < loan.due and is_needed and not is_retiring
+    some(:needs_work) => today < loan.due and is_needed and not is_retiring and not works
+    none => today < loan.due and is_needed and not is_retiring and works
   }
 }

@@ -43,3 +43,9 @@ test "a loaner is due back once a spare can replace a laptop that's retired" {
   school.apply(day(3), :add("L3", :regular, "shelf"))
   expect recalls(school, 3) == [:replacement_ready]
 }
+
+test "of a student's two loans, only the one that needs work is due back" {
+  var school = swapped()
+  log(edit school, 3, [:check("X1", ["battery"]), :lend("L2", "ann", day(10))])
+  expect recalls(school, 3) == [:needs_work, none]
+}

@@ -225,7 +225,7 @@ fn is_in_service(machine: Machine) -> Bool { machine.condition is :usable | :nee
 
 fn need_of(log: [Entry], machines: [Machine], name: Str) -> Need? {
   if group_after(log, name) is none { return none }
-  held = machines.filter(it => it.holder == :student(name) and is_in_service(it))
+  held = machines.filter(it => it.holder == :student(name) and it.condition is :usable)
   if held.any(it => due_after(log, it.tag) is none) { return none }
 
   var since: Int? = none, own: Text? = none
@@ -295,6 +295,7 @@ fn loan_of(log: [Entry], machine: Machine, turns: [Turn], today: Date) -> Loan? 
     (:has_own, offer is none),
     (:replacement_ready, offer is some(:own(_) | :spare(_))),
     (:retiring, machine.condition is :to_retire),
+    (:needs_work, machine.condition is :needs_work),
   ]
   Loan { tag: machine.tag, student, due, recall: reasons.first_where(it => it.1).map(it => it.0) }
 }
@@ -313,7 +314,7 @@ fn try_offers(answer: Standing, take school: School) {
   for name, _ in school.students {
     has_own = answer.machines.any(machine => {
       machine.holder == :student(name)
-        and machine.condition is not :to_retire
+        and machine.condition is :usable
         and not answer.loans.any(loan => loan.tag == machine.tag)
     })
 

@@ -7,12 +7,12 @@ pub type Offer =
   | own(tag: Text)    // Their own laptop is ready to go back to them.
   | spare(tag: Text)  // They have none to wait for, so this becomes their own.
   | loan(tag: Text)
-  | keep_loan  // They already have a loaner.
+  | keep_loan  // They already have a sound loaner.
   | wait
 
 pub data Turn { student: Text, offer: Offer }
 
-// What a student has in hand, leaving out any machine that's due to retire.
+// What a student has in hand, leaving out any machine that needs work or is due to retire.
 type InHand = nothing | loan | own
 
 // The laptops that are ready to go out. The best of each list is last.
@@ -139,7 +139,7 @@ spec fn is_in_service(school: School, asset: Asset) -> Bool {
 }
 
 spec fn is_used_by(school: School, asset: Asset, name: Text) -> Bool {
-  asset.laptop.holder() == :student(name) and is_in_service(school, asset)
+  asset.laptop.holder() == :student(name) and is_sound(school, asset)
 }
 
 spec fn needs_laptop(school: School, name: Text) -> Bool {
@@ -209,13 +209,18 @@ fn has_future(school: School, asset: Asset) -> Bool {
   not asset.is_retired and not school.policy.retires(asset.laptop)
 }
 
+fn is_usable(school: School, asset: Asset) -> Bool {
+  claim result == is_sound(school, asset)
+
+  has_future(school, asset) and not asset.laptop.needs_work()
+}
+
 fn is_ready(school: School, asset: Asset) -> Bool {
   claim result == is_offerable(school, asset)
 
   asset.laptop.holder() is :place(place)
     and school.policy.places[place] is :stock
-    and has_future(school, asset)
-    and not asset.laptop.needs_work()
+    and is_usable(school, asset)
 }
 
 fn in_hand_by_student(school: School) -> Map<Text, InHand> {
@@ -234,7 +239,7 @@ fn in_hand_by_student(school: School) -> Map<Text, InHand> {
     }
 
     if asset.laptop.holder() is :student(student)
-        and has_future(school, asset)
+        and is_usable(school, asset)
         and in_hand[student] is not :own {
       in_hand[student] = if asset.due is none { :own } else { :loan }
     }
@@ -278,7 +283,7 @@ fn queue(school: School, in_hand: Map<Text, InHand>) -> List<Text> {
   students
 }
 
-// Returns the laptop that's still the student's own, though it may be away for repair.
+// Returns the laptop that's still the student's own, though it may need work or be away.
 fn awaited(school: School, student: Str) -> Text? {
   claim if needs_laptop(school, student) {
     every tag: Text { (result == tag) == is_kept_for(school, tag, student) }

@@ -87,3 +87,13 @@ test "a student's own laptop isn't offered to one who's served before them" {
   log(edit school, 2, [:hand_out("L1", "ann"), :move("L1", "shelf")])
   expect offers(school) == [("bo", :wait), ("ann", :own("L1"))]
 }
+
+test "a broken laptop in hand stays its student's own, until it's due to retire" {
+  var school = sample_school()
+  log(edit school, 2, [:leave("bo"), :hand_out("L1", "ann")] + incident("L1", "battery", :defect))
+  school.apply(day(3), :check("L1", ["battery"]))
+  expect offers(school) == [("ann", :loan("X1"))]
+
+  school.apply(day(3), :diagnose("L1", "battery", none, :defect))
+  expect offers(school) == [("ann", :spare("L2"))]
+}

@@ -111,6 +111,7 @@ fn recall(loan: Loan) -> Text {
     some(:has_own) => "yes, they have their own"
     some(:replacement_ready) => "yes, a laptop is ready for them"
     some(:retiring) => "yes, it's due to retire"
+    some(:needs_work) => "yes, it needs work"
   }
 }
 
