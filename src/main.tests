@@ -331,3 +331,34 @@ test "a loaner is due back because it needs work only if there's no other reason
     """
   expect_on_october_2(log, "--show loaners --show next", CommandResult { stdout })
 }
+
+test "a student with nothing gets the spare before one whose laptop is due to retire"
+    with scenarios {
+  log = """
+    2026-09-01 enroll ann year9
+    2026-09-01 enroll cy year9
+    2026-09-01 add L1 regular shelf
+    2026-09-01 add L2 regular shelf
+    2026-09-01 add X1 loaner shelf
+    2026-09-02 handout L1 cy
+    2026-09-02 lend X1 ann due 2026-10-20
+    2026-09-10 check L1 hinge
+    2026-09-10 diagnose L1 hinge defect
+    2026-09-10 repair L1 hinge
+    2026-09-20 enroll bo year9
+    2026-10-01 check L1 hinge
+    2026-10-01 diagnose L1 hinge defect
+    2026-10-01 repair L1 hinge
+    """
+  stdout = """
+    Standing on 2026-10-02
+
+    Who gets what next
+    Student  Gets
+    bo       L2 as their own
+    cy       waits, as nothing is free
+    ann      still needs their loaner
+
+    """
+  expect_on_october_2(log, "--show next", CommandResult { stdout })
+}
