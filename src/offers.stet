@@ -43,6 +43,13 @@ pub fn list(school: School) -> List<Turn> {
     if turn.offer is :keep_loan { has_sound_machine(school, turn.student) }
   }
 
+  // Nobody who holds a machine, in whatever state, is served before one who holds none.
+  claim every at, turn in result {
+    every later in at + 1..result.size {
+      if has_machine(school, turn.student) { has_machine(school, result[later].student) }
+    }
+  }
+
   // A student's own laptop goes back to them once it's ready, and is offered to nobody else.
   claim every turn in result { suits(school, turn.student, turn.offer) }
   claim every turn in result { gets_own_if_ready(school, turn) }
@@ -126,6 +133,10 @@ spec fn is_offerable(school: School, asset: Asset) -> Bool {
 
 spec fn is_sound(school: School, asset: Asset) -> Bool {
   is_in_service(school, asset) and asset.laptop.works()
+}
+
+spec fn has_machine(school: School, name: Text) -> Bool {
+  any _, asset in school.assets { asset.laptop.holder() == :student(name) }
 }
 
 spec fn has_sound_machine(school: School, name: Text) -> Bool {
