@@ -8,7 +8,6 @@
 - **What is a repeat fault?** Here, a defect with the same symptom as another defect of that laptop, not counting the first. Three dead batteries are two repeats.
 - **Should a student's own laptop be recalled from a borrower?** Here it isn't, even if its student has nothing and has to wait.
 - **Which laptop is kept for a student who was handed two?** Here, the later one. If that's returned and the first then goes for repair, the first becomes a spare. The alternative is the one that they gave up last.
-- **When does the wait start if a laptop in hand becomes due to retire?** Here it isn't restarted, so that student can go ahead of one who has nothing, and drops behind on handing it in.
 - **Does losing a laptop use an allowance?** Not here, since no check can find that.
 - **Can a new student have a leaver's name?** Here they're taken for the same student, and get that record with no warning. The alternative is to make a return an entry of its own.
 
@@ -22,6 +21,7 @@
 7. An entry that's refused changes nothing.
 8. Once another student has held a laptop with a diagnosed problem unrepaired, no later diagnosis raises what that problem costs the first student.
 9. A student with no sound machine in hand always has a turn, and is never told that they still need a broken loaner.
+10. A student who holds no machine is served before any who holds one.
 
 ## Other rules
 - An open problem stays open until its repair is logged, even if a check leaves it out. Seeing it again isn't a new problem.
@@ -32,7 +32,7 @@
 - A report for an earlier day uses only what was logged by then, but the whole log has to be valid.
 - A damage record belongs to a name, and outlasts leaving, so names mustn't be reused. It's judged by the student's present group.
 - A student may hold several laptops. A laptop has to be moved to a place before it goes to another student.
-- A student needs a machine unless they hold one that was handed out and is sound. Those with no sound loaner are served first, then whoever has waited longest since enrolling or giving up their own, and then by name. Returning a loaner or changing group doesn't restart that wait.
+- A student's wait isn't restarted when they return a loaner or change group, or when a machine in their hands comes to need work or be due to retire.
 - A student's own laptop is the last one handed out to them since they joined. It's kept for them while they need one, even if they hold it while it needs work or it's lent in the meantime, unless it's retired, due to retire or handed out to someone else. Until it's ready, they're offered only a loan.
 - A student with no laptop to wait for gets a spare, or else a loan. Spares are lent once the loaners run out. The machine with the fewest defects goes first, and then by tag.
 - A suspension doesn't change what a student is offered, only whether it may go home.

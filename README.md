@@ -78,7 +78,8 @@ These are proved of the library, for any policy and any events.
 **Offers and loans**
 
 A machine needs work if it has an unrepaired problem that's undiagnosed, a defect or major damage. It's sound if it neither needs work nor is due to retire. A student needs a laptop unless they hold a sound one that was handed out. The laptop that's kept for a student is only the last one handed out to them.
-- Each student who needs a laptop has one turn, and nobody else has any. Those without a sound loaner come first, then whoever has waited longest, and then by name.
+- Each student who needs a laptop has one turn, and nobody else has any. They're served in three bands: those who hold no machine, then those whose machines all need work or are due to retire, and then those with a sound loaner. Within a band, the order is by longest wait and then by name.
+- Once a student has had to wait, those who are served later are offered no machine but their own.
 - A student with no sound machine in hand always has a turn, and is never told that they still need their loaner.
 - No machine is offered twice. One that's offered is in stock, isn't retired or due to be, and has nothing unrepaired but wear or minor damage.
 - While a student needs their own laptop, it's offered to nobody else, and is offered to them once it's ready. Until then they're offered only a loan.

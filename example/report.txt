@@ -18,8 +18,8 @@ L2      1              at bench
 
 Who gets what next
 Student  Gets
-cy       L4 on loan
-di       waits, as nothing is free
+di       L4 as their own
+cy       waits, as nothing is free
 bo       still needs their loaner
 ann      L1, their own, back
 

@@ -219,7 +219,7 @@ fn machine_after(log: [Entry], rules: Policy, tag: Str) -> Machine {
 }
 
 // A student who needs a laptop.
-data Need { name: Text, has_loaner: Bool, since: Int, own: Text? }
+data Need { name: Text, has_machine: Bool, has_loaner: Bool, since: Int, own: Text? }
 
 fn is_in_service(machine: Machine) -> Bool { machine.condition is :usable | :needs_work }
 
@@ -247,7 +247,14 @@ fn need_of(log: [Entry], machines: [Machine], name: Str) -> Need? {
   }
 
   if not machines.any(it => own == it.tag and is_in_service(it)) { own = none }
-  Need { name, has_loaner: held.size > 0, since: since else panic("they're enrolled"), own }
+  has_machine = machines.any(it => it.holder == :student(name))
+  Need {
+    name,
+    has_machine,
+    has_loaner: held.size > 0,
+    since: since else panic("they're enrolled"),
+    own,
+  }
 }
 
 fn is_loaner(tag: Str) -> Bool { tag.starts_with("X") }
@@ -256,7 +263,7 @@ fn is_loaner(tag: Str) -> Bool { tag.starts_with("X") }
 fn turns_after(log: [Entry], rules: Policy, machines: [Machine]) -> List<Turn> {
   needs = names
     .filter_map(name => need_of(log, machines, name))
-    .sorted_by(need => (need.has_loaner, need.since, need.name[..]))
+    .sorted_by(need => (need.has_machine, need.has_loaner, need.since, need.name[..]))
 
   var left = machines
     .filter(

@@ -12,8 +12,9 @@ pub type Offer =
 
 pub data Turn { student: Text, offer: Offer }
 
-// What a student has in hand, leaving out any machine that needs work or is due to retire.
-type InHand = nothing | loan | own
+// The best that a student has in hand, from worst to best. A machine is unsound if it needs work or
+// is due to retire, and then it doesn't count as a loan or as their own.
+type InHand = nothing | unsound | loan | own
 
 // The laptops that are ready to go out. The best of each list is last.
 type Stock { kept_for: Map<Text, Text>, spares: List<Text>, loaners: List<Text> }
@@ -58,6 +59,13 @@ pub fn list(school: School) -> List<Turn> {
   claim if result.any(turn => turn.offer is :wait) {
     every tag: Text {
       result.count(turn => gives(turn.offer, tag)) == most_offers(school, tag)
+    }
+  }
+
+  // Once a student has had to wait, those who are served later get no machine but their own.
+  claim every at, turn in result {
+    every later in at + 1..result.size {
+      if turn.offer is :wait { result[later].offer is not :spare(_) | :loan(_) }
     }
   }
 
@@ -107,6 +115,8 @@ pub fn list(school: School) -> List<Turn> {
 
     turns.push(Turn { student, offer })
   }
+
+  proof order_carries_over(school, waiting, turns)
 
   // Everyone that a laptop was kept for has had their turn, so none is still being kept.
   prove every name, tag in stock.kept_for { false } by { prove is_ready_for(school, tag, name) }
@@ -206,12 +216,38 @@ spec fn suits(school: School, name: Text, offer: Offer) -> Bool {
   }
 }
 
+spec fn band(school: School, name: Text) -> Int {
+  opaque
+  if not has_machine(school, name) {
+    1
+  } else if not has_sound_machine(school, name) {
+    2
+  } else {
+    3
+  }
+}
+
 spec fn goes_before(school: School, first: Text, second: Text) -> Bool {
   opaque
-  if has_loaner(school, first) != has_loaner(school, second) { return has_loaner(school, second) }
+  if band(school, first) != band(school, second) {
+    return band(school, first) < band(school, second)
+  }
+
   first_since = school.students.get(first)?.waiting_since else return false
   second_since = school.students.get(second)?.waiting_since else return false
   first_since < second_since or (first_since == second_since and first < second)
+}
+
+// Proving this apart from `list` keeps the proof quick.
+proof fn order_carries_over(school: School, waiting: [Text], turns: [Turn]) {
+  require turns.size == waiting.size and every at, turn in turns { turn.student == waiting[at] }
+  require every at, name in waiting {
+    every later in at + 1..waiting.size { goes_before(school, name, waiting[later]) }
+  }
+
+  claim every at, turn in turns {
+    every later in at + 1..turns.size { goes_before(school, turn.student, turns[later].student) }
+  }
 }
 
 fn has_future(school: School, asset: Asset) -> Bool {
@@ -244,16 +280,22 @@ fn in_hand_by_student(school: School) -> Map<Text, InHand> {
         and (held is :own) == (any tag, each in school.assets {
           not _rest.has(tag) and is_used_by(school, each, name) and each.due is none
         })
-        and (held is :nothing) == not any tag, each in school.assets {
+        and (held is :loan | :own) == (any tag, each in school.assets {
           not _rest.has(tag) and is_used_by(school, each, name)
+        })
+        and (held is :nothing) == not any tag, each in school.assets {
+          not _rest.has(tag) and each.laptop.holder() == :student(name)
         }
     }
 
-    if asset.laptop.holder() is :student(student)
-        and is_usable(school, asset)
-        and in_hand[student] is not :own {
-      in_hand[student] = if asset.due is none { :own } else { :loan }
+    :student(student) = asset.laptop.holder() else continue
+    this: InHand = match asset.due {
+      _ if not is_usable(school, asset) => :unsound
+      some(_) => :loan
+      none => :own
     }
+
+    if Int(this) > Int(in_hand[student]) { in_hand[student] = this }
   }
 
   in_hand
@@ -264,12 +306,13 @@ spec fn describes(in_hand: Map<Text, InHand>, school: School) -> Bool {
     in_hand.get(name) is some(held) and match held {
       :own => not needs_laptop(school, name)
       :loan => needs_laptop(school, name) and has_loaner(school, name)
-      :nothing => needs_laptop(school, name) and not has_loaner(school, name)
+      :unsound => has_machine(school, name) and not has_sound_machine(school, name)
+      :nothing => not has_machine(school, name)
     }
   }
 }
 
-// Those with no loaner come first, and then whoever has waited longest.
+// Those with the least in hand come first, and then whoever has waited longest.
 fn queue(school: School, in_hand: Map<Text, InHand>) -> List<Text> {
   proved require describes(in_hand, school)
 
@@ -280,7 +323,7 @@ fn queue(school: School, in_hand: Map<Text, InHand>) -> List<Text> {
 
   var students = school.students.keys().filter(student => in_hand[student] is not :own)
   students.sort_by(student => {
-    (in_hand[student] is :loan, school.students[student].waiting_since, student[..])
+    (Int(in_hand[student]), school.students[student].waiting_since, student[..])
   })
 
   // No two students tie, since their names differ.
@@ -290,7 +333,7 @@ fn queue(school: School, in_hand: Map<Text, InHand>) -> List<Text> {
   }
 
   // The sort's first key is the rule's.
-  prove every name in students { (in_hand[name] is :loan) == has_loaner(school, name) }
+  prove every name in students { Int(in_hand[name]) + 1 == band(school, name) }
   students
 }
 

@@ -37,7 +37,7 @@ test "a machine that's due to retire is replaced, and not offered again" {
   expect offers(school) == [("bo", :spare("L2"))]
 
   log(edit school, 3, incident("L1", "battery", :defect))
-  expect offers(school) == [("ann", :spare("L2")), ("bo", :loan("X1"))]
+  expect offers(school) == [("bo", :spare("L2")), ("ann", :loan("X1"))]
 
   school.apply(day(4), :move("L1", "shelf"))
   expect offers(school) == [("bo", :spare("L2")), ("ann", :loan("X1"))]
@@ -96,4 +96,16 @@ test "a broken laptop in hand stays its student's own, until it's due to retire"
 
   school.apply(day(3), :diagnose("L1", "battery", none, :defect))
   expect offers(school) == [("ann", :spare("L2"))]
+}
+
+test "those with only unsound machines go between those with none and those with a sound loaner" {
+  var school = sample_school()
+  (broken, sound) = each(("X1", "L2"), ("L2", "X1"))
+  log(edit school, 1, [:lend(broken, "ann", day(9)), :lend(sound, "ann", day(9))])
+  log(edit school, 2, [:enroll("al", "upper"), :add("L3", :regular, "shelf")])
+  log(edit school, 2, [:hand_out("L1", "bo"), :hand_out("L3", "al"), :check("L3", ["crack"])])
+  log(edit school, 3, [:check(broken, ["crack"]), :check("L1", ["crack"]), :enroll("cy", "upper")])
+
+  // Al's laptop broke before Bo's, but that doesn't start a wait.
+  expect list(school).map(turn => turn.student) == ["cy", "bo", "al", "ann"]
 }

@@ -67,9 +67,9 @@ test "each loan says why it's due back, and each student what they get" {
   expect text_of(school, :next) == """
     Who gets what next
     Student  Gets
-    cy       X4 on loan
-    di       waits, as nothing is free
+    di       X4 on loan
     ed       waits, as nothing is free
+    cy       waits, as nothing is free
     bo       still needs their loaner
 
     """
