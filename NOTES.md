@@ -1,16 +1,5 @@
 # Notes
 
-## Open questions about the spec
-- **Does a check just before a handout, or just after a return, count as "during their sole custody"?** Not here. Both checks have to be logged while the student holds the laptop, which is the reading that can't wrong a student.
-- **Where does damage go if the laptop changed hands between the checks?** The spec offers a period of custody or the device. No one period can be shown, so it goes on the device's record, where it counts neither against a student nor toward retirement.
-- **Does a problem count before it's diagnosed?** Not here, since it may turn out to be a defect.
-- **Can a defect be diagnosed again as damage?** Not here, since the spec says "never". A mistaken line has to be corrected in the log.
-- **What is a repeat fault?** Here, a defect with the same symptom as another defect of that laptop, not counting the first. Three dead batteries are two repeats.
-- **Should a student's own laptop be recalled from a borrower?** Here it isn't, even if its student has nothing and has to wait.
-- **Which laptop is kept for a student who was handed two?** Here, the later one. If that's returned and the first then goes for repair, the first becomes a spare. The alternative is the one that they gave up last.
-- **Does losing a laptop use an allowance?** Not here, since no check can find that.
-- **Can a new student have a leaver's name?** Here they're taken for the same student, and get that record with no warning. The alternative is to make a return an entry of its own.
-
 ## Rules that must always hold
 1. Damage counts against a student only if it arose between two condition checks during their sole custody.
 2. A fault diagnosed as a defect never uses a student's allowance.
@@ -24,16 +13,24 @@
 10. A student who holds no machine is served before any who holds one.
 
 ## Other rules
+- Both checks must be logged while the student holds the laptop, so one just before a handout or just after a return doesn't count. Damage across a change of hands is the device's, and doesn't count toward retirement.
+- Checks record no severity.
+- An undiagnosed problem uses no allowance.
+- A defect is final. A mistaken line has to be corrected in the log.
+- A repeat fault is a defect with the same symptom as an earlier defect of that laptop. Three dead batteries are two repeats.
+- Moving a laptop to a place named `lost` uses no allowance.
 - An open problem stays open until its repair is logged, even if a check leaves it out. Seeing it again isn't a new problem.
 - A repair interrupts sole custody. What the next check finds is the device's, since the repair may have failed or caused it.
 - What a laptop's first check finds is the device's. So is wear, which doesn't count toward retirement.
 - A harsher diagnosis is refused after another student has had the laptop even if the first has left, or the damage is too old to count today, since it would still go on their record.
+- A milder diagnosis is accepted whoever has had the laptop. The two allowances are separate, so changing major damage to minor suspends a student who has no minor allowance left.
 - Each symptom is its own problem, so one drop can use two allowances. Damage to a loaner counts like any other.
 - A report for an earlier day uses only what was logged by then, but the whole log has to be valid.
-- A damage record belongs to a name, and outlasts leaving, so names mustn't be reused. It's judged by the student's present group.
+- A name is one student for good. A damage record outlasts leaving, and is judged by the student's present group.
 - A student may hold several laptops. A laptop has to be moved to a place before it goes to another student.
 - A student's wait isn't restarted when they return a loaner or change group, or when a machine in their hands comes to need work or be due to retire.
-- A student's own laptop is the last one handed out to them since they joined. It's kept for them while they need one, even if they hold it while it needs work or it's lent in the meantime, unless it's retired, due to retire or handed out to someone else. Until it's ready, they're offered only a loan.
+- A student's own laptop is the last one handed out to them since they joined, so only the later of two handouts is kept. It's kept for them while they need one, even if they hold it while it needs work or it's lent in the meantime, unless it's retired, due to retire or handed out to someone else. Until it's ready, they're offered only a loan.
+- A laptop that's lent out isn't recalled for its owner's sake.
 - A student with no laptop to wait for gets a spare, or else a loan. Spares are lent once the loaners run out. The machine with the fewest defects goes first, and then by tag.
 - A suspension doesn't change what a student is offered, only whether it may go home.
 - Offers are advice. The log accepts a handout of any free regular laptop that hasn't been retired.

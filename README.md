@@ -37,6 +37,8 @@ Each line begins with its date, as in `2026-09-02 handout L1 ann`, and lines go 
 | `repair LAPTOP SYMPTOM` | Closes a problem. |
 | `retire LAPTOP` | Takes a laptop out of service, or writes off a lost one. |
 
+**A name is one student for good.** A new student who's enrolled under a leaver's name gets that damage record, with no warning. So use school IDs as names.
+
 **Log a check just after a laptop goes out, and just before it comes back.** Damage counts against a student only if they held the laptop at the check that found it, at the check before, and all the time between. The report's "Checks to do" lists the laptops that still need the first of those.
 
 **If unrepaired damage gets worse, log that as another symptom.** A diagnosis counts against whoever had the laptop when the problem was first found. So once another student has held the laptop with that problem unrepaired, even on loan, a diagnosis is refused if it would count against a student and is harsher than the present one, in the order wear, minor damage, major damage. If the earlier diagnosis was a mistake, correct its line.
