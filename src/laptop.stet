@@ -477,7 +477,7 @@ pub fn Laptop.defects(self) -> Size { @problems.count(problem => problem.diagnos
 // Counts the defects that have the same symptom as an earlier defect.
 pub fn Laptop.repeat_faults(self) -> Size {
   claim never panics
-  claim result == range_list(0, @problems.size).count(at => is_repeat(@problems, at))
+  claim result == @repeats()
 
   // Damage and wear never add to it, and nor does a first defect.
   claim result == 0 or result < @defects()
@@ -499,6 +499,10 @@ pub fn Laptop.repeat_faults(self) -> Size {
   }
 
   repeats
+}
+
+pub spec fn Laptop.repeats(self) -> Int {
+  range_list(0, @problems.size).count(at => is_repeat(@problems, at))
 }
 
 spec fn is_repeat(problems: [Problem], at: Int) -> Bool {

@@ -116,8 +116,6 @@ pub fn list(school: School) -> List<Turn> {
     turns.push(Turn { student, offer })
   }
 
-  proof order_carries_over(school, waiting, turns)
-
   // Everyone that a laptop was kept for has had their turn, so none is still being kept.
   prove every name, tag in stock.kept_for { false } by { prove is_ready_for(school, tag, name) }
   prove every tag, asset in school.assets {
@@ -156,7 +154,7 @@ spec fn has_sound_machine(school: School, name: Text) -> Bool {
 }
 
 spec fn is_in_service(school: School, asset: Asset) -> Bool {
-  not asset.is_retired and asset.laptop.repeat_faults() < school.policy.retire_after
+  not asset.is_retired and asset.laptop.repeats() < school.policy.retire_after
 }
 
 spec fn is_used_by(school: School, asset: Asset, name: Text) -> Bool {
@@ -236,18 +234,6 @@ spec fn goes_before(school: School, first: Text, second: Text) -> Bool {
   first_since = school.students.get(first)?.waiting_since else return false
   second_since = school.students.get(second)?.waiting_since else return false
   first_since < second_since or (first_since == second_since and first < second)
-}
-
-// Proving this apart from `list` keeps the proof quick.
-proof fn order_carries_over(school: School, waiting: [Text], turns: [Turn]) {
-  require turns.size == waiting.size and every at, turn in turns { turn.student == waiting[at] }
-  require every at, name in waiting {
-    every later in at + 1..waiting.size { goes_before(school, name, waiting[later]) }
-  }
-
-  claim every at, turn in turns {
-    every later in at + 1..turns.size { goes_before(school, turn.student, turns[later].student) }
-  }
 }
 
 fn has_future(school: School, asset: Asset) -> Bool {
