@@ -98,6 +98,6 @@ These are only tested:
 - Which of the free machines goes to which student.
 - The inventory's counts, and its conditions other than "to retire".
 
-The tests compare the whole standing with a separate model, on random logs under random policies, both event by event and replayed from text to an earlier day. They also run a district of 50,000 students, whose million entries take about a second and 210 MB. Time grows with the square of the problems on any one laptop, which starts to show at about 10,000.
+The tests compare the whole standing with a separate model, on random logs under random policies, both event by event and replayed from text to an earlier day. They also run a district of 50,000 students, whose million entries take about a second and 210 MB. Time grows with the square of the problems on any one laptop, and of the times that one problem's diagnosis is made harsher, which starts to show at about 10,000.
 
 Asking the library for a standing on a day before the school's last event is checked at run time, and panics.
