@@ -93,7 +93,7 @@ A machine needs work if it has an unrepaired problem that's undiagnosed, a defec
 These are only tested:
 - Reading the policy and the log, and that a replay has all the entries up to its day.
 - The words and layout of the tables, the rows of the other six, the order of every list but the turns, and the exit codes.
-- Which reason is given for refusing an event.
+- Which reason is given for refusing an event, and which for recalling a loaner if several are true.
 - The date on which a suspension ends.
 - Which of the free machines goes to which student.
 - The inventory's counts, and its conditions other than "to retire".
