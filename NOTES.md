@@ -11,6 +11,9 @@
 8. Once another student has held a laptop with a diagnosed problem unrepaired, no later diagnosis raises what that problem costs the first student.
 9. A student with no sound machine in hand always has a turn, and is never told that they still need a broken loaner.
 10. A student who holds no machine is served before any who holds one.
+11. Waived damage never uses an allowance again, whatever is logged later, and logging an appeal or a waiver never raises either of a student's counts.
+12. Appeals, denials and waivers change no laptop's condition, fault record or retirement, and no offer or loan.
+13. A statement names no other student, and its rows that count add up to the allowances that it shows as used.
 
 ## Other rules
 - Both checks must be logged while the student holds the laptop, so one just before a handout or just after a return doesn't count. Damage across a change of hands is the device's, and doesn't count toward retirement.
@@ -22,10 +25,16 @@
 - An open problem stays open until its repair is logged, even if a check leaves it out. Seeing it again isn't a new problem.
 - A repair interrupts sole custody. What the next check finds is the device's, since the repair may have failed or caused it.
 - What a laptop's first check finds is the device's. So is wear, which doesn't count toward retirement.
-- A harsher diagnosis is refused after another student has had the laptop even if the first has left, or the damage is too old to count today, since it would still go on their record.
+- A harsher diagnosis is refused after another student has had the laptop even if the first has left, or the damage is waived, under appeal or too old to count today, since it would still go on their record.
 - A milder diagnosis is accepted whoever has had the laptop. The two allowances are separate, so changing major damage to minor suspends a student who has no minor allowance left.
 - Each symptom is its own problem, so one drop can use two allowances. Damage to a loaner counts like any other.
-- A report for an earlier day uses only what was logged by then, but the whole log has to be valid.
+- Waived damage that's diagnosed again as wear or a defect is the device's, and isn't marked as waived. If the wear becomes damage again, it's still waived.
+- An appeal that a change to wear closed isn't reopened if the wear becomes damage again. The damage counts, and can be appealed afresh.
+- An appeal stays open when its damage lapses or its student leaves. Appeals of one day are equally old, in whatever order they were logged.
+- "If denied" is "over allowance" for a student who is over it already, even if that damage has lapsed.
+- A day that would fall past the end of the calendar never comes, so a statement says "counts" or "yes" in its place.
+- A statement's table that has no rows is printed as "none", like the report's.
+- A report or a statement for an earlier day uses only what was logged by then, but the whole log has to be valid.
 - A name is one student for good. A damage record outlasts leaving, and is judged by the student's present group.
 - A student may hold several laptops. A laptop has to be moved to a place before it goes to another student.
 - A student's wait isn't restarted when they return a loaner or change group, or when a machine in their hands comes to need work or be due to retire.
