@@ -1,6 +1,6 @@
 // Helpers that the tests share.
 import time { Date }
-import ./laptop { Diagnosis }
+import ./laptop { Diagnosis, Found }
 import ./policy { Group, Policy }
 import ./school { Event, School }
 
@@ -51,6 +51,22 @@ pub fn incident(tag: Str, symptom: Str, diagnosis: Diagnosis) -> List<Event> {
     :diagnose(tag, symptom, none, diagnosis),
     :repair(tag, symptom),
   ]
+}
+
+// Ann holds L1, whose crack was found, diagnosed and repaired on day 2.
+pub fn school_with_crack(diagnosis: Diagnosis) -> School {
+  var school = sample_school()
+  log(edit school, 2, [:hand_out("L1", "ann")] + incident("L1", "crack", diagnosis))
+  school
+}
+
+pub const on_day_2 = Found { on: day(2) }
+pub const appeal_crack: Event = :appeal("L1", "crack", on_day_2)
+pub const deny_crack: Event = :deny("L1", "crack", on_day_2)
+pub const waive_crack: Event = :waive("L1", "crack", on_day_2)
+
+pub fn diagnose_crack(diagnosis: Diagnosis) -> Event {
+  :diagnose("L1", "crack", on_day_2, diagnosis)
 }
 
 // This says the same as `sample_policy`.

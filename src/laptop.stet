@@ -2,6 +2,7 @@
 pub module
 
 import time { Date }
+import ./dispute { Dispute, Objection, Step }
 
 pub type Holder = student(Text) | place(Text)
 
@@ -22,6 +23,7 @@ pub data Problem {
   found_at: Size,  // The position of that check in the history.
   diagnosis: Diagnosis? = none,
   is_repaired: Bool = false,
+  dispute: Dispute = :undisputed,
 }
 
 pub type Assignment = custody(Custody, last_sound: Date) | device(DeviceReason)
@@ -36,6 +38,7 @@ pub data Charge { student: Text, severity: Severity, found: Date }
 pub data Found { on: Date, number: Int? = none }
 
 pub type DiagnosisOutcome = recorded | no_such_problem | ambiguous | defect_is_final | passed_on
+pub type StepOutcome = recorded | no_such_problem | ambiguous | refused(Objection)
 
 pub type Laptop { pub readonly history: List<Record>, pub readonly problems: List<Problem> = [] }
   // A laptop always has a holder, which changes only when the laptop is moved.
@@ -73,7 +76,7 @@ pub type Laptop { pub readonly history: List<Record>, pub readonly problems: Lis
   }
 
   // Once another student has held it with a diagnosed problem unrepaired, that stays on record, and
-  // nothing raises what the problem costs the first.
+  // nothing raises what the first is liable for.
   claim every method {
     every at, was in old @problems {
       every student: Text {
@@ -99,10 +102,10 @@ spec fn Laptop.reached_another(self, problem: Problem, student: Text) -> Bool {
   }
 }
 
-// Ranks what the student is charged for the problem: nothing, minor damage or major damage.
+// Ranks what the student is liable for: nothing, minor damage or major damage.
 spec fn Laptop.cost(self, problem: Problem, student: Text) -> Int {
   if not (0 < problem.found_at < @history.size) { return 0 }
-  charge = @charge(problem) else return 0
+  charge = @liability(problem) else return 0
   if charge.student != student { 0 } else if charge.severity is :minor { 1 } else { 2 }
 }
 
@@ -240,24 +243,27 @@ pub fn Laptop.diagnose(
   }
 
   meant = match found {
-    some(Found { on: date, number }) => {
-      if number is none and @nth_found(symptom, date, 2) is not none { return :ambiguous }
-      @nth_found(symptom, date, number else 1)
+    some(named) => {
+      if @is_ambiguous(symptom, named) { return :ambiguous }
+      @nth_found(symptom, named.on, named.number else 1)
     }
     none => @problems.find_where(problem => problem.is_open(symptom) and problem.diagnosis is none)
   }
 
   at = meant else return :no_such_problem
-  if @problems[at].diagnosis == :defect and diagnosis != :defect { return :defect_is_final }
+  if @problems[at].diagnosis == diagnosis { return :recorded }  // Repeating it changes nothing.
+  if @problems[at].diagnosis == :defect { return :defect_is_final }
 
   // Checks record no severity, so the other student may be the one who made it worse.
   if is_harsher(diagnosis, @problems[at].diagnosis)
-      and @charge(Problem { ..@problems[at], diagnosis }) is some(charge)
+      and @liability(Problem { ..@problems[at], diagnosis }) is some(charge)
       and @was_passed_on(@problems[at], charge.student) {
     return :passed_on
   }
 
-  @problems[at].diagnosis = diagnosis
+  edit problem = @problems[at]
+  problem.diagnosis = diagnosis
+  problem.dispute = problem.dispute.after_changed_diagnosis(is_damage: diagnosis is :damage(_))
   :recorded
 }
 
@@ -277,6 +283,10 @@ fn Laptop.was_passed_on(self, problem: Problem, student: Text) -> Bool {
   }
 
   false
+}
+
+fn Laptop.is_ambiguous(self, symptom: Str, found: Found) -> Bool {
+  found.number is none and @nth_found(symptom, found.on, 2) is not none
 }
 
 // Returns the position of the problem that was the `number`th with this symptom on this day.
@@ -352,7 +362,7 @@ spec fn Laptop.may_blame_wrongly(self, problem: Problem, diagnosis: Diagnosis) -
     and @reached_another(problem, student)
 }
 
-// The problem that's meant has the diagnosis, and nothing else changes.
+// The problem that's meant is diagnosed, and nothing else changes.
 pub spec fn Laptop.is_after_diagnosis(
   self,
   was: Laptop,
@@ -362,7 +372,84 @@ pub spec fn Laptop.is_after_diagnosis(
 ) -> Bool {
   @history == was.history and any at, problem in was.problems {
     was.is_meant(at, symptom, found)
-      and @problems == was.problems.with_item_at(at, Problem { ..problem, diagnosis })
+      and @problems == was.problems.with_item_at(at, problem.diagnosed(diagnosis))
+  }
+}
+
+// A waiver outlasts any change of diagnosis, and an open appeal one between minor and major.
+spec fn Problem.diagnosed(self, diagnosis: Diagnosis) -> Problem {
+  if @diagnosis == diagnosis { return self }
+  match (@dispute, diagnosis) {
+    (:waived, _) | (:under_appeal(_), :damage(_)) => Problem { ..self, diagnosis }
+    else => Problem { ..self, diagnosis, dispute: :undisputed }
+  }
+}
+
+// Records an appeal, a denial or a waiver.
+pub fn Laptop.take_step(
+  edit self,
+  date: Date,
+  step: Step,
+  symptom: Str,
+  found: Found,
+) -> StepOutcome {
+  claim result is :recorded or identical(self, old self)
+  claim (result is :recorded) == (old self).can_take_step(step, symptom, found)
+  claim if result is :recorded { @is_after_step(old self, date, step, symptom, found) }
+
+  if @is_ambiguous(symptom, found) { return :ambiguous }
+  at = @nth_found(symptom, found.on, found.number else 1) else return :no_such_problem
+  if @objection(@problems[at], step) is some(objection) { return :refused(objection) }
+  @problems[at].dispute = dispute.after_step(step, date)
+  :recorded
+}
+
+// Returns none if the step can be taken.
+pub fn Laptop.objection(self, problem: Problem, step: Step) -> Objection? {
+  require 0 < problem.found_at < @history.size
+
+  claim (result is none) == @allows_step(problem, step)
+
+  if @liability(problem) is none { return :not_students_damage }
+  dispute.objection_to(step, problem.dispute)
+}
+
+pub spec fn Laptop.can_take_step(self, step: Step, symptom: Str, found: Found) -> Bool {
+  any at, problem in @problems {
+    @is_meant(at, symptom, found) and @allows_step(problem, step)
+  }
+}
+
+// The problem is diagnosed damage on a student's record, and isn't waived. An appeal can't follow
+// one that's open or denied, and a denial needs one that's open.
+pub spec fn Laptop.allows_step(self, problem: Problem, step: Step) -> Bool {
+  problem.diagnosis is some(:damage(_))
+    and @history.get(problem.found_at - 1) is some(before)
+    and before.what is :checked(_)
+    and before.custody.holder is :student(_)
+    and match step {
+      :appeal => problem.dispute is :undisputed
+      :deny => problem.dispute is :under_appeal(_)
+      :waive => problem.dispute is not :waived
+    }
+}
+
+// The problem that's meant is under appeal, denied or waived, and nothing else changes.
+pub spec fn Laptop.is_after_step(
+  self,
+  was: Laptop,
+  date: Date,
+  step: Step,
+  symptom: Str,
+  found: Found,
+) -> Bool {
+  @history == was.history and any at, problem in was.problems {
+    was.is_meant(at, symptom, found)
+      and @problems == was.problems.with_item_at(at, match step {
+        :appeal => Problem { ..problem, dispute: :under_appeal(date) }
+        :deny => Problem { ..problem, dispute: :denied }
+        :waive => Problem { ..problem, dispute: :waived }
+      })
   }
 }
 
@@ -417,8 +504,21 @@ pub spec fn Laptop.explains(self, problem: Problem, assignment: Assignment) -> B
   }
 }
 
-// A problem that awaits diagnosis isn't charged, since it may turn out to be a defect.
+// What a student is liable for, unless it's excused.
 pub fn Laptop.charge(self, problem: Problem) -> Charge? {
+  require 0 < problem.found_at < @history.size
+
+  claim if result is some(charge) and @problems.has(problem) { @justifies(problem, charge) }
+  claim if problem.diagnosis == :defect { result is none }
+  claim if problem.dispute is :waived | :under_appeal(_) { result is none }
+  claim if problem.dispute is :undisputed | :denied { result == @liability(problem) }
+
+  if problem.dispute.excuses() { none } else { @liability(problem) }
+}
+
+// What a student would be charged if no appeal or waiver had been logged. A problem that awaits
+// diagnosis isn't charged, since it may turn out to be a defect.
+pub fn Laptop.liability(self, problem: Problem) -> Charge? {
   require 0 < problem.found_at < @history.size
 
   claim if result is some(charge) and @problems.has(problem) { @justifies(problem, charge) }

@@ -2,6 +2,7 @@
 pub module
 
 import time { Date }
+import ./dispute { Objection }
 import ./laptop { Diagnosis, Found }
 import ./lines { Mistake }
 import ./policy { Policy }
@@ -53,6 +54,9 @@ table Verb | operands: Str {
   diagnose | "LAPTOP SYMPTOM defect|wear|minor-damage|major-damage [found DATE [number N]]"
   repair   | "LAPTOP SYMPTOM"
   retire   | "LAPTOP"
+  appeal   | "LAPTOP SYMPTOM found DATE [number N]"
+  deny     | "LAPTOP SYMPTOM found DATE [number N]"
+  waive    | "LAPTOP SYMPTOM found DATE [number N]"
 }
 
 fn parse_event(words: [Str]) -> Event fails Mistake {
@@ -76,15 +80,23 @@ fn event_of(verb: Verb, operands: [Str]) -> Event? fails Mistake {
     (:check, [tag, "ok"]) => :check(tag, [])
     (:check, [tag, _, ..]) => :check(tag, operands[1..].map(symptom => Text(symptom)))
     (:diagnose, [tag, symptom, word]) => :diagnose(tag, symptom, none, try diagnosis_named(word))
-    (:diagnose, [tag, symptom, word, "found", date]) => {
-      :diagnose(tag, symptom, Found { on: parse_date(date) }, try diagnosis_named(word))
-    }
-    (:diagnose, [tag, symptom, word, "found", date, "number", number]) => {
-      found = Found { on: parse_date(date), number: try number.to_int() }
+    (:diagnose, [tag, symptom, word, ..]) => {
+      found = try found_of(operands[3..])
       :diagnose(tag, symptom, found, try diagnosis_named(word))
     }
     (:repair, [tag, symptom]) => :repair(tag, symptom)
     (:retire, [tag]) => :retire(tag)
+    (:appeal, [tag, symptom, ..]) => :appeal(tag, symptom, try found_of(operands[2..]))
+    (:deny, [tag, symptom, ..]) => :deny(tag, symptom, try found_of(operands[2..]))
+    (:waive, [tag, symptom, ..]) => :waive(tag, symptom, try found_of(operands[2..]))
+    else => none
+  }
+}
+
+fn found_of(words: [Str]) -> Found? fails Mistake {
+  match words {
+    ["found", date] => Found { on: parse_date(date) }
+    ["found", date, "number", number] => Found { on: parse_date(date), number: try number.to_int() }
     else => none
   }
 }
@@ -117,10 +129,7 @@ fn explain(refusal: Refusal) -> Text {
     :not_on_loan(tag) => "{tag} isn't on loan"
     :due_in_past(due) => "the due date {due} is before this entry"
     :not_open(tag, symptom) => "no check has found {symptom} on {tag} that isn't yet repaired"
-    :nothing_to_diagnose(tag, symptom, some(found)) => match found.number {
-      some(number) => "no {symptom} that was newly found on {tag} on {found.on} is number {number}"
-      none => "{symptom} wasn't newly found on {tag} on {found.on}"
-    }
+    :nothing_to_diagnose(tag, symptom, some(found)) => explain_not_found(tag, symptom, found)
     :nothing_to_diagnose(tag, symptom, none) => {
       "{tag} has no open {symptom} that awaits diagnosis; for an earlier one, add: found DATE"
     }
@@ -132,5 +141,24 @@ fn explain(refusal: Refusal) -> Text {
       "{symptom} on {tag} went unrepaired to another student, so its diagnosis can't be made "
         + "harsher; log worse damage as another symptom, or else correct the earlier line"
     }
+    :nothing_to_dispute(tag, symptom, found) => explain_not_found(tag, symptom, found)
+    :cannot_dispute(tag, symptom, objection) => "{symptom} on {tag} {objection_text(objection)}"
+  }
+}
+
+fn explain_not_found(tag: Str, symptom: Str, found: Found) -> Text {
+  match found.number {
+    some(number) => "no {symptom} that was newly found on {tag} on {found.on} is number {number}"
+    none => "{symptom} wasn't newly found on {tag} on {found.on}"
+  }
+}
+
+fn objection_text(objection: Objection) -> Text {
+  match objection {
+    :not_students_damage => "isn't diagnosed damage on a student's record"
+    :already_waived => "is already waived"
+    :already_open => "is already under appeal"
+    :already_denied => "had an appeal denied, and its diagnosis hasn't changed since"
+    :no_open_appeal => "isn't under appeal"
   }
 }

@@ -24,6 +24,11 @@ expect event("diagnose L1 crack wear found 2026-09-02 number 3")
 expect event("diagnose L1 crack wear found 2026-09-02 number one") fails Mistake { .. }
 expect event("repair L1 crack") == :repair("L1", "crack")
 expect event("retire L1") == :retire("L1")
+expect event("appeal L1 crack found 2026-09-02") == :appeal("L1", "crack", Found { on: day(2) })
+expect event("deny L1 crack found 2026-09-02") == :deny("L1", "crack", Found { on: day(2) })
+
+expect event("waive L1 crack found 2026-09-02 number 2")
+  == :waive("L1", "crack", Found { on: day(2), number: 2 })
 
 // A symptom that was lost from the check at a handout would later be charged to the student.
 test "a check keeps every symptom that it lists" (numbers: List<u8>) {
@@ -129,6 +134,36 @@ test "a diagnosis that could be about either of two problems is refused" {
   expect bad_line(text, day(8)) == lines.BadLine {
     number: 9,
     message: "battery was newly found on L1 more than once that day; for the first, add: number 1",
+  }
+}
+
+test "an appeal, a denial or a waiver that's refused says why" {
+  first = "L1 battery found 2026-09-05 number 1"
+  cases: List<(List<Text>, Text)> = [
+    (["appeal L1 battery"], "expected DATE appeal LAPTOP SYMPTOM found DATE [number N]"),
+    (["waive {first} now"], "expected DATE waive LAPTOP SYMPTOM found DATE [number N]"),
+    (["deny L2 battery found 2026-09-05"], "L2 hasn't been added"),
+    (["waive L1 lid found 2026-09-05"], "the policy has no symptom lid"),
+    (["appeal L1 battery found 2026-09-04"], "battery wasn't newly found on L1 on 2026-09-04"),
+    (
+      ["waive L1 battery found 2026-09-05"],
+      "battery was newly found on L1 more than once that day; for the first, add: number 1",
+    ),
+    (
+      ["appeal L1 battery found 2026-09-05 number 2"],
+      "battery on L1 isn't diagnosed damage on a student's record",
+    ),
+    (["deny {first}"], "battery on L1 isn't under appeal"),
+    (["appeal {first}", "appeal {first}"], "battery on L1 is already under appeal"),
+    (["appeal {first}", "waive {first}", "deny {first}"], "battery on L1 is already waived"),
+    (
+      ["appeal {first}", "deny {first}", "appeal {first}"],
+      "battery on L1 had an appeal denied, and its diagnosis hasn't changed since",
+    ),
+  ]
+  for (entries, message) in cases {
+    text = found_twice + entries.map(entry => "\n2026-09-08 {entry}").join("")
+    expect bad_line(text, day(8)) == lines.BadLine { number: 8 + entries.size, message }
   }
 }
 

@@ -189,6 +189,7 @@ fn compare_findings(answer: Standing, log: [Entry]) {
     diagnosis: fault.diagnosis,
     is_repaired: not fault.is_open,
     assignment: assignment_of(log, fault),
+    dispute: :undisputed,
   })
 }
 
@@ -425,6 +426,12 @@ fn random_policy(edit rng: random.Rng) -> Policy {
   policy
 }
 
+fn found_text(found: Found?) -> Text {
+  date = found.map(it => " found {it.on}") else ""
+  number = (found?.number).map(it => " number {it}") else ""
+  date + number
+}
+
 fn line_of(entry: Entry) -> Text {
   words = match entry.event {
     :enroll(name, group) => "enroll {name} {group}"
@@ -444,12 +451,13 @@ fn line_of(entry: Entry) -> Text {
         :damage(severity) => "{severity.name}-damage"
       }
 
-      date = found.map(it => " found {it.on}") else ""
-      number = (found?.number).map(it => " number {it}") else ""
-      "diagnose {tag} {symptom} {word}{date}{number}"
+      "diagnose {tag} {symptom} {word}{found_text(found)}"
     }
     :repair(tag, symptom) => "repair {tag} {symptom}"
     :retire(tag) => "retire {tag}"
+    :appeal(tag, symptom, found) => "appeal {tag} {symptom}{found_text(found)}"
+    :deny(tag, symptom, found) => "deny {tag} {symptom}{found_text(found)}"
+    :waive(tag, symptom, found) => "waive {tag} {symptom}{found_text(found)}"
   }
 
   "{day(entry.on)} {words}"

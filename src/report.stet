@@ -2,6 +2,7 @@
 pub module
 
 import unicode
+import ./dispute { Dispute }
 import ./laptop { Assignment, Diagnosis, Holder }
 import ./loans { Loan }
 import ./offers { Offer }
@@ -76,7 +77,7 @@ spec fn shows_to_student(row: Row, finding: Finding) -> Bool {
     and found == "{finding.found}"
     and tag == finding.tag
     and symptom == finding.symptom
-    and diagnosis == diagnosis_text(finding.diagnosis)
+    and diagnosis == marked_diagnosis(finding.diagnosis, finding.dispute)
     and last_sound == "{date}"
 }
 
@@ -138,7 +139,7 @@ fn student_row(finding: Finding) -> Row? {
 
   :custody(custody, last_sound) = finding.assignment else return none
   :student(student) = custody.holder else return none
-  diagnosis = diagnosis_text(finding.diagnosis)
+  diagnosis = marked_diagnosis(finding.diagnosis, finding.dispute)
   [student, "{finding.found}", finding.tag, finding.symptom, diagnosis, "{last_sound}"]
 }
 
@@ -164,6 +165,14 @@ fn diagnosis_text(diagnosis: Diagnosis?) -> Text {
     some(:defect) => "defect"
     some(:wear) => "wear"
     some(:damage(severity)) => "{severity.name} damage"
+  }
+}
+
+fn marked_diagnosis(diagnosis: Diagnosis?, dispute: Dispute) -> Text {
+  match dispute {
+    :undisputed | :denied => diagnosis_text(diagnosis)
+    :under_appeal(_) => "{diagnosis_text(diagnosis)}, under appeal"
+    :waived => "{diagnosis_text(diagnosis)}, waived"
   }
 }
 

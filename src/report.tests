@@ -1,4 +1,6 @@
-import ./fixtures { day, incident, log, sample_school }
+import ./fixtures {
+  appeal_crack, day, diagnose_crack, incident, log, sample_school, school_with_crack, waive_crack,
+}
 import ./school { School }
 
 fn text_of(school: School, section: Section) -> Text {
@@ -130,4 +132,17 @@ test "a check is asked for whatever the laptop's condition" {
   school.apply(day(2), :lend("X1", "bo", day(9)))
   expect rows(Standing.of(school, day(3)), :checks)
     == [["L1", "with ann"], ["L2", "with bo"], ["X1", "with bo"]]
+}
+
+test "an appeal or a waiver is marked on the student's record, and never on the laptop's" {
+  var school = school_with_crack(:damage(:major))
+  school.apply(day(3), appeal_crack)
+  expect rows(Standing.of(school, day(3)), :students)[0][4] == "major damage, under appeal"
+
+  school.apply(day(3), waive_crack)
+  expect rows(Standing.of(school, day(3)), :students)[0][4] == "major damage, waived"
+
+  school.apply(day(3), diagnose_crack(:wear))
+  expect rows(Standing.of(school, day(3)), :devices)
+    == [["L1", "2026-09-02", "crack", "wear", "yes", "the device"]]
 }

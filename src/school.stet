@@ -2,6 +2,7 @@
 pub module
 
 import time { Date }
+import ./dispute { Objection, Step }
 import ./laptop { Diagnosis, Found, Holder, Laptop }
 import ./policy { Policy }
 
@@ -20,6 +21,9 @@ pub type Event =
   | diagnose(tag: Text, symptom: Text, found: Found?, diagnosis: Diagnosis)
   | repair(tag: Text, symptom: Text)
   | retire(tag: Text)
+  | appeal(tag: Text, symptom: Text, found: Found)
+  | deny(tag: Text, symptom: Text, found: Found)
+  | waive(tag: Text, symptom: Text, found: Found)
 
 pub type Refusal =
   | out_of_order(latest: Date)
@@ -40,6 +44,8 @@ pub type Refusal =
   | ambiguous(tag: Text, symptom: Text)  // It was found more than once on the day given.
   | defect_is_final(tag: Text, symptom: Text)
   | passed_on(tag: Text, symptom: Text)  // It's harsher, and another student has had the laptop.
+  | nothing_to_dispute(tag: Text, symptom: Text, found: Found)
+  | cannot_dispute(tag: Text, symptom: Text, objection: Objection)
 
 // A laptop in the school's inventory.
 pub data Asset {
@@ -102,7 +108,7 @@ pub fn School.apply(edit self, date: Date, event: Event) fails Refusal {
     every tag: Text { @holder_of(tag) == (old self).holder_after(event, tag) }
   }
 
-  // A check, diagnosis or repair reaches the laptop that it names, with its date, and no other.
+  // An event reaches the record of the laptop that it names, with its date, and no other.
   claim if succeeds {
     every tag, asset in @assets { (old self).leads_to(date, event, tag, asset.laptop) }
   }
@@ -148,6 +154,9 @@ pub fn School.apply(edit self, date: Date, event: Event) fails Refusal {
     :diagnose(tag, symptom, found, diagnosis) => @diagnose(tag, symptom, found, diagnosis)
     :repair(tag, symptom) => @repair(date, tag, symptom)
     :retire(tag) => @retire(tag)
+    :appeal(tag, symptom, found) => @take_step(date, :appeal, tag, symptom, found)
+    :deny(tag, symptom, found) => @take_step(date, :deny, tag, symptom, found)
+    :waive(tag, symptom, found) => @take_step(date, :waive, tag, symptom, found)
   }
 
   @latest = date
@@ -189,7 +198,16 @@ spec fn School.allows(self, date: Date, event: Event) -> Bool {
         and asset.laptop.has_open(symptom)
     }
     :retire(tag) => @is_free(tag)
+    :appeal(tag, symptom, found) => @allows_step(:appeal, tag, symptom, found)
+    :deny(tag, symptom, found) => @allows_step(:deny, tag, symptom, found)
+    :waive(tag, symptom, found) => @allows_step(:waive, tag, symptom, found)
   }
+}
+
+spec fn School.allows_step(self, step: Step, tag: Text, symptom: Text, found: Found) -> Bool {
+  @policy.symptoms.has(symptom)
+    and @assets.get(tag) is some(asset)
+    and asset.laptop.can_take_step(step, symptom, found)
 }
 
 spec fn School.is_free(self, tag: Text) -> Bool {
@@ -226,6 +244,10 @@ spec fn School.leads_to(self, date: Date, event: Event, tag: Text, now: Laptop) 
       now.is_after_diagnosis(was, symptom, found, diagnosis)
     }
     :repair(it, symptom) if it == tag => now.is_after_repair(was, date, symptom)
+    :appeal(it, symptom, found) if it == tag =>
+      now.is_after_step(was, date, :appeal, symptom, found)
+    :deny(it, symptom, found) if it == tag => now.is_after_step(was, date, :deny, symptom, found)
+    :waive(it, symptom, found) if it == tag => now.is_after_step(was, date, :waive, symptom, found)
     else => identical(now, was)
   }
 }
@@ -365,6 +387,18 @@ fn School.repair(edit self, date: Date, tag: Str, symptom: Str) fails Refusal {
 fn School.retire(edit self, tag: Str) fails Refusal {
   @ensure_free(tag)
   @assets[tag].is_retired = true
+}
+
+fn School.take_step(edit self, date: Date, step: Step, tag: Str, symptom: Str, found: Found)
+    fails Refusal {
+  @ensure_symptom(symptom)
+  edit asset = @assets.get(tag) else fail :unknown_laptop(tag)
+  match asset.laptop.take_step(date, step, symptom, found) {
+    :recorded => {}
+    :no_such_problem => fail :nothing_to_dispute(tag, symptom, found)
+    :ambiguous => fail :ambiguous(tag, symptom)
+    :refused(objection) => fail :cannot_dispute(tag, symptom, objection)
+  }
 }
 
 // A laptop is free if it's in service and no student holds it.

@@ -2,6 +2,7 @@
 pub module
 
 import time { Date }
+import ./dispute { Dispute }
 import ./laptop { Assignment, Charge, Diagnosis, Holder, Laptop, Problem }
 import ./loans { Loan }
 import ./offers { Turn }
@@ -38,6 +39,7 @@ pub data Finding {
   diagnosis: Diagnosis?,
   is_repaired: Bool,
   assignment: Assignment,
+  dispute: Dispute,
 }
 
 // The student whose record it's on, if it's on one.
@@ -49,6 +51,7 @@ pub spec fn Finding.student(self) -> Text? {
 pub spec fn Finding.charge(self) -> Charge? {
   student = @student() else return none
   some(:damage(severity)) = @diagnosis else return none
+  if @dispute is :under_appeal(_) | :waived { return none }
   Charge { student, severity, found: @found }
 }
 
@@ -186,6 +189,7 @@ fn findings_on(tag: Text, record: Laptop) -> List<Finding> {
     diagnosis: problem.diagnosis,
     is_repaired: problem.is_repaired,
     assignment: record.assignment(problem),
+    dispute: problem.dispute,
   })
 }
 
@@ -201,6 +205,7 @@ spec fn reports(finding: Finding, tag: Text, record: Laptop, problem: Problem) -
     and finding.found == record.history.get(problem.found_at)?.date
     and finding.diagnosis == problem.diagnosis
     and finding.is_repaired == problem.is_repaired
+    and finding.dispute == problem.dispute
     and record.explains(problem, finding.assignment)
 }
 
