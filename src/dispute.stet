@@ -15,6 +15,7 @@ pub type Objection =
   | already_open
   | already_denied
   | no_open_appeal
+  | late(last_day: Date)
 
 // Excused damage stays on the student's record, but uses no allowance.
 pub fn Dispute.excuses(self) -> Bool { self is :under_appeal(_) | :waived }

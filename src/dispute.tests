@@ -60,3 +60,21 @@ test "excused damage can't be made harsher either, once another student has had 
   log(edit school, 3, [:move("L1", "shelf"), :hand_out("L1", "bo")])
   expect school.apply(day(3), diagnose_crack(:damage(:major))) fails :passed_on("L1", "crack")
 }
+
+test "the time to appeal runs from the last change of diagnosis, and binds only appeals" {
+  var school = school_with_crack(:damage(:major), appeal_within_days: 3)
+  expect school.apply(day(6), appeal_crack) fails :cannot_dispute(_, _, :late(last))
+    and last == day(5)
+
+  school.apply(day(6), diagnose_crack(:damage(:minor)))
+  school.apply(day(9), appeal_crack)
+  expect used(school) == (0, 0)
+
+  log(edit school, 99, [deny_crack, waive_crack])
+}
+
+test "no appeal is late if the limit outlasts the calendar" {
+  var school = school_with_crack(:damage(:major), appeal_within_days: Int.max_value())
+  school.apply(day(2_000_000), appeal_crack)
+  expect school.assets["L1"].laptop.problems[0].dispute == :under_appeal(day(2_000_000))
+}

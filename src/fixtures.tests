@@ -1,7 +1,7 @@
 // Helpers that the tests share.
 import time { Date }
 import ./laptop { Diagnosis, Found }
-import ./policy { Group, Policy }
+import ./policy { Group, Policy, Positive }
 import ./school { Event, School }
 
 // Day 1 is 2026-09-01.
@@ -27,8 +27,8 @@ pub fn sample_policy() -> Policy {
 }
 
 // On day 1, ann and bo are in the upper group, and L1, L2 and the loaner X1 are on the shelf.
-pub fn sample_school() -> School {
-  var school = School.new(sample_policy())
+pub fn sample_school(appeal_within_days: Positive? = none) -> School {
+  var school = School.new(Policy { ..sample_policy(), appeal_within_days })
   log(edit school, 1, [
     :enroll("ann", "upper"),
     :enroll("bo", "upper"),
@@ -54,8 +54,8 @@ pub fn incident(tag: Str, symptom: Str, diagnosis: Diagnosis) -> List<Event> {
 }
 
 // Ann holds L1, whose crack was found, diagnosed and repaired on day 2.
-pub fn school_with_crack(diagnosis: Diagnosis) -> School {
-  var school = sample_school()
+pub fn school_with_crack(diagnosis: Diagnosis, appeal_within_days: Positive? = none) -> School {
+  var school = sample_school(appeal_within_days)
   log(edit school, 2, [:hand_out("L1", "ann")] + incident("L1", "crack", diagnosis))
   school
 }

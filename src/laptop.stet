@@ -3,6 +3,7 @@ pub module
 
 import time { Date }
 import ./dispute { Dispute, Objection, Step }
+import ./policy { Positive }
 
 pub type Holder = student(Text) | place(Text)
 
@@ -22,6 +23,7 @@ pub data Problem {
   symptom: Text,
   found_at: Size,  // The position of that check in the history.
   diagnosis: Diagnosis? = none,
+  diagnosed_on: Date? = none,  // When the diagnosis was made or last changed.
   is_repaired: Bool = false,
   dispute: Dispute = :undisputed,
 }
@@ -217,6 +219,7 @@ pub spec fn Laptop.is_after_repair(self, was: Laptop, date: Date, symptom: Str) 
 // new damage could change the diagnosis of an earlier student's.
 pub fn Laptop.diagnose(
   edit self,
+  date: Date,
   symptom: Str,
   found: Found?,
   diagnosis: Diagnosis,
@@ -228,7 +231,9 @@ pub fn Laptop.diagnose(
   }
 
   claim (result is :recorded) == (old self).can_diagnose(symptom, found, diagnosis)
-  claim if result is :recorded { @is_after_diagnosis(old self, symptom, found, diagnosis) }
+  claim if result is :recorded {
+    @is_after_diagnosis(old self, date, symptom, found, diagnosis)
+  }
 
   // An earlier student's diagnosis can't be changed by accident, but only by giving its date.
   claim every at, was in old @problems {
@@ -238,8 +243,8 @@ pub fn Laptop.diagnose(
   }
 
   // It never guesses: a date alone is only enough if it fits just one problem.
-  claim if result is :recorded and found is some(Found { on: date, number: none }) {
-    (old self).times_found(symptom, date, (old @problems).size) == 1
+  claim if result is :recorded and found is some(Found { on, number: none }) {
+    (old self).times_found(symptom, on, (old @problems).size) == 1
   }
 
   meant = match found {
@@ -263,6 +268,7 @@ pub fn Laptop.diagnose(
 
   edit problem = @problems[at]
   problem.diagnosis = diagnosis
+  problem.diagnosed_on = date
   problem.dispute = problem.dispute.after_changed_diagnosis(is_damage: diagnosis is :damage(_))
   :recorded
 }
@@ -366,22 +372,24 @@ spec fn Laptop.may_blame_wrongly(self, problem: Problem, diagnosis: Diagnosis) -
 pub spec fn Laptop.is_after_diagnosis(
   self,
   was: Laptop,
+  date: Date,
   symptom: Str,
   found: Found?,
   diagnosis: Diagnosis,
 ) -> Bool {
   @history == was.history and any at, problem in was.problems {
     was.is_meant(at, symptom, found)
-      and @problems == was.problems.with_item_at(at, problem.diagnosed(diagnosis))
+      and @problems == was.problems.with_item_at(at, problem.diagnosed(date, diagnosis))
   }
 }
 
 // A waiver outlasts any change of diagnosis, and an open appeal one between minor and major.
-spec fn Problem.diagnosed(self, diagnosis: Diagnosis) -> Problem {
+spec fn Problem.diagnosed(self, date: Date, diagnosis: Diagnosis) -> Problem {
   if @diagnosis == diagnosis { return self }
+  changed = Problem { ..self, diagnosis, diagnosed_on: date }
   match (@dispute, diagnosis) {
-    (:waived, _) | (:under_appeal(_), :damage(_)) => Problem { ..self, diagnosis }
-    else => Problem { ..self, diagnosis, dispute: :undisputed }
+    (:waived, _) | (:under_appeal(_), :damage(_)) => changed
+    else => Problem { ..changed, dispute: :undisputed }
   }
 }
 
@@ -392,46 +400,85 @@ pub fn Laptop.take_step(
   step: Step,
   symptom: Str,
   found: Found,
+  appeal_days: Positive?,
 ) -> StepOutcome {
   claim result is :recorded or identical(self, old self)
-  claim (result is :recorded) == (old self).can_take_step(step, symptom, found)
+  claim (result is :recorded) == (old self).can_take_step(date, step, symptom, found, appeal_days)
   claim if result is :recorded { @is_after_step(old self, date, step, symptom, found) }
 
   if @is_ambiguous(symptom, found) { return :ambiguous }
   at = @nth_found(symptom, found.on, found.number else 1) else return :no_such_problem
-  if @objection(@problems[at], step) is some(objection) { return :refused(objection) }
+  if @objection(@problems[at], date, step, appeal_days) is some(objection) {
+    return :refused(objection)
+  }
+
   @problems[at].dispute = dispute.after_step(step, date)
   :recorded
 }
 
 // Returns none if the step can be taken.
-pub fn Laptop.objection(self, problem: Problem, step: Step) -> Objection? {
+pub fn Laptop.objection(
+  self,
+  problem: Problem,
+  date: Date,
+  step: Step,
+  appeal_days: Positive?,
+) -> Objection? {
   require 0 < problem.found_at < @history.size
 
-  claim (result is none) == @allows_step(problem, step)
+  claim (result is none) == @allows_step(problem, date, step, appeal_days)
 
   if @liability(problem) is none { return :not_students_damage }
-  dispute.objection_to(step, problem.dispute)
+  if dispute.objection_to(step, problem.dispute) is some(objection) { return objection }
+  if step is :appeal and problem.last_day_to_appeal(appeal_days) is some(last) and date > last {
+    return :late(last)
+  }
+
+  none
 }
 
-pub spec fn Laptop.can_take_step(self, step: Step, symptom: Str, found: Found) -> Bool {
+// Returns none if no appeal is late, as when the limit outlasts the calendar.
+pub fn Problem.last_day_to_appeal(self, appeal_days: Positive?) -> Date? {
+  (try @diagnosed_on).plus_days(try appeal_days)
+}
+
+pub spec fn Laptop.can_take_step(
+  self,
+  date: Date,
+  step: Step,
+  symptom: Str,
+  found: Found,
+  appeal_days: Positive?,
+) -> Bool {
   any at, problem in @problems {
-    @is_meant(at, symptom, found) and @allows_step(problem, step)
+    @is_meant(at, symptom, found) and @allows_step(problem, date, step, appeal_days)
   }
 }
 
-// The problem is diagnosed damage on a student's record, and isn't waived. An appeal can't follow
-// one that's open or denied, and a denial needs one that's open.
-pub spec fn Laptop.allows_step(self, problem: Problem, step: Step) -> Bool {
+// The problem is diagnosed damage on a student's record, and isn't waived. An appeal can't be late
+// or follow one that's open or denied, and a denial needs one that's open.
+pub spec fn Laptop.allows_step(
+  self,
+  problem: Problem,
+  date: Date,
+  step: Step,
+  appeal_days: Positive?,
+) -> Bool {
   problem.diagnosis is some(:damage(_))
     and @history.get(problem.found_at - 1) is some(before)
     and before.what is :checked(_)
     and before.custody.holder is :student(_)
     and match step {
-      :appeal => problem.dispute is :undisputed
+      :appeal => problem.dispute is :undisputed and not is_late(problem, date, appeal_days)
       :deny => problem.dispute is :under_appeal(_)
       :waive => problem.dispute is not :waived
     }
+}
+
+spec fn is_late(problem: Problem, date: Date, appeal_days: Positive?) -> Bool {
+  appeal_days is some(days)
+    and problem.diagnosed_on is some(diagnosed)
+    and date.day_number() > diagnosed.day_number() + days
 }
 
 // The problem that's meant is under appeal, denied or waived, and nothing else changes.

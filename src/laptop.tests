@@ -75,9 +75,9 @@ test "a problem is charged only once it's diagnosed as damage" {
   laptop.check(day(5), ["crack", "battery", "keys"])
   expect laptop.charges() == []
 
-  expect laptop.diagnose("crack", none, :damage(:major)) == :recorded
-  expect laptop.diagnose("battery", none, :defect) == :recorded
-  expect laptop.diagnose("keys", none, :wear) == :recorded
+  expect laptop.diagnose(day(5), "crack", none, :damage(:major)) == :recorded
+  expect laptop.diagnose(day(5), "battery", none, :defect) == :recorded
+  expect laptop.diagnose(day(5), "keys", none, :wear) == :recorded
   expect laptop.charges() == [Charge { student: "ann", severity: :major, found: day(5) }]
   expect laptop.assignments() == [:custody(with_ann, day(2)), :device(:defect), :device(:wear)]
 }
@@ -86,20 +86,20 @@ test "damage on a shelf is charged to nobody" {
   var laptop = Laptop.new(day(1), "shelf")
   laptop.check(day(1), [])
   laptop.check(day(2), ["crack"])
-  expect laptop.diagnose("crack", none, :damage(:major)) == :recorded
+  expect laptop.diagnose(day(2), "crack", none, :damage(:major)) == :recorded
   expect laptop.charges() == []
 }
 
 test "a second opinion names the day of the check, and can't undo a defect" {
   var laptop = sound_with_ann()
   laptop.check(day(5), ["hinge"])
-  expect laptop.diagnose("hinge", none, :damage(:minor)) == :recorded
-  expect laptop.diagnose("hinge", each(none, some(Found { on: day(4) })), :defect)
+  expect laptop.diagnose(day(5), "hinge", none, :damage(:minor)) == :recorded
+  expect laptop.diagnose(day(5), "hinge", each(none, some(Found { on: day(4) })), :defect)
     == :no_such_problem
 
   expect laptop.repair(day(6), "hinge")
-  expect laptop.diagnose("hinge", Found { on: day(5) }, :defect) == :recorded
-  expect laptop.diagnose("hinge", Found { on: day(5) }, :damage(:minor)) == :defect_is_final
+  expect laptop.diagnose(day(6), "hinge", Found { on: day(5) }, :defect) == :recorded
+  expect laptop.diagnose(day(6), "hinge", Found { on: day(5) }, :damage(:minor)) == :defect_is_final
   expect laptop.charges() == []
 }
 
@@ -115,7 +115,7 @@ test "only a defect that comes back is a repeat fault" {
   ]
   for (symptom, diagnosis, repeats) in visits {
     laptop.check(day(3), [symptom])
-    expect laptop.diagnose(symptom, none, diagnosis) == :recorded
+    expect laptop.diagnose(day(3), symptom, none, diagnosis) == :recorded
     laptop.check(day(3), [symptom])  // Seeing it again before the repair isn't a repeat.
     expect laptop.repair(day(3), symptom)
     expect laptop.repeat_faults() == repeats
@@ -127,15 +127,15 @@ fn Laptop.diagnoses(self) -> List<Diagnosis?> { @problems.map(problem => problem
 test "a diagnosis leaves an earlier student's alone, unless it gives that one's date" {
   var laptop = sound_with_ann()
   laptop.check(day(3), ["crack"])
-  expect laptop.diagnose("crack", none, :damage(:minor)) == :recorded
+  expect laptop.diagnose(day(3), "crack", none, :damage(:minor)) == :recorded
   expect laptop.repair(day(3), "crack")
   laptop.move(day(4), :student("bo"))
   laptop.check(day(4), [])
   laptop.check(day(5), ["crack", "hinge"])
-  expect laptop.diagnose("crack", none, :damage(:major)) == :recorded
+  expect laptop.diagnose(day(5), "crack", none, :damage(:major)) == :recorded
   expect laptop.diagnoses() == [:damage(:minor), :damage(:major), none]
 
-  expect laptop.diagnose("crack", Found { on: day(3) }, :wear) == :recorded
+  expect laptop.diagnose(day(5), "crack", Found { on: day(3) }, :wear) == :recorded
   expect laptop.diagnoses() == [:wear, :damage(:major), none]
 }
 
@@ -144,14 +144,14 @@ test "a date on which a symptom was found twice needs a number" {
   laptop.check(day(3), ["crack"])
   expect laptop.repair(day(3), "crack")
   laptop.check(day(3), ["crack"])
-  expect laptop.diagnose("crack", Found { on: day(3) }, :defect) == :ambiguous
+  expect laptop.diagnose(day(3), "crack", Found { on: day(3) }, :defect) == :ambiguous
   missing = Found { on: day(3), number: each(Int.min_value(), 0, 3, Int.max_value()) }
-  expect laptop.diagnose("crack", missing, :defect) == :no_such_problem
+  expect laptop.diagnose(day(3), "crack", missing, :defect) == :no_such_problem
 
-  expect laptop.diagnose("crack", Found { on: day(3), number: 2 }, :defect) == :recorded
+  expect laptop.diagnose(day(3), "crack", Found { on: day(3), number: 2 }, :defect) == :recorded
   expect laptop.diagnoses() == [none, :defect]
 
-  expect laptop.diagnose("crack", Found { on: day(3), number: 1 }, :wear) == :recorded
+  expect laptop.diagnose(day(3), "crack", Found { on: day(3), number: 1 }, :wear) == :recorded
   expect laptop.diagnoses() == [:wear, :defect]
 }
 
@@ -162,19 +162,19 @@ test "a milder or a late first diagnosis can't be raised once another student ha
   for name in ["bo", "ann"] { laptop.move(day(3), :student(name)) }
 
   found = Found { on: day(3) }
-  expect laptop.diagnose("crack", none, :damage(:major)) == :recorded
-  expect laptop.diagnose("crack", found, :damage(:major)) == :recorded
-  expect laptop.diagnose("crack", found, :damage(:minor)) == :recorded
-  expect laptop.diagnose("crack", found, :damage(:major)) == :passed_on
+  expect laptop.diagnose(day(3), "crack", none, :damage(:major)) == :recorded
+  expect laptop.diagnose(day(3), "crack", found, :damage(:major)) == :recorded
+  expect laptop.diagnose(day(3), "crack", found, :damage(:minor)) == :recorded
+  expect laptop.diagnose(day(3), "crack", found, :damage(:major)) == :passed_on
   expect laptop.charges() == [Charge { student: "ann", severity: :minor, found: day(3) }]
 }
 
 test "damage that was repaired in time can be raised, though the next student has its symptom" {
   var laptop = sound_with_ann()
   laptop.check(day(3), ["crack"])
-  expect laptop.diagnose("crack", none, :wear) == :recorded
+  expect laptop.diagnose(day(3), "crack", none, :wear) == :recorded
   expect laptop.repair(day(3), "crack")
   laptop.move(day(3), :student("bo"))
   laptop.check(day(4), ["crack"])
-  expect laptop.diagnose("crack", Found { on: day(3) }, :damage(:major)) == :recorded
+  expect laptop.diagnose(day(4), "crack", Found { on: day(3) }, :damage(:major)) == :recorded
 }

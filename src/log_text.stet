@@ -160,5 +160,6 @@ fn objection_text(objection: Objection) -> Text {
     :already_open => "is already under appeal"
     :already_denied => "had an appeal denied, and its diagnosis hasn't changed since"
     :no_open_appeal => "isn't under appeal"
+    :late(last_day) => "had to be appealed by {last_day}"
   }
 }

@@ -76,11 +76,7 @@ const year9_policy = """
   """
 
 fn expect_on_october_2(log: Str, options: Str, expected: CommandResult) {
-  with_tool(() => {
-    write_file("policy", year9_policy)
-    write_file("log", log)
-    expect run_command("policy log --on 2026-10-02 {options}") == expected
-  })
+  expect_run(year9_policy, log, "--on 2026-10-02 {options}", expected)
 }
 
 const passed_on = "went unrepaired to another student, so its diagnosis can't be made harsher; "
@@ -361,4 +357,67 @@ test "a student with nothing gets the spare before one whose laptop is due to re
 
     """
   expect_on_october_2(log, "--show next", CommandResult { stdout })
+}
+
+const two_groups = """
+  retire-after 1
+  group year9 minor 1 major 0 home own-laptop for 60 days
+  group year11 minor 1 major 1 home any-laptop
+  stock shelf
+  aside bench
+  symptoms screen hinge key lid battery
+  """
+
+const ten_days_to_appeal = "{two_groups}\nappeal-within 10 days"
+
+fn expect_run(policy: Str, log: Str, options: Str, expected: CommandResult) {
+  with_tool(() => {
+    write_file("policy", policy)
+    write_file("log", log)
+    expect run_command("policy log {options}") == expected
+  })
+}
+
+const smashed_screen = """
+  2026-09-01 enroll ann year9
+  2026-09-01 add L1 regular shelf
+  2026-09-02 handout L1 ann
+  2026-09-02 check L1 ok
+  2026-10-01 check L1 screen
+  2026-10-01 move L1 shelf
+  2026-10-03 diagnose L1 screen major-damage
+  """
+
+test "repeating a diagnosis gives no more time to appeal" with scenarios {
+  log = """
+    {smashed_screen}
+    2026-10-10 diagnose L1 screen major-damage found 2026-10-01
+    2026-10-14 appeal L1 screen found 2026-10-01
+    """
+  message = "log:9: screen on L1 had to be appealed by 2026-10-13"
+  expect_run(ten_days_to_appeal, log, "--on 2026-10-15", refused(1, message))
+}
+
+test "a denied appeal can't be made again" with scenarios {
+  log = """
+    {smashed_screen}
+    2026-10-04 appeal L1 screen found 2026-10-01
+    2026-10-05 deny L1 screen found 2026-10-01
+    2026-10-06 appeal L1 screen found 2026-10-01
+    """
+  message = "log:10: screen on L1 had an appeal denied, and its diagnosis hasn't changed since"
+  expect_run(ten_days_to_appeal, log, "--on 2026-10-15", refused(1, message))
+}
+
+test "the device's damage can't be waived" with scenarios {
+  log = """
+    2026-09-01 enroll ann year9
+    2026-09-01 add L1 regular shelf
+    2026-09-02 handout L1 ann
+    2026-09-02 check L1 lid
+    2026-09-02 diagnose L1 lid minor-damage
+    2026-09-03 waive L1 lid found 2026-09-02
+    """
+  message = "log:6: lid on L1 isn't diagnosed damage on a student's record"
+  expect_run(ten_days_to_appeal, log, "--on 2026-09-03", refused(1, message))
 }

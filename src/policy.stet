@@ -12,6 +12,8 @@ pub data Policy {
 
   // Checks can only name these, since a misspelled old problem would look like a new one.
   symptoms: Set<Text>,
+
+  appeal_within_days: Positive? = none,  // With none, no appeal is late.
 }
 
 // The rules for a group of students, such as a year.

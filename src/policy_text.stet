@@ -7,13 +7,20 @@ import ./policy { Group, Place, Policy, Positive, TakeHome }
 pub type NoRetirementRule {}
 
 pub fn parse(text: Str) -> Policy fails lines.BadLine | NoRetirementRule {
-  var retire_after: Positive? = none
+  var retire_after: Positive? = none, appeal_within_days: Positive? = none
   var groups = Map<Text, Group>(), places = Map<Text, Place>(), symptoms = Set<Text>()
   lines.each(text, words => {
     match words {
       ["retire-after", number] => {
         if retire_after is not none { fail Mistake { message: "retire-after is given twice" } }
         retire_after = number_from(1, number)
+      }
+      ["appeal-within", days, "days" | "day"] => {
+        if appeal_within_days is not none {
+          fail Mistake { message: "appeal-within is given twice" }
+        }
+
+        appeal_within_days = number_from(1, days)
       }
       ["group", name, ..] => {
         if groups.has(name) { fail Mistake { message: "the group {name} is given twice" } }
@@ -29,11 +36,17 @@ pub fn parse(text: Str) -> Policy fails lines.BadLine | NoRetirementRule {
     }
   })
 
-  Policy { retire_after: retire_after else fail NoRetirementRule {}, groups, places, symptoms }
+  Policy {
+    retire_after: retire_after else fail NoRetirementRule {},
+    groups,
+    places,
+    symptoms,
+    appeal_within_days,
+  }
 }
 
-const line_forms =
-  "retire-after N, group NAME ..., stock PLACE..., aside PLACE... or symptoms NAME..."
+const line_forms = "retire-after N, appeal-within N days, group NAME ..., stock PLACE..., "
+  + "aside PLACE... or symptoms NAME..."
 
 const group_form = "group NAME minor N major N home nothing|own-laptop|any-laptop [for N days]"
 

@@ -151,7 +151,7 @@ pub fn School.apply(edit self, date: Date, event: Event) fails Refusal {
     :extend(tag, due) => @extend(date, tag, due)
     :move(tag, place) => @move(date, tag, place)
     :check(tag, symptoms) => @check(date, tag, symptoms)
-    :diagnose(tag, symptom, found, diagnosis) => @diagnose(tag, symptom, found, diagnosis)
+    :diagnose(tag, symptom, found, diagnosis) => @diagnose(date, tag, symptom, found, diagnosis)
     :repair(tag, symptom) => @repair(date, tag, symptom)
     :retire(tag) => @retire(tag)
     :appeal(tag, symptom, found) => @take_step(date, :appeal, tag, symptom, found)
@@ -198,16 +198,23 @@ spec fn School.allows(self, date: Date, event: Event) -> Bool {
         and asset.laptop.has_open(symptom)
     }
     :retire(tag) => @is_free(tag)
-    :appeal(tag, symptom, found) => @allows_step(:appeal, tag, symptom, found)
-    :deny(tag, symptom, found) => @allows_step(:deny, tag, symptom, found)
-    :waive(tag, symptom, found) => @allows_step(:waive, tag, symptom, found)
+    :appeal(tag, symptom, found) => @allows_step(date, :appeal, tag, symptom, found)
+    :deny(tag, symptom, found) => @allows_step(date, :deny, tag, symptom, found)
+    :waive(tag, symptom, found) => @allows_step(date, :waive, tag, symptom, found)
   }
 }
 
-spec fn School.allows_step(self, step: Step, tag: Text, symptom: Text, found: Found) -> Bool {
+spec fn School.allows_step(
+  self,
+  date: Date,
+  step: Step,
+  tag: Text,
+  symptom: Text,
+  found: Found,
+) -> Bool {
   @policy.symptoms.has(symptom)
     and @assets.get(tag) is some(asset)
-    and asset.laptop.can_take_step(step, symptom, found)
+    and asset.laptop.can_take_step(date, step, symptom, found, @policy.appeal_within_days)
 }
 
 spec fn School.is_free(self, tag: Text) -> Bool {
@@ -241,7 +248,7 @@ spec fn School.leads_to(self, date: Date, event: Event, tag: Text, now: Laptop) 
     }
     :check(it, symptoms) if it == tag => now.is_after_check(was, date, symptoms)
     :diagnose(it, symptom, found, diagnosis) if it == tag => {
-      now.is_after_diagnosis(was, symptom, found, diagnosis)
+      now.is_after_diagnosis(was, date, symptom, found, diagnosis)
     }
     :repair(it, symptom) if it == tag => now.is_after_repair(was, date, symptom)
     :appeal(it, symptom, found) if it == tag =>
@@ -365,11 +372,17 @@ fn School.check(edit self, date: Date, tag: Str, symptoms: [Text]) fails Refusal
   asset.laptop.check(date, symptoms)
 }
 
-fn School.diagnose(edit self, tag: Str, symptom: Str, found: Found?, diagnosis: Diagnosis)
-    fails Refusal {
+fn School.diagnose(
+  edit self,
+  date: Date,
+  tag: Str,
+  symptom: Str,
+  found: Found?,
+  diagnosis: Diagnosis,
+) fails Refusal {
   @ensure_symptom(symptom)
   edit asset = @assets.get(tag) else fail :unknown_laptop(tag)
-  match asset.laptop.diagnose(symptom, found, diagnosis) {
+  match asset.laptop.diagnose(date, symptom, found, diagnosis) {
     :recorded => {}
     :no_such_problem => fail :nothing_to_diagnose(tag, symptom, found)
     :ambiguous => fail :ambiguous(tag, symptom)
@@ -393,7 +406,7 @@ fn School.take_step(edit self, date: Date, step: Step, tag: Str, symptom: Str, f
     fails Refusal {
   @ensure_symptom(symptom)
   edit asset = @assets.get(tag) else fail :unknown_laptop(tag)
-  match asset.laptop.take_step(date, step, symptom, found) {
+  match asset.laptop.take_step(date, step, symptom, found, @policy.appeal_within_days) {
     :recorded => {}
     :no_such_problem => fail :nothing_to_dispute(tag, symptom, found)
     :ambiguous => fail :ambiguous(tag, symptom)
