@@ -46,3 +46,5 @@ L3      with cy   needs work  0        0
 L4      at shelf  usable      0        0
 X1      with bo   usable      0        0
 X2      with ann  usable      0        0
+
+Open appeals: none

@@ -421,3 +421,111 @@ test "the device's damage can't be waived" with scenarios {
   message = "log:6: lid on L1 isn't diagnosed damage on a student's record"
   expect_run(ten_days_to_appeal, log, "--on 2026-09-03", refused(1, message))
 }
+
+test "a waiver ends the suspension, and the laptop still needs work" with scenarios {
+  log = """
+    {smashed_screen}
+    2026-10-13 appeal L1 screen found 2026-10-01
+    2026-10-15 waive L1 screen found 2026-10-01
+    """
+  stdout = """
+    Standing on 2026-10-15
+
+    Take-home privileges
+    Student  Minor   Major   May take home
+    ann      0 of 1  0 of 0  own laptop
+
+    Loaners: none
+
+    Machines to retire: none
+
+    Who gets what next
+    Student  Gets
+    ann      waits, as nothing is free
+
+    Checks to do: none
+
+    Students' damage records
+    Student  Found       Laptop  Symptom  Diagnosis             Last sound
+    ann      2026-10-01  L1      screen   major damage, waived  2026-09-02
+
+    Laptops' fault records: none
+
+    Inventory
+    Laptop  Where     Condition   Defects  Repeat faults
+    L1      at shelf  needs work  0        0
+
+    Open appeals: none
+
+    """
+  expect_run(ten_days_to_appeal, log, "--on 2026-10-15", CommandResult { stdout })
+}
+
+test "open appeals are listed oldest first, with what each denial would mean" with scenarios {
+  log = """
+    2026-09-01 enroll ann year9
+    2026-09-01 enroll bo year9
+    2026-09-01 enroll cy year9
+    2026-09-01 enroll di year9
+    2026-09-01 add L1 regular shelf
+    2026-09-01 add L2 regular shelf
+    2026-09-01 add L3 regular shelf
+    2026-09-01 add L4 regular shelf
+    2026-09-02 handout L1 ann
+    2026-09-02 check L1 ok
+    2026-09-02 handout L2 bo
+    2026-09-02 check L2 ok
+    2026-09-02 handout L3 cy
+    2026-09-02 check L3 ok
+    2026-09-02 handout L4 di
+    2026-09-02 check L4 ok
+    2026-10-01 check L1 hinge lid
+    2026-10-01 diagnose L1 hinge minor-damage
+    2026-10-01 diagnose L1 lid minor-damage
+    2026-10-01 check L2 screen
+    2026-10-01 diagnose L2 screen minor-damage
+    2026-10-01 check L3 screen
+    2026-10-01 diagnose L3 screen major-damage
+    2026-10-01 check L4 key screen
+    2026-10-01 diagnose L4 key minor-damage
+    2026-10-01 diagnose L4 screen major-damage
+    2026-10-02 move L3 bench
+    2026-10-02 leave cy
+    2026-10-02 appeal L2 screen found 2026-10-01
+    2026-10-05 appeal L3 screen found 2026-10-01
+    2026-10-05 appeal L1 lid found 2026-10-01
+    2026-10-05 appeal L1 hinge found 2026-10-01 number 1
+    2026-10-05 appeal L4 key found 2026-10-01
+    2026-10-05 appeal L4 screen found 2026-10-01
+    2026-10-06 diagnose L2 screen major-damage found 2026-10-01
+    2026-10-06 diagnose L4 key wear found 2026-10-01
+    2026-10-20 deny L4 screen found 2026-10-01
+    """
+  stdout = """
+    Standing on 2026-10-20
+
+    Take-home privileges
+    Student  Minor   Major   May take home
+    ann      0 of 1  0 of 0  own laptop
+    bo       0 of 1  0 of 0  own laptop
+    di       0 of 1  1 of 0  nothing (over allowance until 2026-11-30)
+
+    Students' damage records
+    Student  Found       Laptop  Symptom  Diagnosis                   Last sound
+    ann      2026-10-01  L1      hinge    minor damage, under appeal  2026-09-02
+    ann      2026-10-01  L1      lid      minor damage, under appeal  2026-09-02
+    bo       2026-10-01  L2      screen   major damage, under appeal  2026-09-02
+    cy       2026-10-01  L3      screen   major damage, under appeal  2026-09-02
+    di       2026-10-01  L4      screen   major damage                2026-09-02
+
+    Open appeals
+    Student  Appealed    Found       Laptop  Symptom  Diagnosis     If denied
+    bo       2026-10-02  2026-10-01  L2      screen   major damage  over allowance
+    ann      2026-10-05  2026-10-01  L1      hinge    minor damage  within allowance
+    ann      2026-10-05  2026-10-01  L1      lid      minor damage  within allowance
+    cy       2026-10-05  2026-10-01  L3      screen   major damage  has left
+
+    """
+  options = "--on 2026-10-20 --show privileges --show students --show appeals"
+  expect_run(ten_days_to_appeal, log, options, CommandResult { stdout })
+}

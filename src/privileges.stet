@@ -109,6 +109,16 @@ fn privilege_of(student: Str, group: Group, charges: [Charge], today: Date) -> P
   }
 }
 
+// Says whether the student would be over an allowance today with one more charge.
+internal fn Privilege.would_be_over(self, charge: Charge, today: Date) -> Bool {
+  is_used_up = match charge.severity {
+    :minor => @minor_used >= @group.minor_allowance
+    :major => @major_used >= @group.major_allowance
+  }
+
+  @is_suspended or (is_used_up and still_counts(charge, @group, today))
+}
+
 fn counted(charges: [Charge], severity: Severity, group: Group, today: Date) -> List<Charge> {
   charges.filter(charge => charge.severity == severity and still_counts(charge, group, today))
 }

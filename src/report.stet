@@ -2,6 +2,7 @@
 pub module
 
 import unicode
+import ./appeals { Appeal }
 import ./dispute { Dispute }
 import ./laptop { Assignment, Diagnosis, Holder }
 import ./loans { Loan }
@@ -18,6 +19,7 @@ pub table Section | title: Str                 | columns: Str {
   students        | "Students' damage records" | "Student,Found,Laptop,Symptom,Diagnosis,Last sound"
   devices         | "Laptops' fault records"   | "Laptop,Found,Symptom,Diagnosis,Repaired,Put down to"
   inventory       | "Inventory"                | "Laptop,Where,Condition,Defects,Repeat faults"
+  appeals         | "Open appeals"             | "Student,Appealed,Found,Laptop,Symptom,Diagnosis,If denied"
 }
 
 pub fn section_text(standing: Standing, section: Section) -> Text {
@@ -67,6 +69,7 @@ fn rows(standing: Standing, section: Section) -> List<Row> {
       "{machine.defects}",
       "{machine.repeat_faults}",
     ])
+    :appeals => standing.appeals.map(appeal_row)
   }
 }
 
@@ -156,6 +159,18 @@ fn device_row(finding: Finding) -> Row? {
     diagnosis_text(finding.diagnosis),
     if finding.is_repaired { "yes" } else { "no" },
     assignment_text(finding.assignment),
+  ]
+}
+
+fn appeal_row(appeal: Appeal) -> Row {
+  [
+    appeal.charge.student,
+    "{appeal.appealed}",
+    "{appeal.charge.found}",
+    appeal.tag,
+    appeal.symptom,
+    diagnosis_text(:damage(appeal.charge.severity)),
+    appeal.if_denied.name.replace("_", " "),
   ]
 }
 

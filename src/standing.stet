@@ -2,6 +2,7 @@
 pub module
 
 import time { Date }
+import ./appeals { Appeal }
 import ./dispute { Dispute }
 import ./laptop { Assignment, Charge, Diagnosis, Holder, Laptop, Problem }
 import ./loans { Loan }
@@ -16,6 +17,7 @@ pub data Standing {
   machines: List<Machine>,  // By tag.
   turns: List<Turn>,
   findings: List<Finding>,  // By the date found, and then by tag.
+  appeals: List<Appeal>,
 }
 
 pub type Condition = usable | needs_work | to_retire | retired
@@ -55,6 +57,16 @@ pub spec fn Finding.charge(self) -> Charge? {
   Charge { student, severity, found: @found }
 }
 
+// What it would cost a student if no appeal or waiver had been logged.
+pub fn Finding.liability(self) -> Charge? {
+  claim result == Finding { ..self, dispute: :undisputed }.charge()
+
+  :custody(custody, _) = @assignment else return none
+  :student(student) = custody.holder else return none
+  some(:damage(severity)) = @diagnosis else return none
+  Charge { student, severity, found: @found }
+}
+
 pub spec fn charges_in(listed: [Finding]) -> [Charge] {
   listed.filter_map(finding => finding.charge())
 }
@@ -82,15 +94,19 @@ pub fn Standing.of(school: School, today: Date) -> Standing {
     and result.loans == loans.list(school, result.turns, today)
     and result.machines == machines(school)
     and result.findings == findings(school)
+    and result.appeals == appeals.list(result.findings, result.privileges, today)
 
   turns = offers.list(school)
+  enrolled = privileges.list(school, today)
+  all_findings = findings(school)
   Standing {
     today,
-    privileges: privileges.list(school, today),
+    appeals: appeals.list(all_findings, enrolled, today),
+    privileges: enrolled,
     loans: loans.list(school, turns, today),
     machines: machines(school),
     turns,
-    findings: findings(school),
+    findings: all_findings,
   }
 }
 

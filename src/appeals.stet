@@ -1,0 +1,38 @@
+// Which appeals are open, and what denying each would mean for its student.
+pub module
+
+import time { Date }
+import ./laptop { Charge }
+import ./privileges { Privilege }
+import ./standing { Finding }
+
+// Where the student would stand today if that appeal alone were denied.
+pub type IfDenied = over_allowance | within_allowance | has_left
+
+pub data Appeal {
+  appealed: Date,
+  tag: Text,
+  symptom: Text,
+  charge: Charge,  // What a denial would bring back.
+  if_denied: IfDenied,
+}
+
+// Lists the oldest appeal first. Ties go by student, and then in the order of `findings`.
+internal fn list(findings: [Finding], enrolled: [Privilege], today: Date) -> List<Appeal> {
+  by_student = Map.of(enrolled, privilege => (privilege.student, privilege))
+  findings
+    .filter_map(finding => appeal_of(finding, by_student, today))
+    .sorted_by(appeal => (appeal.appealed, appeal.charge.student[..]))
+}
+
+fn appeal_of(finding: Finding, by_student: Map<Text, Privilege>, today: Date) -> Appeal? {
+  :under_appeal(appealed) = finding.dispute else return none
+  charge = finding.liability() else panic("only a student's damage is under appeal")
+  if_denied: IfDenied = match by_student.get(charge.student) {
+    none => :has_left
+    some(privilege) if privilege.would_be_over(charge, today) => :over_allowance
+    some(_) => :within_allowance
+  }
+
+  Appeal { appealed, tag: finding.tag, symptom: finding.symptom, charge, if_denied }
+}
