@@ -2,20 +2,31 @@
 // only the entries that were accepted, and answers each question by searching them.
 import random
 import time { Date }
+import ./appeals { Appeal, IfDenied }
+import ./dispute { Dispute }
 import ./fixtures { day, sample_policy }
-import ./laptop { Assignment, Custody, Diagnosis, Found, Holder, Severity }
+import ./laptop { Assignment, Charge, Custody, Diagnosis, Found, Holder, Severity }
 import ./loans { Loan, Recall }
 import ./log_text
 import ./offers { Offer, Turn }
 import ./policy { Group, Policy, TakeHome }
-import ./school { Event, Role, School }
+import ./report
+import ./school { Event, Refusal, Role, School }
 import ./standing { Finding, Machine, Standing }
 
 const tags: List<Text> = ["L1", "L2", "L3", "X1", "X2"]
 const names: List<Text> = ["ann", "bo", "cy"]
 
 data Entry { on: Int, event: Event }
-data Fault { tag: Text, symptom: Text, at: Int, diagnosis: Diagnosis?, is_open: Bool }
+
+data Fault {
+  tag: Text,
+  symptom: Text,
+  at: Int,
+  diagnosis: Diagnosis?,
+  is_open: Bool,
+  rulings: List<Entry> = [],  // Its appeals, denials, waivers and changes of diagnosis.
+}
 
 fn holder_after(log: [Entry], tag: Str) -> Holder? {
   for at, entry in reverse log {
@@ -53,6 +64,18 @@ fn group_after(log: [Entry], name: Str) -> Text? {
   none
 }
 
+fn find_fault(log: [Entry], faults: [Fault], tag: Str, symptom: Str, found: Found?) -> Int? {
+  fits = faults.filter(
+    it => it.tag == tag and it.symptom == symptom and match found {
+      some(named) => named.on == day(log[it.at].on)
+      none => it.is_open
+    }
+  )
+
+  if fits.size > 1 and found?.number is none { return none }
+  faults.find(try fits.get((found?.number else 1) - 1))
+}
+
 fn faults_in(log: [Entry]) -> List<Fault> {
   var faults = List<Fault>()
   for at, entry in log {
@@ -66,18 +89,15 @@ fn faults_in(log: [Entry]) -> List<Fault> {
         if fault.tag == tag and fault.symptom == symptom { fault.is_open = false }
       }
       :diagnose(tag, symptom, found, diagnosis) => {
-        fits = faults.filter(
-          it => it.tag == tag and it.symptom == symptom and match found {
-            some(named) => named.on == day(log[it.at].on)
-            none => it.is_open
-          }
-        )
-
-        expect fits.size == 1 or found?.number is not none
-        index = faults.find(fits[(found?.number else 1) - 1]) else panic("it's one of them")
+        index = find_fault(log, faults, tag, symptom, found) else panic("it names one fault")
         expect faults[index].diagnosis != :defect or diagnosis == :defect
         expect not is_unfair(log[..at], faults[index], diagnosis)
+        if faults[index].diagnosis != diagnosis { faults[index].rulings.push(entry) }
         faults[index].diagnosis = diagnosis
+      }
+      :appeal(tag, symptom, found) | :deny(tag, symptom, found) | :waive(tag, symptom, found) => {
+        index = find_fault(log, faults, tag, symptom, found) else panic("it names one fault")
+        faults[index].rulings.push(entry)
       }
       else => {}
     }
@@ -115,6 +135,40 @@ fn is_unfair(log: [Entry], fault: Fault, diagnosis: Diagnosis) -> Bool {
   false
 }
 
+fn dispute_of(fault: Fault) -> Dispute {
+  if fault.rulings.any(it => it.event is :waive(_, _, _)) { return :waived }
+  if fault.rulings.last()?.event is some(:deny(_, _, _)) { return :denied }
+  for entry in reverse fault.rulings {
+    if entry.event is :deny(_, _, _) | :diagnose(_, _, _, :defect | :wear) { break }
+    if entry.event is :appeal(_, _, _) { return :under_appeal(day(entry.on)) }
+  }
+
+  :undisputed
+}
+
+fn deadline_of(fault: Fault, rules: Policy) -> Int? {
+  changed = try fault.rulings.last_where(it => it.event is :diagnose(_, _, _, _))
+  changed.on + try rules.appeal_within_days
+}
+
+// Says whether an appeal, a denial or a waiver may follow the log.
+fn may_follow(log: [Entry], rules: Policy, entry: Entry) -> Bool {
+  :appeal(tag, symptom, found) | :deny(tag, symptom, found) | :waive(tag, symptom, found) =
+    entry.event else panic("it's one of the three")
+
+  faults = faults_in(log)
+  fault = faults[find_fault(log, faults, tag, symptom, found) else return false]
+  if fault.diagnosis is not some(:damage(_)) or sole_holder(log, fault) is none { return false }
+  is_late = deadline_of(fault, rules) is some(last) and entry.on > last
+  match entry.event {
+    :appeal(_, _, _) => dispute_of(fault) is :undisputed and not is_late
+    :deny(_, _, _) => dispute_of(fault) is :under_appeal(_)
+    else => dispute_of(fault) is not :waived
+  }
+}
+
+fn is_dispute(event: Event) -> Bool { event is :appeal(_, _, _) | :deny(_, _, _) | :waive(_, _, _) }
+
 fn used(days_found: [Int], group: Group, today: Int) -> Int {
   days = group.counts_for_days else return days_found.size
   days_found.count(found => today < found + days)
@@ -128,6 +182,7 @@ fn is_over(minor: [Int], major: [Int], group: Group, today: Int) -> Bool {
 fn damage_days(log: [Entry], name: Str, severity: Severity) -> List<Int> {
   faults_in(log)
     .filter(fault => fault.diagnosis == :damage(severity) and sole_holder(log, fault) == name)
+    .filter(fault => dispute_of(fault) is :undisputed | :denied)
     .map(fault => log[fault.at].on)
 }
 
@@ -189,8 +244,42 @@ fn compare_findings(answer: Standing, log: [Entry]) {
     diagnosis: fault.diagnosis,
     is_repaired: not fault.is_open,
     assignment: assignment_of(log, fault),
-    dispute: :undisputed,
+    dispute: dispute_of(fault),
   })
+}
+
+// How an entry would name the fault.
+fn naming(log: [Entry], fault: Fault) -> Found {
+  earlier = faults_in(log[..fault.at]).count(it => {
+    it.tag == fault.tag and it.symptom == fault.symptom and log[it.at].on == log[fault.at].on
+  })
+
+  Found { on: day(log[fault.at].on), number: earlier + 1 }
+}
+
+// Logs the denial, to see where the student stands then.
+fn appeal_of(log: [Entry], rules: Policy, fault: Fault, today: Int) -> Appeal? {
+  :under_appeal(appealed) = dispute_of(fault) else return none
+  student = sole_holder(log, fault) else panic("it's a student's")
+  some(:damage(severity)) = fault.diagnosis else panic("it's damage")
+  denied = log + [Entry { on: today, event: :deny(fault.tag, fault.symptom, naming(log, fault)) }]
+  minor = damage_days(denied, student, :minor)
+  major = damage_days(denied, student, :major)
+  if_denied: IfDenied = match group_after(log, student) {
+    none => :has_left
+    some(group) if is_over(minor, major, rules.groups[group], today) => :over_allowance
+    some(_) => :within_allowance
+  }
+
+  charge = Charge { student, severity, found: day(log[fault.at].on) }
+  Appeal { appealed, tag: fault.tag, symptom: fault.symptom, charge, if_denied }
+}
+
+fn compare_appeals(answer: Standing, rules: Policy, log: [Entry], today: Int) {
+  expect answer.appeals
+    == faults_in(log)
+      .filter_map(fault => appeal_of(log, rules, fault, today))
+      .sorted_by(it => (it.appealed, it.charge.student[..], it.charge.found, it.tag[..]))
 }
 
 fn machine_after(log: [Entry], rules: Policy, tag: Str) -> Machine {
@@ -408,6 +497,37 @@ fn second_opinion_event(edit rng: random.Rng, today: Int) -> Event {
   }
 }
 
+// Two laptops keep being damaged, and most entries dispute or diagnose again a recent problem.
+fn dispute_event(edit rng: random.Rng, today: Int, log: [Entry]) -> Event {
+  diagnoses: List<Diagnosis> = [:wear, :damage(:minor), :damage(:minor), :damage(:major)]
+  faults = faults_in(log)
+  if faults.is_empty() or rng.below(2) == 0 {
+    tag = pick(edit rng, ["L2", "X1"])
+    symptom = pick(edit rng, ["crack", "battery"])
+    return match rng.below(20) {
+      0..=1 => :move(tag, "shelf")
+      2..=5 => :lend(tag, pick(edit rng, names), day(today + 9))
+      6..=7 => :enroll(pick(edit rng, names), pick(edit rng, ["upper", "lower"]))
+      8 => :leave(pick(edit rng, names))
+      9..=11 => :check(tag, [])
+      12..=15 => :check(tag, [symptom])
+      16..=18 => :repair(tag, symptom)
+      else => random_event(edit rng, today)
+    }
+  }
+
+  fault = pick(edit rng, faults.last_items(5))
+  var found = naming(log, fault)
+  if rng.below(2) == 0 { found.number = none }
+  match rng.below(40) {
+    0 => :diagnose(fault.tag, fault.symptom, found, :defect)
+    1..=14 => :diagnose(fault.tag, fault.symptom, found, pick(edit rng, diagnoses))
+    15..=29 => :appeal(fault.tag, fault.symptom, found)
+    30..=36 => :deny(fault.tag, fault.symptom, found)
+    else => :waive(fault.tag, fault.symptom, found)
+  }
+}
+
 // Damage counts for under 20 days or for good, which is as far ahead as the model looks.
 fn random_group(edit rng: random.Rng) -> Group {
   Group {
@@ -423,6 +543,7 @@ fn random_policy(edit rng: random.Rng) -> Policy {
   policy.retire_after = 1 + rng.below(3)
   for name in ["upper", "lower"] { policy.groups[name] = random_group(edit rng) }
   if rng.below(4) == 0 { policy.places["bench"] = :stock }
+  if rng.below(4) > 0 { policy.appeal_within_days = 1 + rng.below(4) }
   policy
 }
 
@@ -467,6 +588,7 @@ fn compare(actual: School, rules: Policy, log: [Entry], today: Int) {
   answer = Standing.of(actual, day(today))
   compare_privileges(answer, rules, log, today)
   compare_findings(answer, log)
+  compare_appeals(answer, rules, log, today)
   compare_machines(answer, rules, log)
   try_offers(answer, actual)
 }
@@ -478,10 +600,28 @@ fn compare_replay(rules: Policy, log: [Entry], until: Int) {
   compare(replayed.school, rules, log.filter(entry => entry.on <= until), until)
 }
 
+// `undisputed` has had the same entries, but for the appeals, denials and waivers.
+fn compare_undisputed(actual: School, undisputed: School, today: Int) {
+  answer = Standing.of(actual, day(today))
+  other = Standing.of(undisputed, day(today))
+  expect answer.machines == other.machines
+  expect answer.turns == other.turns and answer.loans == other.loans
+  expect report.section_text(answer, :devices) == report.section_text(other, :devices)
+  for at, privilege in answer.privileges {
+    expect privilege.minor_used <= other.privileges[at].minor_used
+    expect privilege.major_used <= other.privileges[at].major_used
+  }
+}
+
+fn refusal_of(edit school: School, entry: Entry) -> Refusal? {
+  school.apply(day(entry.on), entry.event) catch refusal { return refusal }
+  none
+}
+
 fn compare_on_random_log(
   edit rng: random.Rng,
   rules: Policy,
-  next_event: fn(edit random.Rng, Int) -> Event,
+  next_event: fn(edit random.Rng, Int, [Entry]) -> Event,
 ) {
   var actual = School.new(rules), log = List<Entry>()
   for tag in tags {
@@ -490,14 +630,24 @@ fn compare_on_random_log(
     log.push(Entry { on: 1, event })
   }
 
+  var undisputed = copy actual
   for today in 1..=24 {
     for _ in 0..13 {
-      event = next_event(edit rng, today)
-      actual.apply(day(today), event) catch _ { continue }
-      log.push(Entry { on: today, event })
+      entry = Entry { on: today, event: next_event(edit rng, today, log) }
+      refusal = refusal_of(edit actual, entry)
+      if is_dispute(entry.event) {
+        expect (refusal is none) == may_follow(log, rules, entry)
+      } else {
+        expect refusal == refusal_of(edit undisputed, entry)
+      }
+
+      if refusal is none { log.push(entry) }
     }
 
-    if today % 4 == 0 { compare(actual, rules, log, today) }
+    if today % 4 == 0 {
+      compare(actual, rules, log, today)
+      compare_undisputed(actual, undisputed, today)
+    }
   }
 
   compare_replay(rules, log, 1 + rng.below(24))
@@ -505,23 +655,41 @@ fn compare_on_random_log(
 
 test "the standing agrees with the model" (seed: u64) {
   var rng = random.new(seed)
-  compare_on_random_log(edit rng, sample_policy(), random_event)
+  compare_on_random_log(
+    edit rng,
+    sample_policy(),
+    (edit source, today, _) => random_event(edit source, today),
+  )
 }
 
 test "the standing agrees with the model under any policy" (seed: u64) {
   var rng = random.new(seed)
   rules = random_policy(edit rng)
-  compare_on_random_log(edit rng, rules, random_event)
+  compare_on_random_log(
+    edit rng,
+    rules,
+    (edit source, today, _) => random_event(edit source, today),
+  )
 }
 
 test "the standing agrees with the model when laptops keep changing hands" (seed: u64) {
   var rng = random.new(seed)
   rules = random_policy(edit rng)
-  compare_on_random_log(edit rng, rules, desk_event)
+  compare_on_random_log(edit rng, rules, (edit source, today, _) => desk_event(edit source, today))
 }
 
 test "the standing agrees with the model when diagnoses keep changing" (seed: u64) {
   var rng = random.new(seed)
   rules = random_policy(edit rng)
-  compare_on_random_log(edit rng, rules, second_opinion_event)
+  compare_on_random_log(
+    edit rng,
+    rules,
+    (edit source, today, _) => second_opinion_event(edit source, today),
+  )
+}
+
+test "the standing agrees with the model when damage keeps being disputed" (seed: u64) {
+  var rng = random.new(seed)
+  rules = random_policy(edit rng)
+  compare_on_random_log(edit rng, rules, dispute_event)
 }
