@@ -115,6 +115,8 @@ spec fn shows(record: Record, symptom: Str) -> Bool {
   record.what is :checked(symptoms) and symptoms.has(symptom)
 }
 
+pub fn Holder.is_student(self, name: Str) -> Bool { self is :student(student) and student == name }
+
 fn Problem.is_open(self, symptom: Str) -> Bool { @symptom == symptom and not @is_repaired }
 
 pub spec fn Laptop.has_open(self, symptom: Str) -> Bool {

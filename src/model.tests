@@ -13,6 +13,7 @@ import ./policy { Group, Policy, TakeHome }
 import ./report
 import ./school { Event, Refusal, Role, School }
 import ./standing { Finding, Machine, Standing }
+import ./statement { Item, Period, Statement }
 
 const tags: List<Text> = ["L1", "L2", "L3", "X1", "X2"]
 const names: List<Text> = ["ann", "bo", "cy"]
@@ -406,6 +407,58 @@ fn compare_machines(answer: Standing, rules: Policy, log: [Entry]) {
   expect answer.loans == loans.sorted_by(loan => (loan.due, loan.tag[..]))
 }
 
+fn periods_of(log: [Entry], name: Str) -> List<Period> {
+  var periods = List<Period>()
+  for at, entry in log {
+    for tag in tags {
+      if not moves(entry.event, tag) or holder_after(log[..at + 1], tag) != :student(name) {
+        continue
+      }
+
+      end = log[at + 1..].first_where(it => moves(it.event, tag))
+      periods.push(Period { tag, from: day(entry.on), to: end.map(it => day(it.on)) })
+    }
+  }
+
+  periods.sorted_by(period => (period.from, period.tag[..]))
+}
+
+// Tries an appeal at the end of the day, to see whether it may be made.
+fn item_of(log: [Entry], rules: Policy, group: Group, fault: Fault, today: Int) -> Item {
+  found = log[fault.at].on
+  appeal = Entry { on: today, event: :appeal(fault.tag, fault.symptom, naming(log, fault)) }
+  deadline = deadline_of(fault, rules).map(last => day(last))
+  Item {
+    found: day(found),
+    tag: fault.tag,
+    symptom: fault.symptom,
+    diagnosis: fault.diagnosis,
+    last_sound: if assignment_of(log, fault) is :custody(_, date) { date } else { none },
+    status: match dispute_of(fault) {
+      _ if sole_holder(log, fault) is none or fault.diagnosis is some(:defect | :wear) => :on_device
+      _ if fault.diagnosis is none => :awaits_diagnosis
+      :waived => :waived
+      :under_appeal(_) => :under_appeal
+      _ if used([found], group, today) == 0 => :lapsed
+      _ => :counts(group.counts_for_days.map(days => day(found + days)))
+    },
+    may_appeal: if may_follow(log, rules, appeal) { :yes(deadline) } else { :no },
+  }
+}
+
+fn compare_statements(actual: School, answer: Standing, log: [Entry], today: Int) {
+  faults = faults_in(log).sorted_by(fault => (log[fault.at].on, fault.tag[..]))
+  for privilege in answer.privileges {
+    name = privilege.student
+    items = faults
+      .filter(fault => holder_after(log[..fault.at], fault.tag) == :student(name))
+      .map(fault => item_of(log, actual.policy, privilege.group, fault, today))
+
+    expect Statement.of(actual, name, day(today))
+      == Statement { today: day(today), privilege, periods: periods_of(log, name), items }
+  }
+}
+
 // The offers go to just those who need a laptop, can all be carried out, and waste no machine.
 fn try_offers(answer: Standing, take school: School) {
   for name, _ in school.students {
@@ -590,6 +643,7 @@ fn compare(actual: School, rules: Policy, log: [Entry], today: Int) {
   compare_findings(answer, log)
   compare_appeals(answer, rules, log, today)
   compare_machines(answer, rules, log)
+  compare_statements(actual, answer, log, today)
   try_offers(answer, actual)
 }
 

@@ -123,13 +123,18 @@ fn counted(charges: [Charge], severity: Severity, group: Group, today: Date) -> 
   charges.filter(charge => charge.severity == severity and still_counts(charge, group, today))
 }
 
-fn still_counts(charge: Charge, group: Group, today: Date) -> Bool {
+internal fn still_counts(charge: Charge, group: Group, today: Date) -> Bool {
   claim result
     == not (group.counts_for_days is some(days)
       and today.day_number() >= charge.found.day_number() + days)
 
   days = group.counts_for_days else return true
   time.days_between(charge.found, today) < days
+}
+
+// Returns none if it counts for good, or to the end of the calendar.
+internal fn lapses_on(charge: Charge, group: Group) -> Date? {
+  charge.found.plus_days(try group.counts_for_days)
 }
 
 fn restored_on(minor: [Charge], major: [Charge], group: Group, today: Date) -> Date? {
