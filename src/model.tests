@@ -454,8 +454,16 @@ fn compare_statements(actual: School, answer: Standing, log: [Entry], today: Int
       .filter(fault => holder_after(log[..fault.at], fault.tag) == :student(name))
       .map(fault => item_of(log, actual.policy, privilege.group, fault, today))
 
-    expect Statement.of(actual, name, day(today))
+    given = Statement.of(actual, name, day(today)) else panic("they're enrolled")
+    expect given
       == Statement { today: day(today), privilege, periods: periods_of(log, name), items }
+
+    // What the family reads names nobody else, and adds up.
+    text = report.statement_text(given)
+    counting = text.lines().filter(line => line.contains(" counts "))
+    expect names.filter(each => text.contains(each)) == [name]
+    expect counting.count(line => line.contains("minor damage")) == privilege.minor_used
+    expect counting.count(line => line.contains("major damage")) == privilege.major_used
   }
 }
 

@@ -1,4 +1,4 @@
-// Lays a standing out as plain-text tables.
+// Lays a standing or a statement out as plain-text tables.
 pub module
 
 import unicode
@@ -9,6 +9,7 @@ import ./loans { Loan }
 import ./offers { Offer }
 import ./privileges { Privilege }
 import ./standing { Finding, Standing }
+import ./statement { Item, MayAppeal, Period, Statement, Status }
 
 pub table Section | title: Str                 | columns: Str {
   privileges      | "Take-home privileges"     | "Student,Minor,Major,May take home"
@@ -23,13 +24,28 @@ pub table Section | title: Str                 | columns: Str {
 }
 
 pub fn section_text(standing: Standing, section: Section) -> Text {
-  body = rows(standing, section)
-  if body.is_empty() { return "{section.title}: none\n" }
-  heading = section.columns.split(',').map(column => Text(column))
-  "{section.title}\n{unicode.format_table([heading] + body, [])}"
+  table_text(section.title, section.columns, rows(standing, section))
+}
+
+const item_columns = "Found,Laptop,Symptom,Diagnosis,Last sound,Status,May appeal"
+
+// The statement's three tables, with a blank line between them.
+pub fn statement_text(statement: Statement) -> Text {
+  first = Section.privileges
+  [
+    table_text(first.title, first.columns, [privilege_row(statement.privilege)]),
+    table_text("Laptops held", "Laptop,From,To", statement.periods.map(period_row)),
+    table_text("Problems", item_columns, statement.items.map(item_row)),
+  ].join("\n")
 }
 
 type Row = List<Text>
+
+fn table_text(title: Str, columns: Str, body: [Row]) -> Text {
+  if body.is_empty() { return "{title}: none\n" }
+  heading = columns.split(',').map(column => Text(column))
+  "{title}\n{unicode.format_table([heading] + body, [])}"
+}
 
 fn rows(standing: Standing, section: Section) -> List<Row> {
   // Each problem is printed once: on its student's record if it has one, or else on its laptop's.
@@ -172,6 +188,42 @@ fn appeal_row(appeal: Appeal) -> Row {
     diagnosis_text(:damage(appeal.charge.severity)),
     appeal.if_denied.name.replace("_", " "),
   ]
+}
+
+fn period_row(period: Period) -> Row {
+  [period.tag, "{period.from}", period.to.map(date => "{date}") else "now"]
+}
+
+fn item_row(item: Item) -> Row {
+  [
+    "{item.found}",
+    item.tag,
+    item.symptom,
+    diagnosis_text(item.diagnosis),
+    item.last_sound.map(date => "{date}") else "-",
+    status_text(item.status),
+    may_appeal_text(item.may_appeal),
+  ]
+}
+
+fn status_text(status: Status) -> Text {
+  match status {
+    :on_device => "the device's"
+    :awaits_diagnosis => "awaits diagnosis"
+    :waived => "waived"
+    :under_appeal => "under appeal"
+    :lapsed => "lapsed"
+    :counts(some(until)) => "counts until {until}"
+    :counts(none) => "counts"
+  }
+}
+
+fn may_appeal_text(may_appeal: MayAppeal) -> Text {
+  match may_appeal {
+    :no => "no"
+    :yes(some(last_day)) => "by {last_day}"
+    :yes(none) => "yes"
+  }
 }
 
 fn diagnosis_text(diagnosis: Diagnosis?) -> Text {
