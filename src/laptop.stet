@@ -67,6 +67,23 @@ pub type Laptop { pub readonly history: List<Record>, pub readonly problems: Lis
     every symptom in symptoms { @problems.any(problem => problem.is_open(symptom)) }
   }
 
+  // A diagnosis has a date, from which the time to appeal runs.
+  claim every problem in @problems {
+    (problem.diagnosis is none) == (problem.diagnosed_on is none)
+  }
+
+  // Only a student's damage is under appeal.
+  claim every problem in @problems {
+    if problem.dispute is :under_appeal(_) { @is_students_damage(problem) }
+  }
+
+  // A waiver is for good.
+  claim every method {
+    every at, was in old @problems {
+      if was.dispute is :waived { at < @problems.size and @problems[at].dispute is :waived }
+    }
+  }
+
   // The past is never rewritten, and a defect stays a defect.
   claim every method {
     @history.starts_with(old @history) and every at, was in old @problems {
@@ -244,6 +261,11 @@ pub fn Laptop.diagnose(
       or (was.symptom == symptom and found?.on == @history[was.found_at].date)
   }
 
+  // No diagnosis makes a student pay for damage that was excused.
+  claim every at, was in old @problems {
+    if was.dispute is :under_appeal(_) | :waived { @charge(@problems[at]) is none }
+  }
+
   // It never guesses: a date alone is only enough if it fits just one problem.
   claim if result is :recorded and found is some(Found { on, number: none }) {
     (old self).times_found(symptom, on, (old @problems).size) == 1
@@ -408,6 +430,12 @@ pub fn Laptop.take_step(
   claim (result is :recorded) == (old self).can_take_step(date, step, symptom, found, appeal_days)
   claim if result is :recorded { @is_after_step(old self, date, step, symptom, found) }
 
+  claim step is :deny or @charges_no_more_than(old self)
+
+  // Excusing a student neither puts a smashed laptop back in use nor brings it nearer to retiring.
+  claim @history == old @history and @works() == (old self).works()
+  claim @defects() == (old self).defects() and @repeats() == (old self).repeats()
+
   if @is_ambiguous(symptom, found) { return :ambiguous }
   at = @nth_found(symptom, found.on, found.number else 1) else return :no_such_problem
   if @objection(@problems[at], date, step, appeal_days) is some(objection) {
@@ -466,15 +494,18 @@ pub spec fn Laptop.allows_step(
   step: Step,
   appeal_days: Positive?,
 ) -> Bool {
+  @is_students_damage(problem) and match step {
+    :appeal => problem.dispute is :undisputed and not is_late(problem, date, appeal_days)
+    :deny => problem.dispute is :under_appeal(_)
+    :waive => problem.dispute is not :waived
+  }
+}
+
+spec fn Laptop.is_students_damage(self, problem: Problem) -> Bool {
   problem.diagnosis is some(:damage(_))
     and @history.get(problem.found_at - 1) is some(before)
     and before.what is :checked(_)
     and before.custody.holder is :student(_)
-    and match step {
-      :appeal => problem.dispute is :undisputed and not is_late(problem, date, appeal_days)
-      :deny => problem.dispute is :under_appeal(_)
-      :waive => problem.dispute is not :waived
-    }
 }
 
 spec fn is_late(problem: Problem, date: Date, appeal_days: Positive?) -> Bool {
@@ -563,6 +594,13 @@ pub fn Laptop.charge(self, problem: Problem) -> Charge? {
   claim if problem.dispute is :undisputed | :denied { result == @liability(problem) }
 
   if problem.dispute.excuses() { none } else { @liability(problem) }
+}
+
+// Each problem is charged as it was, or not at all.
+pub spec fn Laptop.charges_no_more_than(self, was: Laptop) -> Bool {
+  @problems.size == was.problems.size and every at, problem in @problems {
+    @charge(problem) is none or @charge(problem) == was.charge(was.problems[at])
+  }
 }
 
 // What a student would be charged if no appeal or waiver had been logged. A problem that awaits

@@ -2,9 +2,9 @@
 pub module
 
 import time { Date }
-import ./laptop { Charge, Severity }
+import ./laptop { Charge, Laptop, Severity }
 import ./policy { Group, TakeHome }
-import ./school { School }
+import ./school { Asset, School }
 
 pub data Privilege {
   student: Text,
@@ -149,4 +149,82 @@ fn within_allowance_on(charges: [Charge], allowance: Int, days: Int, today: Date
   if charges.size <= allowance { return today }
   dates = charges.map(charge => charge.found).sorted()
   dates[dates.size - allowance - 1].plus_days(days)
+}
+
+// An appeal or a waiver raises neither count, since `School.apply` meets the first requirement.
+pub proof fn counts_never_rise(
+  before: School,
+  after: School,
+  was: Privilege,
+  now: Privilege,
+  today: Date,
+) {
+  require after.charges_no_more_than(before)
+  require is_right(was, before, today), is_right(now, after, today), now.student == was.student
+
+  claim if all_charges(before) returns _ and all_charges(after) returns _ {
+    now.minor_used <= was.minor_used and now.major_used <= was.major_used
+  }
+
+  prove now.group == was.group
+
+  (earlier, later) = (before.assets.values(), after.assets.values())
+  prove all_charges(before) == earlier.flat_map(asset => charges_on(asset.laptop))
+  prove all_charges(after) == later.flat_map(asset => charges_on(asset.laptop))
+  tally_is_a_count(was, all_charges(before), today)
+  tally_is_a_count(now, all_charges(after), today)
+  fewer_in_all(earlier, later, charge => uses_allowance(charge, was, :minor, today))
+  fewer_in_all(earlier, later, charge => uses_allowance(charge, was, :major, today))
+}
+
+proof fn tally_is_a_count(privilege: Privilege, charges: [Charge], today: Date) {
+  require tallies(privilege, charges, today)
+
+  claim privilege.minor_used
+    == charges.count(charge => uses_allowance(charge, privilege, :minor, today))
+  claim privilege.major_used
+    == charges.count(charge => uses_allowance(charge, privilege, :major, today))
+}
+
+spec fn uses_allowance(
+  charge: Charge,
+  privilege: Privilege,
+  severity: Severity,
+  today: Date,
+) -> Bool {
+  charge.student == privilege.student
+    and charge.severity == severity
+    and still_counts(charge, privilege.group, today)
+}
+
+spec fn charges_on(record: Laptop) -> [Charge] {
+  record.problems.filter_map(problem => record.charge(problem))
+}
+
+proof fn fewer_in_all(before: [Asset], after: [Asset], is_counted: fn(Charge) -> Bool) {
+  require before.size == after.size
+  require every at, asset in after { asset.laptop.charges_no_more_than(before[at].laptop) }
+
+  claim after.flat_map(asset => charges_on(asset.laptop)).count(is_counted)
+    <= before.flat_map(asset => charges_on(asset.laptop)).count(is_counted)
+
+  if after.size > 0 {
+    last = after.size - 1
+    fewer_in_all(before[..last], after[..last], is_counted)
+    fewer_on_one(
+      before[last].laptop,
+      after[last].laptop,
+      after[last].laptop.problems.size,
+      is_counted,
+    )
+  }
+}
+
+proof fn fewer_on_one(before: Laptop, after: Laptop, end: Int, is_counted: fn(Charge) -> Bool) {
+  require after.charges_no_more_than(before), 0 <= end <= after.problems.size
+
+  claim after.problems[..end].filter_map(problem => after.charge(problem)).count(is_counted)
+    <= before.problems[..end].filter_map(problem => before.charge(problem)).count(is_counted)
+
+  if end > 0 { fewer_on_one(before, after, end - 1, is_counted) }
 }

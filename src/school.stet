@@ -137,6 +137,9 @@ pub fn School.apply(edit self, date: Date, event: Event) fails Refusal {
     }
   }
 
+  // An appeal or a waiver charges nobody anything new.
+  claim if event is :appeal(_, _, _) | :waive(_, _, _) { @charges_no_more_than(old self) }
+
   claim identical(@policy, old @policy)
   claim if succeeds { @latest == date }
 
@@ -215,6 +218,16 @@ spec fn School.allows_step(
   @policy.symptoms.has(symptom)
     and @assets.get(tag) is some(asset)
     and asset.laptop.can_take_step(date, step, symptom, found, @policy.appeal_within_days)
+}
+
+// `privileges.counts_never_rise` shows what this means for each student.
+pub spec fn School.charges_no_more_than(self, was: School) -> Bool {
+  identical(@policy, was.policy)
+    and identical(@students, was.students)
+    and @assets.size == was.assets.size
+    and every at, asset in @assets.values() {
+      asset.laptop.charges_no_more_than(was.assets.values()[at].laptop)
+    }
 }
 
 spec fn School.is_free(self, tag: Text) -> Bool {
