@@ -72,9 +72,7 @@ pub fn all_charges(school: School) -> List<Charge> {
   }
 
   // Each problem that's charged is listed once.
-  claim result == school.assets.values().flat_map(asset => {
-    asset.laptop.problems.filter_map(problem => asset.laptop.charge(problem))
-  })
+  claim result == school.assets.values().flat_map(asset => charges_on(asset.laptop))
 
   var charges = List<Charge>()
   for _, asset in school.assets {
@@ -177,7 +175,7 @@ pub proof fn counts_never_rise(
   fewer_in_all(earlier, later, charge => uses_allowance(charge, was, :major, today))
 }
 
-proof fn tally_is_a_count(privilege: Privilege, charges: [Charge], today: Date) {
+pub proof fn tally_is_a_count(privilege: Privilege, charges: [Charge], today: Date) {
   require tallies(privilege, charges, today)
 
   claim privilege.minor_used
@@ -186,7 +184,7 @@ proof fn tally_is_a_count(privilege: Privilege, charges: [Charge], today: Date) 
     == charges.count(charge => uses_allowance(charge, privilege, :major, today))
 }
 
-spec fn uses_allowance(
+pub spec fn uses_allowance(
   charge: Charge,
   privilege: Privilege,
   severity: Severity,
@@ -197,7 +195,7 @@ spec fn uses_allowance(
     and still_counts(charge, privilege.group, today)
 }
 
-spec fn charges_on(record: Laptop) -> [Charge] {
+pub spec fn charges_on(record: Laptop) -> [Charge] {
   record.problems.filter_map(problem => record.charge(problem))
 }
 

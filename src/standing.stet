@@ -170,9 +170,8 @@ fn findings(school: School) -> List<Finding> {
   var list = List<Finding>()
   for tag, asset in school.assets {
     invariant charges_in(list)
-      == school.assets.values()[..school.assets.size - _rest.size()].flat_map(each => {
-        each.laptop.problems.filter_map(problem => each.laptop.charge(problem))
-      })
+      == school.assets.values()[..school.assets.size - _rest.size()]
+        .flat_map(each => { privileges.charges_on(each.laptop) })
 
     // Stating this keeps the proof quick.
     invariant every finding in list { is_on_record(finding, school) }
@@ -196,7 +195,7 @@ fn findings(school: School) -> List<Finding> {
 fn findings_on(tag: Text, record: Laptop) -> List<Finding> {
   claim result.size == record.problems.size
   claim every at, problem in record.problems { reports(result[at], tag, record, problem) }
-  claim charges_in(result) == record.problems.filter_map(problem => record.charge(problem))
+  claim charges_in(result) == privileges.charges_on(record)
 
   record.problems.map(problem => Finding {
     tag,

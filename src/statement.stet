@@ -2,7 +2,7 @@
 pub module
 
 import time { Date }
-import ./laptop { Diagnosis, Laptop, Problem }
+import ./laptop { Diagnosis, Laptop, Problem, Severity }
 import ./policy { Group, Positive }
 import ./privileges { Privilege }
 import ./school { School }
@@ -43,30 +43,91 @@ pub type MayAppeal = no | yes(last_day: Date?)
 pub fn Statement.of(school: School, student: Str, today: Date) -> Statement? {
   require not (school.latest is some(latest) and today < latest)
 
-  enrolled = privileges.list(school, today)
-  privilege = try enrolled.first_where(each => each.student == student)
-  appeal_days = school.policy.appeal_within_days
-  var periods = List<Period>(), items = List<Item>()
-  for tag, asset in school.assets {
-    periods.append(periods_with(student, tag, asset.laptop))
-    items.append(items_on(tag, asset.laptop, privilege, appeal_days, today))
+  claim (result is not none) == school.students.has(student)
+
+  // It shows the student's own row of the report, and its items that count add up to that.
+  claim if result is some(given) {
+    given.privilege.student == student and privileges.list(school, today).has(given.privilege)
   }
 
-  periods.sort_by(period => (period.from, period.tag[..]))
-  items.sort_by(item => (item.found, item.tag[..]))
-  Statement { today, privilege, periods, items }
+  claim if result is some(given) {
+    counting(given.items, :minor) == given.privilege.minor_used
+      and counting(given.items, :major) == given.privilege.major_used
+  }
+
+  // It tells of nothing that was found in another student's hands.
+  claim if result is some(given) {
+    every item in given.items { is_theirs(item, given.privilege.student, school) }
+  }
+
+  enrolled = privileges.list(school, today)
+  privilege = try enrolled.first_where(each => each.student == student)
+  proof privileges.tally_is_a_count(privilege, privileges.all_charges(school), today)
+  Statement {
+    today,
+    privilege,
+    periods: periods_of(school, student),
+    items: items_of(school, privilege, today),
+  }
 }
 
-fn periods_with(student: Str, tag: Text, record: Laptop) -> List<Period> {
+spec fn counting(items: [Item], severity: Severity) -> Int {
+  items.count(item => item.status is :counts(_) and item.diagnosis == :damage(severity))
+}
+
+spec fn is_theirs(item: Item, student: Text, school: School) -> Bool {
+  school.assets.get(item.tag) is some(asset) and was_found_with(student, item, asset.laptop)
+}
+
+spec fn was_found_with(student: Text, item: Item, record: Laptop) -> Bool {
+  opaque
+  any problem in record.problems {
+    problem.symptom == item.symptom
+      and problem.diagnosis == item.diagnosis
+      and record.history.get(problem.found_at) is some(check)
+      and check.date == item.found
+      and check.custody.holder == :student(student)
+  }
+}
+
+fn periods_of(school: School, student: Str) -> List<Period> {
   var periods = List<Period>()
-  for at, line in record.history {
-    if line.what is :moved and line.custody.holder.is_student(student) {
-      next_move = record.history[at + 1..].first_where(later => later.what is :moved)
-      periods.push(Period { tag, from: line.date, to: next_move?.date })
+  for tag, asset in school.assets {
+    history = asset.laptop.history
+    for at, record in history {
+      if record.what is :moved and record.custody.holder.is_student(student) {
+        next_move = history[at + 1..].first_where(later => later.what is :moved)
+        periods.push(Period { tag, from: record.date, to: next_move?.date })
+      }
     }
   }
 
-  periods
+  periods.sorted_by(period => (period.from, period.tag[..]))
+}
+
+fn items_of(school: School, privilege: Privilege, today: Date) -> List<Item> {
+  claim every item in result { is_theirs(item, privilege.student, school) }
+  claim every severity: Severity {
+    counting(result, severity)
+      == school.assets.values()
+        .flat_map(asset => privileges.charges_on(asset.laptop))
+        .count(charge => privileges.uses_allowance(charge, privilege, severity, today))
+  }
+
+  var items = List<Item>()
+  for tag, asset in school.assets {
+    invariant every item in items { is_theirs(item, privilege.student, school) }
+    invariant every severity: Severity {
+      counting(items, severity)
+        == school.assets.values()[..school.assets.size - _rest.size()]
+          .flat_map(each => privileges.charges_on(each.laptop))
+          .count(charge => privileges.uses_allowance(charge, privilege, severity, today))
+    }
+
+    items.append(items_on(tag, asset.laptop, privilege, school.policy.appeal_within_days, today))
+  }
+
+  items.sorted_by(item => (item.found, item.tag[..]))
 }
 
 fn items_on(
@@ -76,8 +137,25 @@ fn items_on(
   appeal_days: Positive?,
   today: Date,
 ) -> List<Item> {
+  claim every item in result {
+    item.tag == tag and was_found_with(privilege.student, item, record)
+  }
+
+  claim every severity: Severity {
+    counting(result, severity) == privileges.charges_on(record).count(charge => {
+      privileges.uses_allowance(charge, privilege, severity, today)
+    })
+  }
+
   var items = List<Item>()
-  for problem in record.problems {
+  for at, problem in record.problems {
+    invariant every severity: Severity {
+      counting(items, severity)
+        == record.problems[..at]
+          .filter_map(each => record.charge(each))
+          .count(charge => privileges.uses_allowance(charge, privilege, severity, today))
+    }
+
     check = record.history[problem.found_at]
     if not check.custody.holder.is_student(privilege.student) { continue }
     items.push(Item {
@@ -107,6 +185,16 @@ fn status_of(record: Laptop, problem: Problem, group: Group, today: Date) -> Sta
 }
 
 fn may_appeal(record: Laptop, problem: Problem, appeal_days: Positive?, today: Date) -> MayAppeal {
+  claim (result is :no) == not record.allows_step(problem, today, :appeal, appeal_days)
+
+  // The family is told the true deadline.
+  claim if result is :yes(last_day) {
+    every date: Date {
+      record.allows_step(problem, date, :appeal, appeal_days)
+        == not (last_day is some(last) and date > last)
+    }
+  }
+
   if record.objection(problem, today, :appeal, appeal_days) is not none { return :no }
   :yes(problem.last_day_to_appeal(appeal_days))
 }
