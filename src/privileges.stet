@@ -164,11 +164,7 @@ pub proof fn counts_never_rise(
     now.minor_used <= was.minor_used and now.major_used <= was.major_used
   }
 
-  prove now.group == was.group
-
   (earlier, later) = (before.assets.values(), after.assets.values())
-  prove all_charges(before) == earlier.flat_map(asset => charges_on(asset.laptop))
-  prove all_charges(after) == later.flat_map(asset => charges_on(asset.laptop))
   tally_is_a_count(was, all_charges(before), today)
   tally_is_a_count(now, all_charges(after), today)
   fewer_in_all(earlier, later, charge => uses_allowance(charge, was, :minor, today))

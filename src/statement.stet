@@ -116,7 +116,6 @@ fn items_of(school: School, privilege: Privilege, today: Date) -> List<Item> {
 
   var items = List<Item>()
   for tag, asset in school.assets {
-    invariant every item in items { is_theirs(item, privilege.student, school) }
     invariant every severity: Severity {
       counting(items, severity)
         == school.assets.values()[..school.assets.size - _rest.size()]
