@@ -32,3 +32,22 @@ test "$(grep -c 'over allowance' out)" = 2500
 test "$(grep -c ' to retire  ' out)" = 5000
 test "$(grep -c 'their own, back' out)" = 22500
 test "$(grep -c 'as their own' out)" = 2500
+
+# Every crack but the last year's is appealed, and the first year's is then waived.
+awk -v n=50000 'BEGIN {
+  for (i = 0; i < n; i += 10) {
+    for (year = 2020; year < 2023; year++) print "2024-07-02 appeal L" i " crack found " year "-11-01"
+    print "2024-07-02 waive L" i " crack found 2020-11-01"
+  }
+}' >> log
+
+"$PROGRAM" policy log --on 2024-07-02 > out
+test "$(grep -c '1 of 1  0 of 0  own laptop$' out)" = 2500
+test "$(grep -c ', waived' out)" = 5000
+test "$(grep -c 'over allowance$' out)" = 5000
+test "$(grep -c 'has left$' out)" = 5000
+
+"$PROGRAM" policy log --on 2024-07-02 --student s10 > out
+test "$(grep -c '^L10 ' out)" = 4
+test "$(grep -c ' under appeal ' out)" = 2
+test "$(grep -c ' counts ' out)" = 1
