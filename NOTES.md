@@ -27,7 +27,7 @@
 - What a laptop's first check finds is the device's. So is wear, which doesn't count toward retirement.
 - A harsher diagnosis is refused after another student has had the laptop even if the first has left, or the damage is waived, under appeal or too old to count today, since it would still go on their record.
 - A milder diagnosis is accepted whoever has had the laptop. The two allowances are separate, so changing major damage to minor suspends a student who has no minor allowance left.
-- Each symptom is its own problem, so one drop can use two allowances. Damage to a loaner counts like any other.
+- Each symptom is its own problem, so one drop can use two allowances unless one is waived. Damage to a loaner counts like any other.
 - Waived damage that's diagnosed again as wear or a defect is the device's, and isn't marked as waived. If the wear becomes damage again, it's still waived.
 - An appeal that a change to wear closed isn't reopened if the wear becomes damage again. The damage counts, and can be appealed afresh.
 - An appeal stays open when its damage lapses or its student leaves. Appeals of one day are equally old, in whatever order they were logged.

@@ -1,12 +1,13 @@
 # Student Laptop Repair Standing
 
-A library, with a small command, that tells careless handling from a bad laptop. It replays a school's log of handouts, checks, loaner swaps and diagnoses, and assigns each problem to a period of custody or to the device. Then it lists take-home privileges, loaners due back, machines to retire, and who gets what machine next.
+A library, with a small command, that tells careless handling from a bad laptop. It replays a school's log of handouts, checks, loaner swaps and diagnoses, and assigns each problem to a period of custody or to the device. Then it lists take-home privileges, loaners due back, machines to retire, and who gets what machine next. It also keeps track of appeals and waivers, and writes a statement for one student's family.
 
     stet build
     tmp/main example/policy.txt example/log.txt --on 2026-11-20
     tmp/main example/policy.txt example/log.txt --show loaners --show next
+    tmp/main example/policy.txt example/log.txt --student ann
 
-The first prints [example/report.txt](example/report.txt). Without `--on`, the report is for today. `--help` lists the sections. The exit code is 1 for a mistake in the policy or the log, which is named by its line, 2 for a bad option or a file that can't be read, and 3 if the report can't be written.
+The first prints [example/report.txt](example/report.txt). Without `--on`, the report is for today. `--help` lists the sections. The exit code is 1 for a mistake in the policy or the log, which is named by its line, 2 for a bad option, a `--student` who isn't enrolled or a file that can't be read, and 3 if the report can't be written.
 
 ## The policy
 Names are single words, and case matters. A comment is a line that begins with `#`, or follows a lone `#`.
@@ -14,6 +15,7 @@ Names are single words, and case matters. A comment is a line that begins with `
 | Line | Meaning |
 |-|-|
 | `retire-after N` | N repeat faults retire a machine. A repeat is a defect whose symptom has been a defect on that laptop before, so with 1, a second bad battery retires it. |
+| `appeal-within N days` | An appeal is allowed through the Nth day after the diagnosis was made or last changed. Without this line, no appeal is late. |
 | `group NAME minor N major N home RULE [for N days]` | How much minor and major damage a student is allowed. Within both, they may take home `nothing`, their `own-laptop`, or `any-laptop`, which includes a loaner. Over either, they may take nothing. Damage counts for that many days from when it was found, or else for good. |
 | `stock PLACE...` | Places whose laptops can be offered to students. |
 | `aside PLACE...` | Other places, such as a bench, a vendor or `lost`. |
@@ -36,6 +38,11 @@ Each line begins with its date, as in `2026-09-02 handout L1 ann`, and lines go 
 | `diagnose LAPTOP SYMPTOM defect\|wear\|minor-damage\|major-damage [found DATE [number N]]` | Diagnoses an open problem. For one that's already repaired or diagnosed, give the date of the check that first found it. If the symptom was found, repaired and found again on that day, also say which problem, counting from 1. |
 | `repair LAPTOP SYMPTOM` | Closes a problem. |
 | `retire LAPTOP` | Takes a laptop out of service, or writes off a lost one. |
+| `appeal LAPTOP SYMPTOM found DATE [number N]` | Opens an appeal, during which the damage uses no allowance. It's refused if it's late, one is open, or one was denied since the diagnosis last changed. |
+| `deny LAPTOP SYMPTOM found DATE [number N]` | Closes an open appeal. The damage counts again, and lapses when it always would have. |
+| `waive LAPTOP SYMPTOM found DATE [number N]` | Excuses the damage for good, at any time, and closes any appeal. |
+
+The last three name a problem as a diagnosis does. It must be diagnosed damage on a student's record, even a leaver's or too old to count, and not already waived.
 
 **A name is one student for good.** A new student who's enrolled under a leaver's name gets that damage record, with no warning. So use school IDs as names.
 
@@ -44,6 +51,45 @@ Each line begins with its date, as in `2026-09-02 handout L1 ann`, and lines go 
 **If unrepaired damage gets worse, log that as another symptom.** A diagnosis counts against whoever had the laptop when the problem was first found. So once another student has held the laptop with that problem unrepaired, even on loan, a diagnosis is refused if it would count against a student and is harsher than the present one, in the order wear, minor damage, major damage. If the earlier diagnosis was a mistake, correct its line.
 
 **Diagnose a problem before the laptop goes to another student.** A first diagnosis is accepted however late it comes. Checks record no severity, so the log can't tell whether the damage got worse in the meantime, and all of it counts against the first student.
+
+## An appeal, from start to end
+In the example, Ann's cracked screen was diagnosed as major damage on November 17, and she's suspended. The report names other students, so give her family the statement that `--on 2026-11-20 --student ann` prints in its place. That can't be used with `--show`.
+
+    Statement for ann on 2026-11-20
+
+    Take-home privileges
+    Student  Minor   Major   May take home
+    ann      0 of 1  1 of 0  nothing (over allowance until 2027-05-11)
+
+    Laptops held
+    Laptop  From        To
+    L1      2026-09-02  2026-11-12
+    X2      2026-11-12  now
+
+    Problems
+    Found       Laptop  Symptom         Diagnosis     Last sound  Status                   May appeal
+    2026-11-12  L1      cracked-screen  major damage  2026-09-02  counts until 2027-05-11  by 2026-12-01
+
+It has each problem that was first found while she held the laptop. The Status is the first that applies of "the device's", "awaits diagnosis", "waived", "under appeal", "lapsed" and "counts", with the first day that it won't, if there is one. "May appeal" is "no", "by" the last day allowed, or "yes" if there's no limit.
+
+Her parents say that someone knocked the laptop off her desk, so log their appeal:
+
+    2026-11-23 appeal L1 cracked-screen found 2026-11-12
+
+She may take her laptop home while it's open. Her record says "major damage, under appeal", and `--show appeals` says where she'd stand if that appeal alone were denied:
+
+    Open appeals
+    Student  Appealed    Found       Laptop  Symptom         Diagnosis     If denied
+    ann      2026-11-23  2026-11-12  L1      cracked-screen  major damage  over allowance
+
+End it with one of these:
+
+    2026-11-25 waive L1 cracked-screen found 2026-11-12
+    2026-11-25 deny L1 cracked-screen found 2026-11-12
+
+After the waiver, her record says "major damage, waived", and it never counts again. After the denial, she's suspended until 2027-05-11, as before. Changing the diagnosis to a defect or wear also closes an appeal, while a change between minor and major leaves it open, and repeating a diagnosis changes nothing.
+
+**If a single drop caused two symptoms, waive one of them.** Each symptom is its own problem, so otherwise the drop counts twice. Don't excuse anyone by a false diagnosis: wear offers a smashed laptop for use, and a defect can retire it.
 
 ## The library
 The library is all of src/ but main.stet, and reads no file or clock. To use it in another project, run `stet add DIR/src laptops/school` there, where DIR is this folder. Then import `laptops/school` for `School`, and any other module as in `laptops/school/standing`.
@@ -54,9 +100,11 @@ The library is all of src/ but main.stet, and reads no file or clock. To use it 
 var school = School.new(policy)
 school.apply(today, :enroll("ann", "year9"))  // This fails with a Refusal if it can't have happened.
 school.apply(today, :add("L1", :regular, "shelf"))
-standing = Standing.of(school, today)  // It has privileges, loans, machines, turns and findings.
+standing = Standing.of(school, today)  // It has privileges, loans, machines, turns, findings and appeals.
 expect standing.turns[0].offer == :spare("L1")
 ```
+
+Appeals and waivers are the events `:appeal`, `:deny` and `:waive`. `Statement.of(school, "ann", today)` gives her statement, or none if she isn't enrolled, and `report.statement_text` lays its tables out.
 
 ## What's proved, and what's only tested
 These are proved of the library, for any policy and any events.
@@ -68,14 +116,21 @@ These are proved of the library, for any policy and any events.
 - Only a handout makes a laptop a student's own. A student's wait starts when they enroll, and restarts only when they give up a laptop that was handed out.
 
 **Damage and faults**
-- A problem uses a student's allowance only if it's diagnosed as damage, one check didn't show it and a later one did, and that student held the laptop from the one to the other. A problem that first appears between two checks in a student's hands, with no move or repair between them, is always charged once it's diagnosed as damage.
+- A problem uses a student's allowance only if it's diagnosed as damage, one check didn't show it and a later one did, and that student held the laptop from the one to the other. A problem that first appears between two checks in a student's hands, with no move or repair between them, is always charged once it's diagnosed as damage, unless it's under appeal or waived.
 - The "Last sound" date is that of the check just before the one that found the problem, in the same custody.
 - A problem that's recorded as a defect stays one, and uses nobody's allowance.
-- Once another student has held a laptop with a diagnosed problem unrepaired, nothing raises what the first is charged for it, in the order nothing, minor damage, major damage.
+- Once another student has held a laptop with a diagnosed problem unrepaired, no diagnosis raises what the first is charged for it, in the order nothing, minor damage, major damage. Denying an appeal only brings back what they would have been charged without it.
 - A student is suspended exactly when the charges that still count exceed one of their group's allowances.
-- Each problem is on a student's record or else on its laptop's, and the two have as many rows as there are problems. The damage on a student's record is just what they're charged for.
+- Each problem is on a student's record or else on its laptop's, and the two have as many rows as there are problems. A student is charged for just the damage on their record that's neither under appeal nor waived.
 - A machine in service is listed to retire exactly when its repeat faults reach the policy's number. Only defects are counted.
 - A laptop needs a check exactly when a student holds it, and it hasn't had one since it was last moved or repaired.
+
+**Appeals, waivers and statements**
+- An appeal, a denial or a waiver is accepted exactly when the rules above allow it, and changes only whether the problem that it names is under appeal, denied or waived.
+- Damage uses no allowance while it's under appeal, and never again once it's waived, whatever is logged later.
+- An appeal or a waiver never raises either count of any student.
+- None of the three changes a laptop's holder, loan, history, diagnoses or repeat faults, or whether it needs work or is retired.
+- Just the enrolled students have statements. Each has the student's own counts, and its problems that count add up to those, for minor and for major damage. Every problem on it was found while that student held the laptop.
 
 **Offers and loans**
 
@@ -88,16 +143,19 @@ A machine needs work if it has an unrepaired problem that's undiagnosed, a defec
 - If anyone has to wait, every machine that's ready has been offered. If a student with no laptop to wait for is left with a loan, every regular laptop that's ready has been offered.
 - Each loan is listed once. It's due back exactly when its date has come, the student has a sound laptop of their own or is offered one, or the loaner is due to retire or needs work, and the reason given is true.
 
-**Where the proofs stop.** They run from `School.apply` to the `Standing`, and on to the rows of the two record tables. They cover the calls that return, and don't rule out a panic. Of the text log, they say only that a replay applies nothing after its day.
+**Where the proofs stop.** They run from `School.apply` to the `Standing` and the `Statement`, and on to the rows of the two record tables. They cover the calls that return, and don't rule out a panic. Of the text log, they say only that a replay applies nothing after its day.
 
 These are only tested:
 - Reading the policy and the log, and that a replay has all the entries up to its day.
-- The words and layout of the tables, the rows of the other six, the order of every list but the turns, and the exit codes.
+- The words and layout of the tables, the rows of the report's other seven and of a statement, the order of every list but the turns, and the exit codes.
 - Which reason is given for refusing an event, and which for recalling a loaner if several are true.
 - The date on which a suspension ends.
+- That a log gives the very same offers and recalls without its appeals, denials and waivers.
+- The list of open appeals, with its "If denied".
+- That a statement's text names no other student and leaves out none of the student's problems, its laptops held, the dates and "May appeal" in its rows, and the reason that it gives for a problem that doesn't count.
 - Which of the free machines goes to which student.
 - The inventory's counts, and its conditions other than "to retire".
 
-The tests compare the whole standing with a separate model, on random logs under random policies, both event by event and replayed from text to an earlier day. They also run a district of 50,000 students, whose million entries take about a second and 210 MB. Time grows with the square of the problems on any one laptop, and of the times that one problem's diagnosis is made harsher, which starts to show at about 10,000.
+The tests compare the whole standing and each statement with a separate model, on random logs under random policies, both event by event and replayed from text to an earlier day. They also run a district of 50,000 students, whose million entries take about a second and 225 MB. Time grows with the square of the problems on any one laptop, and of the times that one problem's diagnosis is made harsher, which starts to show at about 10,000.
 
-Asking the library for a standing on a day before the school's last event is checked at run time, and panics.
+Asking the library for a standing or a statement on a day before the school's last event is checked at run time, and panics.

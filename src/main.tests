@@ -655,3 +655,46 @@ test "the statement of a student who has held nothing" with scenarios {
       """
   })
 }
+
+test "the appeal in README.md" with scenarios {
+  (verb, row) = each(
+    ("waive", "ann      0 of 1  0 of 0  own laptop"),
+    ("deny", "ann      0 of 1  1 of 0  nothing (over allowance until 2027-05-11)"),
+  )
+  with_tool(() => {
+    expect run_command("policy log --on 2026-11-20 --student ann").stdout == """
+      Statement for ann on 2026-11-20
+
+      Take-home privileges
+      Student  Minor   Major   May take home
+      ann      0 of 1  1 of 0  nothing (over allowance until 2027-05-11)
+
+      Laptops held
+      Laptop  From        To
+      L1      2026-09-02  2026-11-12
+      X2      2026-11-12  now
+
+      Problems
+      Found       Laptop  Symptom         Diagnosis     Last sound  Status                   May appeal
+      2026-11-12  L1      cracked-screen  major damage  2026-09-02  counts until 2027-05-11  by 2026-12-01
+
+      """
+    write_file(
+      "log",
+      """
+        {example_log.utf8_lossy()}
+        2026-11-23 appeal L1 cracked-screen found 2026-11-12
+        2026-11-25 {verb} L1 cracked-screen found 2026-11-12
+        """,
+    )
+    expect run_command("policy log --on 2026-11-23 --show appeals").stdout == """
+      Standing on 2026-11-23, leaving out 1 later entry
+
+      Open appeals
+      Student  Appealed    Found       Laptop  Symptom         Diagnosis     If denied
+      ann      2026-11-23  2026-11-12  L1      cracked-screen  major damage  over allowance
+
+      """
+    expect run_command("policy log --on 2026-11-25").stdout.lines().has(row)
+  })
+}
