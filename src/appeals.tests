@@ -1,5 +1,6 @@
-import ./fixtures { appeal_crack, day, incident, log, school_with_crack }
-import ./school { School }
+import ./fixtures { appeal_crack, day, incident, log, sample_school, school_with_crack }
+import ./laptop { Found }
+import ./school { Event, School }
 import ./standing { Standing }
 
 fn outcomes(school: School, on: Int) -> List<IfDenied> {
@@ -29,4 +30,26 @@ test "a student who rejoins is judged by their new group" {
 
   school.apply(day(4), :enroll("ann", "lower"))
   expect outcomes(school, 4) == [:over_allowance]
+}
+
+test "one day's appeals go by student, day found and tag, however they were logged" {
+  var school = sample_school()
+  log(edit school, 1, [:hand_out("L1", "bo"), :hand_out("L2", "ann"), :lend("X1", "ann", day(9))])
+  problems: List<(Int, Text, Text)> = [
+    (2, "L1", "crack"),
+    (3, "X1", "crack"),
+    (4, "X1", "battery"),
+    (4, "L2", "crack"),
+  ]
+
+  for (on, tag, symptom) in problems {
+    log(edit school, on, incident(tag, symptom, :damage(:minor)))
+  }
+
+  log(edit school, 5, problems.map(((on, tag, symptom)) => Event.appeal(tag, symptom, Found {
+    on: day(on),
+  })))
+
+  expect Standing.of(school, day(5)).appeals.map(appeal => "{appeal.tag} {appeal.symptom}")
+    == ["X1 crack", "L2 crack", "X1 battery", "L1 crack"]
 }
