@@ -1,5 +1,8 @@
 # Notes
 
+## Open questions
+- With `one-charge-per-check`, should a check's minor damage count once all its major damage is under appeal or waived? The ticket's "would otherwise count" says so, but then the appeal or the waiver would raise the minor count, and could suspend the student, against rule 11. So the rule is kept: the minor damage stays "same incident", and that check uses no allowance.
+
 ## Rules that must always hold
 1. Damage counts against a student only if it arose between two condition checks during their sole custody.
 2. A fault diagnosed as a defect never uses a student's allowance.
@@ -8,12 +11,14 @@
 5. A machine is listed for retirement when its repeat faults reach the technician's number, and never for a student's damage.
 6. No machine is offered to two students, and nobody is offered one that is in use, broken or due to retire.
 7. An entry that's refused changes nothing.
-8. Once another student has held a laptop with a diagnosed problem unrepaired, no later diagnosis raises what that problem costs the first student.
+8. Once another student has held a laptop with a diagnosed problem unrepaired, no later diagnosis raises what that problem costs the first student, taken by itself. With `one-charge-per-check`, it can still come to count in place of a worse one whose diagnosis is made milder, whoever has had the laptop.
 9. A student with no sound machine in hand always has a turn, and is never told that they still need a broken loaner.
 10. A student who holds no machine is served before any who holds one.
 11. Waived damage never uses an allowance again, whatever is logged later, and logging an appeal or a waiver never raises either of a student's counts.
 12. Appeals, denials and waivers change no laptop's condition, fault record or retirement, and no offer or loan.
 13. A statement names no other student, and its rows that count add up to the allowances that it shows as used.
+14. With `one-charge-per-check`, what one check finds never uses more than one allowance.
+15. Adding `one-charge-per-check` never raises either of a student's counts, and without it nothing is "same incident".
 
 ## Other rules
 - Both checks must be logged while the student holds the laptop, so one just before a handout or just after a return doesn't count. Damage across a change of hands is the device's, and doesn't count toward retirement.
@@ -27,7 +32,9 @@
 - What a laptop's first check finds is the device's. So is wear, which doesn't count toward retirement.
 - A harsher diagnosis is refused after another student has had the laptop even if the first has left, or the damage is waived, under appeal or too old to count today, since it would still go on their record.
 - A milder diagnosis is accepted whoever has had the laptop. The two allowances are separate, so changing major damage to minor suspends a student who has no minor allowance left.
-- Each symptom is its own problem, so one drop can use two allowances unless one is waived. Damage to a loaner counts like any other.
+- Each symptom is its own problem, so without `one-charge-per-check`, one drop can use two allowances unless one is waived. Damage to a loaner counts like any other.
+- With `one-charge-per-check`, an appeal or a waiver is still about one problem. If it's the one that counted, the next that's just as severe counts in its place. Minor damage never takes the place of excused major damage, in whatever order they were diagnosed and excused.
+- "Same incident as" names the problem that counts. If all of the check's major damage is excused, it names the first of that.
 - Waived damage that's diagnosed again as wear or a defect is the device's, and isn't marked as waived. If the wear becomes damage again, it's still waived.
 - An appeal that a change to wear closed isn't reopened if the wear becomes damage again. The damage counts, and can be appealed afresh.
 - An appeal stays open when its damage lapses or its student leaves. Appeals of one day are equally old, in whatever order they were logged.
