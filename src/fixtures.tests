@@ -69,6 +69,21 @@ pub fn diagnose_crack(diagnosis: Diagnosis) -> Event {
   :diagnose("L1", "crack", on_day_2, diagnosis)
 }
 
+// Only the worst of a check's damage counts. Ann holds L1, and one check on day 2 found these.
+pub fn school_with_drop(found: [(Text, Diagnosis)]) -> School {
+  symptoms = found.map(((symptom, _)) => symptom)
+  var policy = Policy { ..sample_policy(), one_charge_per_check: true }
+  policy.symptoms.extend(symptoms)
+  var school = School.new(policy)
+  log(edit school, 1, [:enroll("ann", "upper"), :add("L1", :regular, "shelf")])
+  log(edit school, 2, [:hand_out("L1", "ann"), :check("L1", []), :check("L1", symptoms)])
+  for (symptom, diagnosis) in found {
+    school.apply(day(2), :diagnose("L1", symptom, none, diagnosis))
+  }
+
+  school
+}
+
 // This says the same as `sample_policy`.
 pub const sample_policy_text = """
   retire-after 1

@@ -263,7 +263,7 @@ pub fn Laptop.diagnose(
 
   // No diagnosis makes a student pay for damage that was excused.
   claim every at, was in old @problems {
-    if was.dispute is :under_appeal(_) | :waived { @charge(@problems[at]) is none }
+    if was.dispute is :under_appeal(_) | :waived { @charge(@problems[at], false) is none }
   }
 
   // It never guesses: a date alone is only enough if it fits just one problem.
@@ -584,22 +584,54 @@ pub spec fn Laptop.explains(self, problem: Problem, assignment: Assignment) -> B
   }
 }
 
-// What a student is liable for, unless it's excused.
-pub fn Laptop.charge(self, problem: Problem) -> Charge? {
+// What a student is liable for, unless it's excused or another problem stands for its check.
+pub fn Laptop.charge(self, problem: Problem, one_per_check: Bool) -> Charge? {
   require 0 < problem.found_at < @history.size
 
   claim if result is some(charge) and @problems.has(problem) { @justifies(problem, charge) }
   claim if problem.diagnosis == :defect { result is none }
   claim if problem.dispute is :waived | :under_appeal(_) { result is none }
-  claim if problem.dispute is :undisputed | :denied { result == @liability(problem) }
+  claim if problem.dispute is :undisputed | :denied and not one_per_check {
+    result == @liability(problem)
+  }
 
-  if problem.dispute.excuses() { none } else { @liability(problem) }
+  if problem.dispute.excuses() or @same_incident_as(problem, one_per_check) is not none {
+    return none
+  }
+
+  @liability(problem)
+}
+
+// Returns the symptom of the worst damage that the problem's check first found, if that keeps this
+// problem from counting against its student, or would if this one weren't excused.
+pub fn Laptop.same_incident_as(self, problem: Problem, one_per_check: Bool) -> Text? {
+  require 0 < problem.found_at < @history.size
+
+  if not one_per_check or @liability(problem) is none { return none }
+
+  // A check's problems are in the order that it named them, and `max_by` takes the first of a tie.
+  worst = try @problems.max_by(other => {
+    if other.found_at == problem.found_at { weight(other.diagnosis, other.dispute) } else { 0 }
+  })
+
+  is_as_bad = weight(worst.diagnosis, worst.dispute) >= weight(problem.diagnosis, :undisputed)
+  if is_as_bad and worst.symptom != problem.symptom { worst.symptom } else { none }
+}
+
+// Excused major damage still outweighs minor damage, or excusing it would raise the minor count.
+fn weight(diagnosis: Diagnosis?, dispute: Dispute) -> Int {
+  match diagnosis {
+    some(:damage(:major)) => if dispute.excuses() { 3 } else { 4 }
+    some(:damage(:minor)) => if dispute.excuses() { 1 } else { 2 }
+    none | some(:defect | :wear) => 0
+  }
 }
 
 // Each problem is charged as it was, or not at all.
 pub spec fn Laptop.charges_no_more_than(self, was: Laptop) -> Bool {
   @problems.size == was.problems.size and every at, problem in @problems {
-    @charge(problem) is none or @charge(problem) == was.charge(was.problems[at])
+    @charge(problem, false) is none
+      or @charge(problem, false) == was.charge(was.problems[at], false)
   }
 }
 

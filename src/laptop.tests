@@ -68,7 +68,7 @@ test "a repair that no check confirmed isn't held against the holder" {
   expect laptop.assignments() == [:custody(with_ann, day(2)), :device(:unchecked_since_repair)]
 }
 
-fn Laptop.charges(self) -> List<Charge> { @problems.filter_map(problem => @charge(problem)) }
+fn Laptop.charges(self) -> List<Charge> { @problems.filter_map(problem => @charge(problem, false)) }
 
 test "a problem is charged only once it's diagnosed as damage" {
   var laptop = sound_with_ann()

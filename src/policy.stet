@@ -14,6 +14,9 @@ pub data Policy {
   symptoms: Set<Text>,
 
   appeal_within_days: Positive? = none,  // With none, no appeal is late.
+
+  // Of the damage that one check first finds, only the worst counts.
+  one_charge_per_check: Bool = false,
 }
 
 // The rules for a group of students, such as a year.

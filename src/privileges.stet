@@ -72,12 +72,13 @@ pub fn all_charges(school: School) -> List<Charge> {
   }
 
   // Each problem that's charged is listed once.
-  claim result == school.assets.values().flat_map(asset => charges_on(asset.laptop))
+  claim result == charges_on_all(school.assets.values(), school.policy.one_charge_per_check)
 
+  one_per_check = school.policy.one_charge_per_check
   var charges = List<Charge>()
   for _, asset in school.assets {
     for problem in asset.laptop.problems {
-      if asset.laptop.charge(problem) is some(charge) { charges.push(charge) }
+      if asset.laptop.charge(problem, one_per_check) is some(charge) { charges.push(charge) }
     }
   }
 
@@ -191,16 +192,20 @@ pub spec fn uses_allowance(
     and still_counts(charge, privilege.group, today)
 }
 
-pub spec fn charges_on(record: Laptop) -> [Charge] {
-  record.problems.filter_map(problem => record.charge(problem))
+pub spec fn charges_on(record: Laptop, one_per_check: Bool) -> [Charge] {
+  record.problems.filter_map(problem => record.charge(problem, one_per_check))
+}
+
+pub spec fn charges_on_all(assets: [Asset], one_per_check: Bool) -> [Charge] {
+  assets.flat_map(asset => charges_on(asset.laptop, one_per_check))
 }
 
 proof fn fewer_in_all(before: [Asset], after: [Asset], is_counted: fn(Charge) -> Bool) {
   require before.size == after.size
   require every at, asset in after { asset.laptop.charges_no_more_than(before[at].laptop) }
 
-  claim after.flat_map(asset => charges_on(asset.laptop)).count(is_counted)
-    <= before.flat_map(asset => charges_on(asset.laptop)).count(is_counted)
+  claim charges_on_all(after, false).count(is_counted)
+    <= charges_on_all(before, false).count(is_counted)
 
   if after.size > 0 {
     last = after.size - 1
@@ -217,8 +222,8 @@ proof fn fewer_in_all(before: [Asset], after: [Asset], is_counted: fn(Charge) ->
 proof fn fewer_on_one(before: Laptop, after: Laptop, end: Int, is_counted: fn(Charge) -> Bool) {
   require after.charges_no_more_than(before), 0 <= end <= after.problems.size
 
-  claim after.problems[..end].filter_map(problem => after.charge(problem)).count(is_counted)
-    <= before.problems[..end].filter_map(problem => before.charge(problem)).count(is_counted)
+  claim after.problems[..end].filter_map(problem => after.charge(problem, false)).count(is_counted)
+    <= before.problems[..end].filter_map(problem => before.charge(problem, false)).count(is_counted)
 
   if end > 0 { fewer_on_one(before, after, end - 1, is_counted) }
 }

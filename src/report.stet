@@ -213,6 +213,7 @@ fn status_text(status: Status) -> Text {
     :waived => "waived"
     :under_appeal => "under appeal"
     :lapsed => "lapsed"
+    :same_incident(worst) => "same incident as {worst}"
     :counts(some(until)) => "counts until {until}"
     :counts(none) => "counts"
   }

@@ -42,6 +42,9 @@ pub data Finding {
   is_repaired: Bool,
   assignment: Assignment,
   dispute: Dispute,
+
+  // The symptom that stands for its check, so that this wouldn't count even with no excuse.
+  same_incident_as: Text? = none,
 }
 
 // The student whose record it's on, if it's on one.
@@ -53,13 +56,13 @@ pub spec fn Finding.student(self) -> Text? {
 pub spec fn Finding.charge(self) -> Charge? {
   student = @student() else return none
   some(:damage(severity)) = @diagnosis else return none
-  if @dispute is :under_appeal(_) | :waived { return none }
+  if @dispute is :under_appeal(_) | :waived or @same_incident_as is not none { return none }
   Charge { student, severity, found: @found }
 }
 
-// What it would cost a student if no appeal or waiver had been logged.
+// What it would cost a student by itself, if no appeal or waiver had been logged.
 pub fn Finding.liability(self) -> Charge? {
-  claim result == Finding { ..self, dispute: :undisputed }.charge()
+  claim result == Finding { ..self, dispute: :undisputed, same_incident_as: none }.charge()
 
   :custody(custody, _) = @assignment else return none
   :student(student) = custody.holder else return none
@@ -167,16 +170,18 @@ fn findings(school: School) -> List<Finding> {
   // The damage on the students' records is just what they're charged for.
   claim is_permutation(charges_in(result), privileges.all_charges(school))
 
+  one_per_check = school.policy.one_charge_per_check
   var list = List<Finding>()
   for tag, asset in school.assets {
-    invariant charges_in(list)
-      == school.assets.values()[..school.assets.size - _rest.size()]
-        .flat_map(each => { privileges.charges_on(each.laptop) })
+    invariant charges_in(list) == privileges.charges_on_all(
+      school.assets.values()[..school.assets.size - _rest.size()],
+      one_per_check,
+    )
 
     // Stating this keeps the proof quick.
     invariant every finding in list { is_on_record(finding, school) }
 
-    list.append(findings_on(tag, asset.laptop))
+    list.append(findings_on(tag, asset.laptop, one_per_check))
   }
 
   prove charges_in(list) == privileges.all_charges(school)
@@ -192,10 +197,10 @@ fn findings(school: School) -> List<Finding> {
   list
 }
 
-fn findings_on(tag: Text, record: Laptop) -> List<Finding> {
+fn findings_on(tag: Text, record: Laptop, one_per_check: Bool) -> List<Finding> {
   claim result.size == record.problems.size
   claim every at, problem in record.problems { reports(result[at], tag, record, problem) }
-  claim charges_in(result) == privileges.charges_on(record)
+  claim charges_in(result) == privileges.charges_on(record, one_per_check)
 
   record.problems.map(problem => Finding {
     tag,
@@ -205,6 +210,7 @@ fn findings_on(tag: Text, record: Laptop) -> List<Finding> {
     is_repaired: problem.is_repaired,
     assignment: record.assignment(problem),
     dispute: problem.dispute,
+    same_incident_as: record.same_incident_as(problem, one_per_check),
   })
 }
 

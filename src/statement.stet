@@ -3,7 +3,7 @@ pub module
 
 import time { Date }
 import ./laptop { Diagnosis, Laptop, Problem, Severity }
-import ./policy { Group, Positive }
+import ./policy { Group, Policy, Positive }
 import ./privileges { Privilege }
 import ./school { School }
 
@@ -34,7 +34,8 @@ pub type Status =
   | waived
   | under_appeal
   | lapsed
-  | counts(until: Date?)  // The first day that it won't, unless that never comes.
+  | same_incident(worst: Text)  // The symptom that stands for its check.
+  | counts(until: Date?)        // The first day that it won't, unless that never comes.
 
 pub type MayAppeal = no | yes(last_day: Date?)
 
@@ -109,8 +110,7 @@ fn items_of(school: School, privilege: Privilege, today: Date) -> List<Item> {
   claim every item in result { is_theirs(item, privilege.student, school) }
   claim every severity: Severity {
     counting(result, severity)
-      == school.assets.values()
-        .flat_map(asset => privileges.charges_on(asset.laptop))
+      == privileges.charges_on_all(school.assets.values(), school.policy.one_charge_per_check)
         .count(charge => privileges.uses_allowance(charge, privilege, severity, today))
   }
 
@@ -118,12 +118,13 @@ fn items_of(school: School, privilege: Privilege, today: Date) -> List<Item> {
   for tag, asset in school.assets {
     invariant every severity: Severity {
       counting(items, severity)
-        == school.assets.values()[..school.assets.size - _rest.size()]
-          .flat_map(each => privileges.charges_on(each.laptop))
-          .count(charge => privileges.uses_allowance(charge, privilege, severity, today))
+        == privileges.charges_on_all(
+          school.assets.values()[..school.assets.size - _rest.size()],
+          school.policy.one_charge_per_check,
+        ).count(charge => privileges.uses_allowance(charge, privilege, severity, today))
     }
 
-    items.append(items_on(tag, asset.laptop, privilege, school.policy.appeal_within_days, today))
+    items.append(items_on(tag, asset.laptop, privilege, school.policy, today))
   }
 
   items.sorted_by(item => (item.found, item.tag[..]))
@@ -133,7 +134,7 @@ fn items_on(
   tag: Text,
   record: Laptop,
   privilege: Privilege,
-  appeal_days: Positive?,
+  rules: Policy,
   today: Date,
 ) -> List<Item> {
   claim every item in result {
@@ -141,9 +142,10 @@ fn items_on(
   }
 
   claim every severity: Severity {
-    counting(result, severity) == privileges.charges_on(record).count(charge => {
-      privileges.uses_allowance(charge, privilege, severity, today)
-    })
+    counting(result, severity)
+      == privileges.charges_on(record, rules.one_charge_per_check).count(charge => {
+        privileges.uses_allowance(charge, privilege, severity, today)
+      })
   }
 
   var items = List<Item>()
@@ -151,7 +153,7 @@ fn items_on(
     invariant every severity: Severity {
       counting(items, severity)
         == record.problems[..at]
-          .filter_map(each => record.charge(each))
+          .filter_map(each => record.charge(each, rules.one_charge_per_check))
           .count(charge => privileges.uses_allowance(charge, privilege, severity, today))
     }
 
@@ -163,8 +165,8 @@ fn items_on(
       symptom: problem.symptom,
       diagnosis: problem.diagnosis,
       last_sound: if record.assignment(problem) is :custody(_, date) { date } else { none },
-      status: status_of(record, problem, privilege.group, today),
-      may_appeal: may_appeal(record, problem, appeal_days, today),
+      status: status_of(record, problem, privilege.group, rules.one_charge_per_check, today),
+      may_appeal: may_appeal(record, problem, rules.appeal_within_days, today),
     })
   }
 
@@ -172,13 +174,20 @@ fn items_on(
 }
 
 // What the problem means for the student who held the laptop when it was found.
-fn status_of(record: Laptop, problem: Problem, group: Group, today: Date) -> Status {
+fn status_of(
+  record: Laptop,
+  problem: Problem,
+  group: Group,
+  one_per_check: Bool,
+  today: Date,
+) -> Status {
   if record.assignment(problem) is :device(_) { return :on_device }
   charge = record.liability(problem) else return :awaits_diagnosis
   match problem.dispute {
     :waived => :waived
     :under_appeal(_) => :under_appeal
     _ if not privileges.still_counts(charge, group, today) => :lapsed
+    _ if record.same_incident_as(problem, one_per_check) is some(worst) => :same_incident(worst)
     :undisputed | :denied => :counts(privileges.lapses_on(charge, group))
   }
 }

@@ -1,4 +1,7 @@
-import ./fixtures { day, incident, log, sample_policy, sample_school, school_with_crack }
+import ./fixtures {
+  appeal_crack, day, diagnose_crack, incident, log, on_day_2, sample_policy, sample_school,
+  school_with_crack, school_with_drop, waive_crack,
+}
 
 fn for_ann(school: School, on: Int) -> Statement {
   Statement.of(school, "ann", day(on)) else panic("she's enrolled")
@@ -49,4 +52,69 @@ test "a day past the end of the calendar never comes" {
   log(edit school, 2, [:hand_out("L1", "ann")] + incident("L1", "crack", :damage(:minor)))
   item = for_ann(school, 2).items[0]
   expect item.status == :counts(none) and item.may_appeal == :yes(none)
+}
+
+fn statuses(school: School, on: Int) -> List<Status> {
+  for_ann(school, on).items.map(item => item.status)
+}
+
+// Her minor and major counts.
+fn used(school: School, on: Int) -> (Int, Int) {
+  privilege = for_ann(school, on).privilege
+  (privilege.minor_used, privilege.major_used)
+}
+
+test "of one check's damage, only the first of the most severe counts, and all of it lapses" {
+  school = school_with_drop([
+    ("key", :damage(:minor)),
+    ("lid", :damage(:major)),
+    ("crack", :damage(:major)),
+  ])
+  expect statuses(school, 11) == [:same_incident("lid"), :counts(day(12)), :same_incident("lid")]
+  expect used(school, 11) == (0, 1) and for_ann(school, 11).privilege.restored_on == day(12)
+  expect statuses(school, 12) == [:lapsed, :lapsed, :lapsed] and used(school, 12) == (0, 0)
+}
+
+test "a later check counts separately, even on the same day and for the same symptom" {
+  var school = school_with_drop([("crack", :damage(:major)), ("key", :damage(:minor))])
+  log(edit school, 2, [
+    :repair("L1", "key"),
+    :check("L1", ["crack"]),
+    :check("L1", ["crack", "key"]),
+  ])
+  school.apply(day(2), :diagnose("L1", "key", none, :damage(:minor)))
+  expect statuses(school, 2) == [:counts(day(12)), :same_incident("crack"), :counts(day(12))]
+  expect used(school, 2) == (1, 1)
+}
+
+test "the worst follows the present diagnoses, even after another student has had the laptop" {
+  var school = school_with_drop([("crack", :damage(:major)), ("key", :damage(:minor))])
+  log(edit school, 3, [:move("L1", "shelf"), :enroll("bo", "upper"), :hand_out("L1", "bo")])
+  school.apply(day(4), diagnose_crack(each(:defect, :wear)))
+  expect statuses(school, 4) == [:on_device, :counts(day(12))] and used(school, 4) == (1, 0)
+}
+
+test "when the worst is excused, the next that's just as severe counts" {
+  var school = school_with_drop([
+    ("crack", :damage(:major)),
+    ("key", :damage(:minor)),
+    ("lid", :damage(:major)),
+  ])
+  school.apply(day(3), each(appeal_crack, waive_crack))
+  expect statuses(school, 3)[1..] == [:same_incident("lid"), :counts(day(12))]
+  expect used(school, 3) == (0, 1)
+}
+
+test "excusing major damage doesn't bring in the check's minor damage, which could suspend her" {
+  var school = school_with_drop([("key", :damage(:minor)), ("crack", :damage(:major))])
+  school.apply(day(3), :enroll("ann", "lower"))  // This allows one major and no minor.
+  school.apply(day(3), each(appeal_crack, waive_crack))
+  expect statuses(school, 3)[0] == :same_incident("crack") and used(school, 3) == (0, 0)
+  expect not for_ann(school, 3).privilege.is_suspended
+}
+
+test "nor does it matter if the minor damage is diagnosed after the waiver" {
+  var school = school_with_drop([("key", :wear), ("crack", :damage(:major))])
+  log(edit school, 3, [waive_crack, :diagnose("L1", "key", on_day_2, :damage(:minor))])
+  expect statuses(school, 3) == [:same_incident("crack"), :waived] and used(school, 3) == (0, 0)
 }
