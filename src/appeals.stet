@@ -13,7 +13,7 @@ pub data Appeal {
   appealed: Date,
   tag: Text,
   symptom: Text,
-  charge: Charge,  // What a denial would bring back.
+  charge: Charge,  // What a denial would bring back, unless another problem stands for its check.
   if_denied: IfDenied,
 }
 
@@ -30,6 +30,8 @@ fn appeal_of(finding: Finding, by_student: Map<Text, Privilege>, today: Date) ->
   charge = finding.liability() else panic("only a student's damage is under appeal")
   if_denied: IfDenied = match by_student.get(charge.student) {
     none => :has_left
+    some(privilege) if privilege.is_suspended => :over_allowance
+    some(_) if finding.same_incident_as is not none => :within_allowance
     some(privilege) if privilege.would_be_over(charge, today) => :over_allowance
     some(_) => :within_allowance
   }

@@ -1,4 +1,6 @@
-import ./fixtures { appeal_crack, day, incident, log, sample_school, school_with_crack }
+import ./fixtures {
+  appeal_crack, day, incident, log, on_day_2, sample_school, school_with_crack, school_with_drop,
+}
 import ./laptop { Found }
 import ./school { Event, School }
 import ./standing { Standing }
@@ -52,4 +54,26 @@ test "one day's appeals go by student, day found and tag, however they were logg
 
   expect Standing.of(school, day(5)).appeals.map(appeal => "{appeal.tag} {appeal.symptom}")
     == ["X1 crack", "L2 crack", "X1 battery", "L1 crack"]
+}
+
+test "a denial adds nothing while damage that's just as severe counts for the same check" {
+  var school = school_with_drop([("crack", :damage(:minor)), ("key", :damage(:minor))])
+  school.apply(day(3), appeal_crack)
+  expect outcomes(school, 3) == [:within_allowance]
+
+  school.apply(day(3), :enroll("ann", "lower"))  // She's over already, as this allows no minor.
+  expect outcomes(school, 3) == [:over_allowance]
+}
+
+test "when all of a check's damage is under appeal, denying any of the most severe would count" {
+  var school = school_with_drop([
+    ("crack", :damage(:major)),
+    ("key", :damage(:minor)),
+    ("lid", :damage(:major)),
+  ])
+  log(edit school, 3, ["crack", "key", "lid"].map(it => Event.appeal("L1", it, on_day_2)))
+  expect outcomes(school, 3) == [:over_allowance, :within_allowance, :over_allowance]
+
+  school.apply(day(3), :enroll("ann", "lower"))
+  expect outcomes(school, 3) == [:within_allowance, :within_allowance, :within_allowance]
 }
