@@ -8,6 +8,7 @@ pub type NoRetirementRule {}
 
 pub fn parse(text: Str) -> Policy fails lines.BadLine | NoRetirementRule {
   var retire_after: Positive? = none, appeal_within_days: Positive? = none
+  var one_charge_per_check = false
   var groups = Map<Text, Group>(), places = Map<Text, Place>(), symptoms = Set<Text>()
   lines.each(text, words => {
     match words {
@@ -21,6 +22,13 @@ pub fn parse(text: Str) -> Policy fails lines.BadLine | NoRetirementRule {
         }
 
         appeal_within_days = number_from(1, days)
+      }
+      ["one-charge-per-check"] => {
+        if one_charge_per_check {
+          fail Mistake { message: "one-charge-per-check is given twice" }
+        }
+
+        one_charge_per_check = true
       }
       ["group", name, ..] => {
         if groups.has(name) { fail Mistake { message: "the group {name} is given twice" } }
@@ -42,11 +50,12 @@ pub fn parse(text: Str) -> Policy fails lines.BadLine | NoRetirementRule {
     places,
     symptoms,
     appeal_within_days,
+    one_charge_per_check,
   }
 }
 
-const line_forms = "retire-after N, appeal-within N days, group NAME ..., stock PLACE..., "
-  + "aside PLACE... or symptoms NAME..."
+const line_forms = "retire-after N, appeal-within N days, one-charge-per-check, group NAME ..., "
+  + "stock PLACE..., aside PLACE... or symptoms NAME..."
 
 const group_form = "group NAME minor N major N home nothing|own-laptop|any-laptop [for N days]"
 

@@ -3,6 +3,7 @@ import ./fixtures { sample_policy, sample_policy_text }
 expect parse(sample_policy_text) == sample_policy()
 expect parse("stock shelf") fails NoRetirementRule {}
 expect parse("retire-after 1\nappeal-within 1 day").appeal_within_days == 1
+expect parse("one-charge-per-check # as of 2027\nretire-after 1").one_charge_per_check
 
 expect parse("appeal-within 9 days\nappeal-within 9 days") fails lines.BadLine {
   number: 2,
@@ -15,6 +16,7 @@ test "a mistake is reported with its line" {
     ("retire 2", "expected {line_forms}"),
     ("appeal-within 10", "expected {line_forms}"),
     ("appeal-within 0 days", "expected a whole number from 1 up, and found 0"),
+    ("one-charge-per-check yes", "expected {line_forms}"),
     ("aside shelf", "the place shelf is given twice"),
     ("symptoms ok", "ok is the word for a clean check"),
     ("group upper minor 1 major 1 home nothing", "the group upper is given twice"),

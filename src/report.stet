@@ -3,7 +3,6 @@ pub module
 
 import unicode
 import ./appeals { Appeal }
-import ./dispute { Dispute }
 import ./laptop { Assignment, Diagnosis, Holder }
 import ./loans { Loan }
 import ./offers { Offer }
@@ -96,7 +95,7 @@ spec fn shows_to_student(row: Row, finding: Finding) -> Bool {
     and found == "{finding.found}"
     and tag == finding.tag
     and symptom == finding.symptom
-    and diagnosis == marked_diagnosis(finding.diagnosis, finding.dispute)
+    and diagnosis == marked_diagnosis(finding)
     and last_sound == "{date}"
 }
 
@@ -158,7 +157,7 @@ fn student_row(finding: Finding) -> Row? {
 
   :custody(custody, last_sound) = finding.assignment else return none
   :student(student) = custody.holder else return none
-  diagnosis = marked_diagnosis(finding.diagnosis, finding.dispute)
+  diagnosis = marked_diagnosis(finding)
   [student, "{finding.found}", finding.tag, finding.symptom, diagnosis, "{last_sound}"]
 }
 
@@ -236,11 +235,13 @@ fn diagnosis_text(diagnosis: Diagnosis?) -> Text {
   }
 }
 
-fn marked_diagnosis(diagnosis: Diagnosis?, dispute: Dispute) -> Text {
-  match dispute {
-    :undisputed | :denied => diagnosis_text(diagnosis)
-    :under_appeal(_) => "{diagnosis_text(diagnosis)}, under appeal"
-    :waived => "{diagnosis_text(diagnosis)}, waived"
+fn marked_diagnosis(finding: Finding) -> Text {
+  diagnosis = diagnosis_text(finding.diagnosis)
+  match finding.dispute {
+    :under_appeal(_) => "{diagnosis}, under appeal"
+    :waived => "{diagnosis}, waived"
+    _ if finding.same_incident_as is not none => "{diagnosis}, same incident"
+    :undisputed | :denied => diagnosis
   }
 }
 
