@@ -180,10 +180,30 @@ fn is_over(minor: [Int], major: [Int], group: Group, today: Int) -> Bool {
     or used(major, group, today) > group.major_allowance
 }
 
-fn damage_days(log: [Entry], name: Str, severity: Severity) -> List<Int> {
+fn is_excused(fault: Fault) -> Bool { dispute_of(fault) is :under_appeal(_) | :waived }
+
+// Reads along the line of the fault's check, for other damage that stands in its place.
+fn same_incident_as(log: [Entry], rules: Policy, fault: Fault) -> Text? {
+  if not rules.one_charge_per_check or fault.diagnosis is not some(:damage(_)) { return none }
+  if sole_holder(log, fault) is none { return none }
+
+  :check(_, named) = log[fault.at].event else panic("a check found it")
+  first_found = faults_in(log).filter(it => it.at == fault.at)
+  in_order = named.filter_map(symptom => first_found.first_where(it => it.symptom == symptom))
+  major = in_order.filter(it => it.diagnosis == :damage(:major))
+  minor = in_order.filter(it => it.diagnosis == :damage(:minor))
+  most_severe = if major.is_empty() { minor } else { major }
+  match most_severe.first_where(it => not is_excused(it)) {
+    some(counting) => if counting == fault { none } else { counting.symptom }
+    none => if most_severe.has(fault) { none } else { most_severe[0].symptom }
+  }
+}
+
+fn damage_days(log: [Entry], rules: Policy, name: Str, severity: Severity) -> List<Int> {
   faults_in(log)
     .filter(fault => fault.diagnosis == :damage(severity) and sole_holder(log, fault) == name)
     .filter(fault => dispute_of(fault) is :undisputed | :denied)
+    .filter(fault => same_incident_as(log, rules, fault) is none)
     .map(fault => log[fault.at].on)
 }
 
@@ -193,8 +213,8 @@ fn compare_privileges(answer: Standing, rules: Policy, log: [Entry], today: Int)
 
   for privilege in answer.privileges {
     group = rules.groups[group_after(log, privilege.student) else panic("they're enrolled")]
-    minor = damage_days(log, privilege.student, :minor)
-    major = damage_days(log, privilege.student, :major)
+    minor = damage_days(log, rules, privilege.student, :minor)
+    major = damage_days(log, rules, privilege.student, :major)
     is_suspended = is_over(minor, major, group, today)
     wait = List.filled_by(20, n => n).find_where(n => not is_over(minor, major, group, today + n))
     expect privilege.minor_used == used(minor, group, today)
@@ -236,7 +256,7 @@ fn assignment_of(log: [Entry], fault: Fault) -> Assignment {
   :custody(Custody { holder, since: day(arrival.on) }, day(log[sound_at].on))
 }
 
-fn compare_findings(answer: Standing, log: [Entry]) {
+fn compare_findings(answer: Standing, rules: Policy, log: [Entry]) {
   faults = faults_in(log).sorted_by(fault => (log[fault.at].on, fault.tag[..]))
   expect answer.findings == faults.map(fault => Finding {
     tag: fault.tag,
@@ -246,6 +266,7 @@ fn compare_findings(answer: Standing, log: [Entry]) {
     is_repaired: not fault.is_open,
     assignment: assignment_of(log, fault),
     dispute: dispute_of(fault),
+    same_incident_as: same_incident_as(log, rules, fault),
   })
 }
 
@@ -264,8 +285,8 @@ fn appeal_of(log: [Entry], rules: Policy, fault: Fault, today: Int) -> Appeal? {
   student = sole_holder(log, fault) else panic("it's a student's")
   some(:damage(severity)) = fault.diagnosis else panic("it's damage")
   denied = log + [Entry { on: today, event: :deny(fault.tag, fault.symptom, naming(log, fault)) }]
-  minor = damage_days(denied, student, :minor)
-  major = damage_days(denied, student, :major)
+  minor = damage_days(denied, rules, student, :minor)
+  major = damage_days(denied, rules, student, :major)
   if_denied: IfDenied = match group_after(log, student) {
     none => :has_left
     some(group) if is_over(minor, major, rules.groups[group], today) => :over_allowance
@@ -440,6 +461,7 @@ fn item_of(log: [Entry], rules: Policy, group: Group, fault: Fault, today: Int) 
       :waived => :waived
       :under_appeal(_) => :under_appeal
       _ if used([found], group, today) == 0 => :lapsed
+      _ if same_incident_as(log, rules, fault) is some(worst) => :same_incident(worst)
       _ => :counts(group.counts_for_days.map(days => day(found + days)))
     },
     may_appeal: if may_follow(log, rules, appeal) { :yes(deadline) } else { :no },
@@ -589,6 +611,27 @@ fn dispute_event(edit rng: random.Rng, today: Int, log: [Entry]) -> Event {
   }
 }
 
+const drop_symptoms: List<Text> = ["crack", "battery", "hinge", "key"]
+
+// Checks find several problems at once, in any order, and may name one twice.
+fn drop_event(edit rng: random.Rng, today: Int, log: [Entry]) -> Event {
+  diagnoses: List<Diagnosis> = [:damage(:minor), :damage(:major)]
+  tag = pick(edit rng, ["L2", "X1"])
+  open = faults_in(log).filter(fault => fault.tag == tag and fault.is_open)
+  if open.first_where(fault => fault.diagnosis is none) is some(pending) and rng.below(3) > 0 {
+    return :diagnose(tag, pending.symptom, none, pick(edit rng, diagnoses))
+  }
+
+  match rng.below(10) {
+    0..=2 if open.size > 0 => :repair(tag, pick(edit rng, open).symptom)
+    0..=2 if log.last()?.event == :check(tag, []) => {
+      :check(tag, List.filled_by(2 + rng.below(4), _ => pick(edit rng, drop_symptoms)))
+    }
+    0..=2 => :check(tag, [])
+    else => dispute_event(edit rng, today, log)
+  }
+}
+
 // Damage counts for under 20 days or for good, which is as far ahead as the model looks.
 fn random_group(edit rng: random.Rng) -> Group {
   Group {
@@ -605,6 +648,7 @@ fn random_policy(edit rng: random.Rng) -> Policy {
   for name in ["upper", "lower"] { policy.groups[name] = random_group(edit rng) }
   if rng.below(4) == 0 { policy.places["bench"] = :stock }
   if rng.below(4) > 0 { policy.appeal_within_days = 1 + rng.below(4) }
+  policy.one_charge_per_check = rng.below(2) == 0
   policy
 }
 
@@ -648,7 +692,7 @@ fn line_of(entry: Entry) -> Text {
 fn compare(actual: School, rules: Policy, log: [Entry], today: Int) {
   answer = Standing.of(actual, day(today))
   compare_privileges(answer, rules, log, today)
-  compare_findings(answer, log)
+  compare_findings(answer, rules, log)
   compare_appeals(answer, rules, log, today)
   compare_machines(answer, rules, log)
   compare_statements(actual, answer, log, today)
@@ -675,6 +719,25 @@ fn compare_undisputed(actual: School, undisputed: School, today: Int) {
   }
 }
 
+// `other` has had the same entries, under a policy that differs just in one-charge-per-check.
+fn compare_charging(actual: School, other: School, today: Int) {
+  (with_line, without) = if actual.policy.one_charge_per_check {
+    (actual, other)
+  } else {
+    (other, actual)
+  }
+
+  once = Standing.of(with_line, day(today))
+  plain = Standing.of(without, day(today))
+  expect once.machines == plain.machines
+  expect once.turns == plain.turns and once.loans == plain.loans
+  expect once.findings.map(it => Finding { ..it, same_incident_as: none }) == plain.findings
+  for at, privilege in once.privileges {
+    expect privilege.minor_used <= plain.privileges[at].minor_used
+    expect privilege.major_used <= plain.privileges[at].major_used
+  }
+}
+
 fn refusal_of(edit school: School, entry: Entry) -> Refusal? {
   school.apply(day(entry.on), entry.event) catch refusal { return refusal }
   none
@@ -686,9 +749,11 @@ fn compare_on_random_log(
   next_event: fn(edit random.Rng, Int, [Entry]) -> Event,
 ) {
   var actual = School.new(rules), log = List<Entry>()
+  var other = School.new(Policy { ..rules, one_charge_per_check: not rules.one_charge_per_check })
   for tag in tags {
     event: Event = :add(tag, if is_loaner(tag) { Role.loaner } else { Role.regular }, "shelf")
     actual.apply(day(1), event)
+    other.apply(day(1), event)
     log.push(Entry { on: 1, event })
   }
 
@@ -697,6 +762,7 @@ fn compare_on_random_log(
     for _ in 0..13 {
       entry = Entry { on: today, event: next_event(edit rng, today, log) }
       refusal = refusal_of(edit actual, entry)
+      expect refusal == refusal_of(edit other, entry)
       if is_dispute(entry.event) {
         expect (refusal is none) == may_follow(log, rules, entry)
       } else {
@@ -709,6 +775,7 @@ fn compare_on_random_log(
     if today % 4 == 0 {
       compare(actual, rules, log, today)
       compare_undisputed(actual, undisputed, today)
+      compare_charging(actual, other, today)
     }
   }
 
@@ -754,4 +821,11 @@ test "the standing agrees with the model when damage keeps being disputed" (seed
   var rng = random.new(seed)
   rules = random_policy(edit rng)
   compare_on_random_log(edit rng, rules, dispute_event)
+}
+
+test "the standing agrees with the model when one check finds several problems" (seed: u64) {
+  var rng = random.new(seed)
+  var rules = Policy { ..random_policy(edit rng), one_charge_per_check: true }
+  rules.symptoms.extend(drop_symptoms)
+  compare_on_random_log(edit rng, rules, drop_event)
 }
