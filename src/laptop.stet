@@ -62,6 +62,13 @@ pub type Laptop { pub readonly history: List<Record>, pub readonly problems: Lis
       or every later in at + 1..@problems.size { @problems[later].symptom != problem.symptom }
   }
 
+  // A check finds each symptom once, even if it names it twice.
+  claim every at, problem in @problems {
+    every later in at + 1..@problems.size {
+      @problems[later].found_at != problem.found_at or @problems[later].symptom != problem.symptom
+    }
+  }
+
   // Nothing that the latest check saw goes unrecorded.
   claim if @history[@history.size - 1].what is :checked(symptoms) {
     every symptom in symptoms { @problems.any(problem => problem.is_open(symptom)) }
@@ -263,7 +270,9 @@ pub fn Laptop.diagnose(
 
   // No diagnosis makes a student pay for damage that was excused.
   claim every at, was in old @problems {
-    if was.dispute is :under_appeal(_) | :waived { @charge(@problems[at], false) is none }
+    if was.dispute is :under_appeal(_) | :waived {
+      every one_per_check: Bool { @charge(@problems[at], one_per_check) is none }
+    }
   }
 
   // It never guesses: a date alone is only enough if it fits just one problem.
@@ -595,6 +604,12 @@ pub fn Laptop.charge(self, problem: Problem, one_per_check: Bool) -> Charge? {
     result == @liability(problem)
   }
 
+  claim every at, each in @problems {
+    if each == problem and problem.dispute is :undisputed | :denied and one_per_check {
+      result == if @is_outranked(at) { none } else { @liability(problem) }
+    }
+  }
+
   if problem.dispute.excuses() or @same_incident_as(problem, one_per_check) is not none {
     return none
   }
@@ -602,10 +617,32 @@ pub fn Laptop.charge(self, problem: Problem, one_per_check: Bool) -> Charge? {
   @liability(problem)
 }
 
+// The same check first found damage that's more severe, or just as severe, earlier and not excused.
+spec fn Laptop.is_outranked(self, at: Int) -> Bool {
+  problem = @problems.get(at) else return false
+  any other_at, other in @problems {
+    other.found_at == problem.found_at and match (other.diagnosis, problem.diagnosis) {
+      (some(:damage(:major)), some(:damage(:minor))) => true
+      (some(:damage(its)), some(:damage(own))) => {
+        its == own and other_at < at and other.dispute is :undisputed | :denied
+      }
+      else => false
+    }
+  }
+}
+
+pub proof fn one_check_is_charged_once(laptop: Laptop, check_at: Int) {
+  claim laptop.problems.count(problem => {
+    problem.found_at == check_at and laptop.charge(problem, true) is not none
+  }) <= 1
+}
+
 // Returns the symptom of the worst damage that the problem's check first found, if that keeps this
 // problem from counting against its student, or would if this one weren't excused.
 pub fn Laptop.same_incident_as(self, problem: Problem, one_per_check: Bool) -> Text? {
   require 0 < problem.found_at < @history.size
+
+  claim one_per_check or result is none
 
   if not one_per_check or @liability(problem) is none { return none }
 
