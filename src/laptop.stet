@@ -664,11 +664,24 @@ fn weight(diagnosis: Diagnosis?, dispute: Dispute) -> Int {
   }
 }
 
-// Each problem is charged as it was, or not at all.
+// Nothing has changed but the problems' disputes, and each one that was excused still is.
 pub spec fn Laptop.charges_no_more_than(self, was: Laptop) -> Bool {
-  @problems.size == was.problems.size and every at, problem in @problems {
-    @charge(problem, false) is none
-      or @charge(problem, false) == was.charge(was.problems[at], false)
+  @history == was.history
+    and @problems.size == was.problems.size
+    and every at, problem in @problems {
+      problem == Problem { ..was.problems[at], dispute: problem.dispute }
+        and (problem.dispute.excuses() or not was.problems[at].dispute.excuses())
+    }
+}
+
+// Excusing damage may move a check's charge to another of its problems, but never changes it.
+pub proof fn charge_is_not_new(before: Laptop, after: Laptop, at: Int) {
+  require after.charges_no_more_than(before), 0 <= at < after.problems.size
+
+  claim if after.charge(after.problems[at], true) is some(charge) {
+    any problem in before.problems {
+      problem.found_at == after.problems[at].found_at and before.charge(problem, true) == charge
+    }
   }
 }
 

@@ -2,7 +2,7 @@
 pub module
 
 import time { Date }
-import ./laptop { Charge, Laptop, Severity }
+import ./laptop { Charge, Laptop, Problem, Severity }
 import ./policy { Group, TakeHome }
 import ./school { Asset, School }
 
@@ -166,10 +166,30 @@ pub proof fn counts_never_rise(
   }
 
   (earlier, later) = (before.assets.values(), after.assets.values())
+  one_per_check = before.policy.one_charge_per_check
   tally_is_a_count(was, all_charges(before), today)
   tally_is_a_count(now, all_charges(after), today)
-  fewer_in_all(earlier, later, charge => uses_allowance(charge, was, :minor, today))
-  fewer_in_all(earlier, later, charge => uses_allowance(charge, was, :major, today))
+  fewer_in_all(earlier, later, one_per_check, charge => uses_allowance(charge, was, :minor, today))
+  fewer_in_all(earlier, later, one_per_check, charge => uses_allowance(charge, was, :major, today))
+}
+
+// Adding one-charge-per-check to the policy raises neither count, on any laptops' records.
+pub proof fn one_per_check_raises_no_count(
+  assets: [Asset],
+  without: Privilege,
+  with_line: Privilege,
+  today: Date,
+) {
+  require tallies(without, charges_on_all(assets, false), today)
+  require tallies(with_line, charges_on_all(assets, true), today)
+  require with_line.student == without.student and with_line.group == without.group
+
+  claim with_line.minor_used <= without.minor_used and with_line.major_used <= without.major_used
+
+  tally_is_a_count(without, charges_on_all(assets, false), today)
+  tally_is_a_count(with_line, charges_on_all(assets, true), today)
+  fewer_with_line(assets, charge => uses_allowance(charge, without, :minor, today))
+  fewer_with_line(assets, charge => uses_allowance(charge, without, :major, today))
 }
 
 pub proof fn tally_is_a_count(privilege: Privilege, charges: [Charge], today: Date) {
@@ -200,22 +220,27 @@ pub spec fn charges_on_all(assets: [Asset], one_per_check: Bool) -> [Charge] {
   assets.flat_map(asset => charges_on(asset.laptop, one_per_check))
 }
 
-proof fn fewer_in_all(before: [Asset], after: [Asset], is_counted: fn(Charge) -> Bool) {
+proof fn fewer_in_all(
+  before: [Asset],
+  after: [Asset],
+  one_per_check: Bool,
+  is_counted: fn(Charge) -> Bool,
+) {
   require before.size == after.size
   require every at, asset in after { asset.laptop.charges_no_more_than(before[at].laptop) }
 
-  claim charges_on_all(after, false).count(is_counted)
-    <= charges_on_all(before, false).count(is_counted)
+  claim charges_on_all(after, one_per_check).count(is_counted)
+    <= charges_on_all(before, one_per_check).count(is_counted)
 
   if after.size > 0 {
     last = after.size - 1
-    fewer_in_all(before[..last], after[..last], is_counted)
-    fewer_on_one(
-      before[last].laptop,
-      after[last].laptop,
-      after[last].laptop.problems.size,
-      is_counted,
-    )
+    fewer_in_all(before[..last], after[..last], one_per_check, is_counted)
+    (was, now) = (before[last].laptop, after[last].laptop)
+    if one_per_check {
+      fewer_on_one_with_line(was, now, is_counted)
+    } else {
+      fewer_on_one(was, now, now.problems.size, is_counted)
+    }
   }
 }
 
@@ -226,4 +251,94 @@ proof fn fewer_on_one(before: Laptop, after: Laptop, end: Int, is_counted: fn(Ch
     <= before.problems[..end].filter_map(problem => before.charge(problem, false)).count(is_counted)
 
   if end > 0 { fewer_on_one(before, after, end - 1, is_counted) }
+}
+
+proof fn fewer_on_one_with_line(before: Laptop, after: Laptop, is_counted: fn(Charge) -> Bool) {
+  require after.charges_no_more_than(before)
+
+  claim charges_on(after, true).count(is_counted) <= charges_on(before, true).count(is_counted)
+
+  fewer_by_check(before, after, after.history.size, is_counted)
+  counted_by_check(before, before.problems.size, is_counted)
+  counted_by_check(after, after.problems.size, is_counted)
+}
+
+// Says whether the problem is charged under one-charge-per-check, with a charge that's counted.
+spec fn is_charged(record: Laptop, problem: Problem, is_counted: fn(Charge) -> Bool) -> Bool {
+  0 < problem.found_at < record.history.size
+    and record.charge(problem, true) is some(charge)
+    and is_counted(charge)
+}
+
+// The charge may move between a check's problems, so this goes check by check, up to `end`.
+proof fn fewer_by_check(before: Laptop, after: Laptop, end: Int, is_counted: fn(Charge) -> Bool) {
+  require after.charges_no_more_than(before), 0 <= end
+
+  claim after.problems.count(it => it.found_at < end and is_charged(after, it, is_counted))
+    <= before.problems.count(it => it.found_at < end and is_charged(before, it, is_counted))
+
+  if end > 0 {
+    fewer_by_check(before, after, end - 1, is_counted)
+    fewer_on_check(before, after, end - 1, is_counted)
+    split_at_check(before.problems, end - 1, it => is_charged(before, it, is_counted))
+    split_at_check(after.problems, end - 1, it => is_charged(after, it, is_counted))
+  }
+}
+
+proof fn split_at_check(problems: [Problem], check_at: Int, fits: fn(Problem) -> Bool) {
+  claim problems.count(it => it.found_at < check_at + 1 and fits(it))
+    == problems.count(it => it.found_at < check_at and fits(it))
+      + problems.count(it => it.found_at == check_at and fits(it))
+
+  if problems.size > 0 {
+    split_at_check(problems[..problems.size - 1], check_at, fits)
+  }
+}
+
+proof fn fewer_on_check(
+  before: Laptop,
+  after: Laptop,
+  check_at: Int,
+  is_counted: fn(Charge) -> Bool,
+) {
+  require after.charges_no_more_than(before)
+
+  claim after.problems.count(it => it.found_at == check_at and is_charged(after, it, is_counted))
+    <= before.problems.count(it => it.found_at == check_at and is_charged(before, it, is_counted))
+
+  laptop.one_check_is_charged_once(after, check_at)
+  if after.problems.find_where(it => it.found_at == check_at and is_charged(after, it, is_counted))
+      is some(at) {
+    laptop.charge_is_not_new(before, after, at)
+  }
+}
+
+proof fn counted_by_check(record: Laptop, end: Int, is_counted: fn(Charge) -> Bool) {
+  require 0 <= end <= record.problems.size
+
+  claim record.problems[..end].filter_map(it => record.charge(it, true)).count(is_counted)
+    == record.problems[..end].count(
+      it => it.found_at < record.history.size and is_charged(record, it, is_counted)
+    )
+
+  if end > 0 { counted_by_check(record, end - 1, is_counted) }
+}
+
+proof fn fewer_with_line(assets: [Asset], is_counted: fn(Charge) -> Bool) {
+  claim charges_on_all(assets, true).count(is_counted)
+    <= charges_on_all(assets, false).count(is_counted)
+
+  if assets.last() is some(last) {
+    fewer_with_line(assets[..assets.size - 1], is_counted)
+    fewer_with_line_on_one(last.laptop, last.laptop.problems.size, is_counted)
+  }
+}
+
+proof fn fewer_with_line_on_one(record: Laptop, end: Int, is_counted: fn(Charge) -> Bool) {
+  require 0 <= end <= record.problems.size
+
+  claim record.problems[..end].filter_map(it => record.charge(it, true)).count(is_counted)
+    <= record.problems[..end].filter_map(it => record.charge(it, false)).count(is_counted)
+
+  if end > 0 { fewer_with_line_on_one(record, end - 1, is_counted) }
 }
