@@ -51,3 +51,24 @@ test "$(grep -c 'has left$' out)" = 5000
 test "$(grep -c '^L10 ' out)" = 4
 test "$(grep -c ' under appeal ' out)" = 2
 test "$(grep -c ' counts ' out)" = 1
+
+# Each student who's still there drops a loaner, and one in ten of them appeals the worst of it.
+awk -v n=50000 'BEGIN {
+  for (i = 0; i < n / 2; i++) {
+    print "2024-09-01 add X" i " loaner shelf\n2024-09-01 lend X" i " s" i " due 2024-12-01"
+    print "2024-09-01 check X" i " ok\n2024-09-01 check X" i " battery crack"
+    print "2024-09-01 diagnose X" i " battery minor-damage"
+    print "2024-09-01 diagnose X" i " crack major-damage"
+    if (i % 10 == 5) print "2024-09-01 appeal X" i " crack found 2024-09-01"
+  }
+}' >> log
+echo one-charge-per-check >> policy
+
+"$PROGRAM" policy log --on 2024-09-01 > out
+test "$(grep -c ' battery  *minor damage, same incident ' out)" = 25000
+test "$(grep -c '0 of 1  1 of 0  nothing' out)" = 20000
+test "$(grep -c '1 of 1  1 of 0  nothing' out)" = 2500
+test "$(grep -c '0 of 1  0 of 0  own laptop$' out)" = 2500
+
+"$PROGRAM" policy log --on 2024-09-01 --student s10 > out
+test "$(grep -c ' same incident as crack ' out)" = 1
