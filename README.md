@@ -16,6 +16,7 @@ Names are single words, and case matters. A comment is a line that begins with `
 |-|-|
 | `retire-after N` | N repeat faults retire a machine. A repeat is a defect whose symptom has been a defect on that laptop before, so with 1, a second bad battery retires it. |
 | `appeal-within N days` | An appeal is allowed through the Nth day after the diagnosis was made or last changed. Without this line, no appeal is late. |
+| `one-charge-per-check` | Of the damage that one `check` line first finds, only the worst counts. Unrelated damage also counts once if a single check finds it all. See [One drop counts once](#one-drop-counts-once). |
 | `group NAME minor N major N home RULE [for N days]` | How much minor and major damage a student is allowed. Within both, they may take home `nothing`, their `own-laptop`, or `any-laptop`, which includes a loaner. Over either, they may take nothing. Damage counts for that many days from when it was found, or else for good. |
 | `stock PLACE...` | Places whose laptops can be offered to students. |
 | `aside PLACE...` | Other places, such as a bench, a vendor or `lost`. |
@@ -70,7 +71,7 @@ In the example, Ann's cracked screen was diagnosed as major damage on November 1
     Found       Laptop  Symptom         Diagnosis     Last sound  Status                   May appeal
     2026-11-12  L1      cracked-screen  major damage  2026-09-02  counts until 2027-05-11  by 2026-12-01
 
-It has each problem that was first found while she held the laptop. The Status is the first that applies of "the device's", "awaits diagnosis", "waived", "under appeal", "lapsed" and "counts", with the first day that it won't, if there is one. "May appeal" is "no", "by" the last day allowed, or "yes" if there's no limit.
+It has each problem that was first found while she held the laptop. The Status is the first that applies of "the device's", "awaits diagnosis", "waived", "under appeal", "lapsed", "same incident as SYMPTOM" and "counts", with the first day that it won't, if there is one. "May appeal" is "no", "by" the last day allowed, or "yes" if there's no limit.
 
 Her parents say that someone knocked the laptop off her desk, so log their appeal:
 
@@ -89,7 +90,15 @@ End it with one of these:
 
 After the waiver, her record says "major damage, waived", and it never counts again. After the denial, she's suspended until 2027-05-11, as before. Changing the diagnosis to a defect or wear also closes an appeal, while a change between minor and major leaves it open, and repeating a diagnosis changes nothing.
 
-**If a single drop caused two symptoms, waive one of them.** Each symptom is its own problem, so otherwise the drop counts twice. Don't excuse anyone by a false diagnosis: wear offers a smashed laptop for use, and a defect can retire it.
+**If a single drop caused two symptoms, waive one of them,** unless the policy has `one-charge-per-check`. Each symptom is its own problem, so otherwise the drop counts twice. Don't excuse anyone by a false diagnosis: wear offers a smashed laptop for use, and a defect can retire it.
+
+## One drop counts once
+With `one-charge-per-check` in the policy, when one `check` line first finds several problems that would count against a student, only the worst does: major damage before minor, and then the symptom named first on that line. The counts, suspensions and "If denied" all follow from that. The other damage stays on the student's record, marked "same incident" unless it's under appeal or waived, and a statement names the worst, as in "same incident as cracked-screen".
+
+- **The log can't tell one accident from two.** Unrelated damage also counts once if a single check finds it all. Separate check lines count separately, even on one day, and a problem that's seen again belongs to the check that first found it.
+- **The choice follows the present diagnoses,** whoever has had the laptop since. If the worst turns out to be a defect or wear, the next counts.
+- **An appeal or a waiver is about one problem.** The next that's just as severe then counts in its place, so excuse each of those to excuse the whole drop.
+- **Minor damage never takes the place of major damage that's under appeal or waived,** since excusing a student mustn't raise their minor count. So if you've waived the major half of a drop to make it count once, adding the line leaves neither half counting.
 
 ## The library
 The library is all of src/ but main.stet, and reads no file or clock. To use it in another project, run `stet add DIR/src laptops/school` there, where DIR is this folder. Then import `laptops/school` for `School`, and any other module as in `laptops/school/standing`.
@@ -106,6 +115,8 @@ expect standing.turns[0].offer == :spare("L1")
 
 Appeals and waivers are the events `:appeal`, `:deny` and `:waive`. `Statement.of(school, "ann", today)` gives her statement, or none if she isn't enrolled, and `report.statement_text` lays its tables out.
 
+Set the policy's `one_charge_per_check` for one charge per check. The other damage then has the worst's symptom in its finding's `same_incident_as`, and the status `:same_incident` in a statement.
+
 ## What's proved, and what's only tested
 These are proved of the library, for any policy and any events.
 
@@ -116,12 +127,12 @@ These are proved of the library, for any policy and any events.
 - Only a handout makes a laptop a student's own. A student's wait starts when they enroll, and restarts only when they give up a laptop that was handed out.
 
 **Damage and faults**
-- A problem uses a student's allowance only if it's diagnosed as damage, one check didn't show it and a later one did, and that student held the laptop from the one to the other. A problem that first appears between two checks in a student's hands, with no move or repair between them, is always charged once it's diagnosed as damage, unless it's under appeal or waived.
+- A problem uses a student's allowance only if it's diagnosed as damage, one check didn't show it and a later one did, and that student held the laptop from the one to the other. A problem that first appears between two checks in a student's hands, with no move or repair between them, is always charged once it's diagnosed as damage, unless it's under appeal or waived, or `one-charge-per-check` lets it off as below.
 - The "Last sound" date is that of the check just before the one that found the problem, in the same custody.
 - A problem that's recorded as a defect stays one, and uses nobody's allowance.
-- Once another student has held a laptop with a diagnosed problem unrepaired, no diagnosis raises what the first is charged for it, in the order nothing, minor damage, major damage. Denying an appeal only brings back what they would have been charged without it.
+- Once another student has held a laptop with a diagnosed problem unrepaired, no diagnosis raises what the first would be charged for it by itself, in the order nothing, minor damage, major damage. Denying an appeal, or clearing worse damage from the same check, only brings back that much.
 - A student is suspended exactly when the charges that still count exceed one of their group's allowances.
-- Each problem is on a student's record or else on its laptop's, and the two have as many rows as there are problems. A student is charged for just the damage on their record that's neither under appeal nor waived.
+- Each problem is on a student's record or else on its laptop's, and the two have as many rows as there are problems. A student is charged for just the damage on their record that isn't under appeal, waived or "same incident".
 - A machine in service is listed to retire exactly when its repeat faults reach the policy's number. Only defects are counted.
 - A laptop needs a check exactly when a student holds it, and it hasn't had one since it was last moved or repaired.
 
@@ -131,6 +142,11 @@ These are proved of the library, for any policy and any events.
 - An appeal or a waiver never raises either count of any student.
 - None of the three changes a laptop's holder, loan, history, diagnoses or repeat faults, or whether it needs work or is retired.
 - Just the enrolled students have statements. Each has the student's own counts, and its problems that count add up to those, for minor and for major damage. Every problem on it was found while that student held the laptop.
+
+**One charge per check**
+- With the line, at most one of the problems that a check first finds is charged.
+- Damage that would be charged without the line is let off exactly when its check first found more severe damage, even if that's excused, or damage that's just as severe, not excused and earlier on the laptop's record.
+- On the same laptops' records, the line never raises either count of any student. Without it, no problem is let off as the same incident.
 
 **Offers and loans**
 
@@ -151,6 +167,8 @@ These are only tested:
 - Which reason is given for refusing an event, and which for recalling a loaner if several are true.
 - The date on which a suspension ends.
 - That a log gives the very same offers and recalls without its appeals, denials and waivers.
+- That a check's problems are recorded in the order that its line names them, which rows say "same incident", and the symptom that they name.
+- That `one-charge-per-check` changes no refusal, machine, offer or loan, and nothing else on the records.
 - The list of open appeals, with its "If denied".
 - That a statement's text names no other student and leaves out none of the student's problems, its laptops held, the dates and "May appeal" in its rows, and the reason that it gives for a problem that doesn't count.
 - Which of the free machines goes to which student.
