@@ -1,0 +1,23 @@
+# Reviews
+
+## After "One drop counts once" (6f76aa6)
+**No bug found.**
+
+### What was tried
+- 10,000 random logs under random policies, through the built program, against a separate model that was written for this review. It compared the report's tables but the laptops' fault records, every statement, and refused diagnoses, appeals, denials and waivers. Three in four had `one-charge-per-check`, and half had entries after `--on`. Nothing differed.
+- The largest numbers, the ends of the calendar, bad dates, time zones, odd names, repeated options, and files that are empty, swapped, linked, piped or not UTF-8. Output to a full disk exits with 3.
+- The library from another project, with an empty tag, a symptom named twice, a three-way tie and a refused swap. A standing for a day before the last event panics, as README.md says.
+- A million entries of daily loans, 100,000 appeals by one student, and 200,000 students in the queue each take about a second. One laptop with 20,000 problems takes 4 seconds.
+
+### For the owner to decide
+Each of these follows README.md or NOTES.md, but could hurt someone. All were seen with example/policy.txt, where Ann and Bo are in year9 and Ann was handed L1 and it was checked ok. Numbers 2 to 4 add `one-charge-per-check`.
+
+1. **Ann can be suspended for Bo's damage, even after two clean checks.** A check in her hands finds `cracked-screen`, which nobody diagnoses. Her next check is `ok`, and so is Bo's when he gets L1. A month later his check finds `cracked-screen`, and `diagnose L1 cracked-screen major-damage` suspends Ann, with no warning, and leaves Bo's record empty. Should a late first diagnosis need `found DATE` once another student has had the laptop?
+2. **Damage can start to count when it's too late to appeal.** Ann has used her minor allowance. On October 5, one check's `cracked-screen` is diagnosed as major and its `loose-hinge` as minor, so the hinge is "same incident". On November 1 the screen is changed to a defect. The hinge now suspends her, and "May appeal" is "no", as its 14 days ran out while it didn't count. Only a waiver helps. Should they run from when it starts to count?
+3. **Winning an appeal can change nothing.** The screen and the hinge are both major. Ann appeals the screen, the only one that her statement says counts. The hinge counts in its place, so she's suspended during the appeal, and after the waiver on October 25, when it's too late to appeal the hinge. Should excusing the worst excuse its check?
+4. **Waiving major damage also lets off that check's minor damage,** even if it's diagnosed after the waiver. This is the open question in NOTES.md. It also means that a harsher diagnosis can lower a count: if both are minor and the screen is waived, the hinge counts until the screen is changed to major, and then nothing does.
+5. **A repair that isn't logged hides what comes next.** Ann's `missing-key` is diagnosed, and replaced without a `repair` line. Bo's checks are `ok` and then `missing-key`, and nothing is recorded against him. In the same way, a dead battery that comes back after a clean check isn't a repeat fault. Should the report point out an open problem that a check left out?
+6. **A student isn't charged if a check is missed.** A screen that's found cracked on the line after `swap`, and not the line before, is the device's. So is one that's found a month after a key was repaired in Ann's hands, with no check between.
+7. **A milder diagnosis can suspend a student.** In year11, with two minor problems and one major, Ann is within her allowances. Changing the major one to minor suspends her.
+8. **A mistaken name in `enroll` gives no warning.** A new student under a leaver's name gets that suspension, and a statement that shows the leaver's damage. And `ann` with a pasted no-break space after it is a second student who prints just like the first, so the change of group that was meant doesn't happen.
+9. **A lost laptop costs nothing, and is still kept for its student,** who's offered only a loan until it's retired.
