@@ -118,19 +118,20 @@ Appeals and waivers are the events `:appeal`, `:deny` and `:waive`. `Statement.o
 Set the policy's `one_charge_per_check` for one charge per check. The other damage then has the worst's symptom in its finding's `same_incident_as`, and the status `:same_incident` in a statement.
 
 ## What's proved, and what's only tested
-These are proved of the library, for any policy and any events.
+These are proved of the library, for any policy and any events. Damage is "charged" if it uses a student's allowance, or would but for its age.
 
 **Events**
 - An event is accepted exactly when it can have happened: it's in date order, what it names exists, and the laptop, loan or problem is in a state that allows it. One that's refused changes nothing.
 - Each laptop has one holder or place. An event moves the laptops that it names to where it says, and no others.
-- A move, check or repair goes on the record of the laptop that it names, with its date. A repair closes just the problem that it names, and a diagnosis changes just the one that it names. Only a line with `found DATE` can change an earlier diagnosis. One that could mean either of two problems is refused, and every problem can be named.
+- A move, check or repair goes on the record of the laptop that it names, with its date. A repair closes just the problem that it names, and a diagnosis changes just the one that it names. Only a line with `found DATE` can change an earlier diagnosis. A date that fits two problems is refused without a number, and every problem can be named.
 - Only a handout makes a laptop a student's own. A student's wait starts when they enroll, and restarts only when they give up a laptop that was handed out.
 
 **Damage and faults**
-- A problem uses a student's allowance only if it's diagnosed as damage, one check didn't show it and a later one did, and that student held the laptop from the one to the other. A problem that first appears between two checks in a student's hands, with no move or repair between them, is always charged once it's diagnosed as damage, unless it's under appeal or waived, or `one-charge-per-check` lets it off as below.
-- The "Last sound" date is that of the check just before the one that found the problem, in the same custody.
+- A problem uses a student's allowance only if it's diagnosed as damage, one check didn't show it and a later one did, and that student held the laptop from the one to the other.
+- New damage that appears between two checks in a student's hands, with no move or repair between them, is always charged once it's diagnosed, unless it's under appeal, waived or "same incident". A symptom isn't new if it was found before and no repair has been logged since, even if the checks in between were ok.
+- The report's "Last sound" date is that of the check just before the one that found the problem, in the same custody.
 - A problem that's recorded as a defect stays one, and uses nobody's allowance.
-- Once another student has held a laptop with a diagnosed problem unrepaired, no diagnosis raises what the first would be charged for it by itself, in the order nothing, minor damage, major damage. Denying an appeal, or clearing worse damage from the same check, only brings back that much.
+- Once another student has held a laptop with a problem unrepaired, its diagnosis can't be changed to one that costs the first student more: from wear to damage, or from minor to major. A first diagnosis or a denied appeal can still charge them. With `one-charge-per-check`, the problem can also come to count in place of other damage from the same check.
 - A student is suspended exactly when the charges that still count exceed one of their group's allowances.
 - Each problem is on a student's record or else on its laptop's, and the two have as many rows as there are problems. A student is charged for just the damage on their record that isn't under appeal, waived or "same incident".
 - A machine in service is listed to retire exactly when its repeat faults reach the policy's number. Only defects are counted.
@@ -145,12 +146,12 @@ These are proved of the library, for any policy and any events.
 
 **One charge per check**
 - With the line, at most one of the problems that a check first finds is charged.
-- Damage that would be charged without the line is let off exactly when its check first found more severe damage, even if that's excused, or damage that's just as severe, not excused and earlier on the laptop's record.
-- On the same laptops' records, the line never raises either count of any student. Without it, no problem is let off as the same incident.
+- The line lets damage off in just two cases. It's minor, and the same check first found major damage, even if that's under appeal or waived. Or the same check first found damage that's just as severe, is recorded ahead of it, and isn't under appeal or waived.
+- For the same problems, diagnoses and appeals, adding the line never raises either count of any student. Without it, no problem is let off as the same incident.
 
 **Offers and loans**
 
-A machine needs work if it has an unrepaired problem that's undiagnosed, a defect or major damage. It's sound if it neither needs work nor is due to retire. A student needs a laptop unless they hold a sound one that was handed out. The laptop that's kept for a student is only the last one handed out to them.
+A machine needs work if it has an unrepaired problem that's undiagnosed, a defect or major damage. It's sound if it neither needs work nor is due to retire. A student needs a laptop unless they hold a sound one that was handed out. Their own laptop is the last one handed out to them since they joined. They no longer have one to wait for once it's retired, due to retire or handed out to someone else.
 - Each student who needs a laptop has one turn, and nobody else has any. They're served in three bands: those who hold no machine, then those whose machines all need work or are due to retire, and then those with a sound loaner. Within a band, the order is by longest wait and then by name.
 - Once a student has had to wait, those who are served later are offered no machine but their own.
 - A student with no sound machine in hand always has a turn, and is never told that they still need their loaner.
@@ -159,15 +160,16 @@ A machine needs work if it has an unrepaired problem that's undiagnosed, a defec
 - If anyone has to wait, every machine that's ready has been offered. If a student with no laptop to wait for is left with a loan, every regular laptop that's ready has been offered.
 - Each loan is listed once. It's due back exactly when its date has come, the student has a sound laptop of their own or is offered one, or the loaner is due to retire or needs work, and the reason given is true.
 
-**Where the proofs stop.** They run from `School.apply` to the `Standing` and the `Statement`, and on to the rows of the two record tables. They cover the calls that return, and don't rule out a panic. Of the text log, they say only that a replay applies nothing after its day.
+**Where the proofs stop.** They run from `School.apply` to the `Standing` and the `Statement`, and on to which of the report's two record tables lists each problem. They cover the calls that return, and don't rule out a panic. Of the text log, they say only that a replay applies nothing after its day.
 
 These are only tested:
 - Reading the policy and the log, and that a replay has all the entries up to its day.
-- The words and layout of the tables, the rows of the report's other seven and of a statement, the order of every list but the turns, and the exit codes.
+- What the two record tables print under "Diagnosis", "Repaired" and "Put down to", including the marks "under appeal", "waived" and "same incident".
+- The rows of the report's other seven tables and of a statement, the layout of all of them, the order of every list but the turns, and the exit codes.
 - Which reason is given for refusing an event, and which for recalling a loaner if several are true.
 - The date on which a suspension ends.
 - That a log gives the very same offers and recalls without its appeals, denials and waivers.
-- That a check's problems are recorded in the order that its line names them, which rows say "same incident", and the symptom that they name.
+- That a check's problems are recorded in the order that its line names them, so that a tie goes to the symptom named first. Also which rows say "same incident", and the symptom that they name.
 - That `one-charge-per-check` changes no refusal, machine, offer or loan, and nothing else on the records.
 - The list of open appeals, with its "If denied".
 - That a statement's text names no other student and leaves out none of the student's problems, its laptops held, the dates and "May appeal" in its rows, and the reason that it gives for a problem that doesn't count.
