@@ -21,3 +21,27 @@ Each of these follows README.md or NOTES.md, but could hurt someone. All were se
 7. **A milder diagnosis can suspend a student.** In year11, with two minor problems and one major, Ann is within her allowances. Changing the major one to minor suspends her.
 8. **A mistaken name in `enroll` gives no warning.** A new student under a leaver's name gets that suspension, and a statement that shows the leaver's damage. And `ann` with a pasted no-break space after it is a second student who prints just like the first, so the change of group that was meant doesn't happen.
 9. **A lost laptop costs nothing, and is still kept for its student,** who's offered only a loan until it's retired.
+
+## A second look at the same code (0c1c541)
+**No bug found.**
+
+### What was tried
+- 3,000 random logs through the built program, against a new model of what the first review left out: the laptops' fault records, and 24,000 entries that should be refused, such as handouts, loans, swaps, repairs and retirements. Nothing differed.
+- Following each of those reports. Its offers are accepted in any order, and doing its checks empties that list. A suspension ends on just the day given, and an appeal is accepted on its "May appeal" day and refused on the next.
+- The example's files cut short within each line, 6,000 copies with words changed or added, a log given twice, tabs, NULs, and names with wide, combining or control characters. Nothing panicked, and `-` is refused as a file.
+- A student with 100,000 laptops or periods, 100,000 who leave and rejoin, 200,000 machines to offer, a check of a million words, and 500,000 lines that end in CR. Each takes under 2 seconds.
+- The library from another project, run and tested, with line breaks in names. Changing a copy of a school leaves the original alone.
+
+### For the owner to decide
+None of these breaks a written rule, but each could hurt someone. They use the same policy and students as above, and the numbers carry on.
+
+10. **A comment can hide the next entry, with no warning.** Ann is suspended for her screen. The log ends with `# Knocked off her desk.`, a soft line break (U+2028 or a vertical tab, which a word processor can leave), and her `waive` entry. The waiver is taken as part of the comment, so she stays suspended. Should those characters end a line, or be refused?
+11. **Bo can be suspended by a diagnosis meant for Ann.** Her `cracked-screen` is repaired before it's diagnosed. Bo gets L1, and his checks are `ok` and then `cracked-screen`. The vendor's verdict on her screen, logged as `diagnose L1 cracked-screen major-damage`, suspends Bo and leaves hers pending. Should it need `found DATE` when two such problems await diagnosis?
+12. **Moving up a year can bring back a suspension that has ended.** Ann's three minor problems of 2026-10-05 suspend her until 2027-04-03. `2027-09-01 enroll ann year11` suspends her again until 2027-10-05, since damage counts for longer there. Should lapsed damage stay lapsed?
+13. **Lines that are pasted twice count twice.** One day's `check`, `diagnose ... defect` and `repair` of a dead battery, given twice, list L1 to retire. The same for a key's minor damage, with a closing `check L1 ok`, suspends Ann, even with `one-charge-per-check`.
+14. **A fault that's repaired but never diagnosed doesn't retire a laptop.** After five such dead batteries, L1 is "usable", has no repeat faults, and is offered back to Ann.
+15. **Shortening `appeal-within` can stop every report.** Ann appealed on the tenth day of 14. With the limit changed to 7, that old line is refused, even for an `--on` before it. Should a new limit apply only from some date?
+16. **A student can keep two sound loaners while another has nothing.** With L1 on the bench, Ann holds X1 and X2. Neither is due back, and Bo "waits, as nothing is free".
+17. **Swapping a student's own laptop back makes it a loan.** After `swap X1 L1 shelf due DATE`, Ann holds her own sound L1, but "still needs their loaner", and L1 goes overdue.
+18. **A leaver can't be given a statement,** even with an appeal still open. `--student ann` exits with 2, as the ticket asked.
+19. **A log that's cut short in its last word can name the wrong student.** With both enrolled, `handout L2 s12` cut to `handout L2 s1` is accepted. Should a last line with no line ending get a warning?
