@@ -919,3 +919,40 @@ test "the mark outlasts a denied appeal, the student's leaving and the damage's 
     """
   expect_run(one_charge_per_check, log, "--on 2028-01-01 --show students", CommandResult { stdout })
 }
+
+const three_years = """
+  retire-after 1
+  appeal-within 14 days
+  group year7 minor 2 major 1 home nothing
+  group year9 minor 1 major 0 home own-laptop for 180 days
+  group year11 minor 2 major 1 home any-laptop for 365 days
+  stock shelf
+  aside bench
+  symptoms cracked-screen scratched-lid dead-battery loose-hinge missing-key
+  """
+
+const sound_with_ann = """
+  2026-09-01 enroll ann year9
+  2026-09-01 enroll bo year9
+  2026-09-01 add L1 regular shelf
+  2026-09-02 handout L1 ann
+  2026-09-02 check L1 ok
+  """
+
+test "a student isn't suspended when her undiagnosed symptom comes back in other hands"
+    with scenarios {
+  log = """
+    {sound_with_ann}
+    2026-10-05 check L1 cracked-screen
+    2026-10-06 check L1 ok
+    2026-10-06 move L1 shelf
+    2026-10-07 handout L1 bo
+    2026-10-07 check L1 ok
+    2026-11-07 check L1 cracked-screen
+    2026-11-07 diagnose L1 cracked-screen major-damage
+    """
+  message = "log:12: cracked-screen on L1 came back after a check left it out; if the earlier "
+    + "problem is meant, add: found DATE, or else insert the missing repair"
+
+  expect_run(three_years, log, "--on 2026-12-01 --show privileges", refused(1, message))
+}
