@@ -280,6 +280,16 @@ pub fn Laptop.diagnose(
     (old self).times_found(symptom, on, (old @problems).size) == 1
   }
 
+  // Nor does a line with no date change what anyone is charged, if it could mean either of two
+  // things.
+  claim if found is none and (old self).appears_twice_undiagnosed(symptom) {
+    every at, was in old @problems {
+      every one_per_check: Bool {
+        @charge(@problems[at], one_per_check) == (old self).charge(was, one_per_check)
+      }
+    }
+  }
+
   meant = match found {
     some(named) => {
       if @is_ambiguous(symptom, named) { return :ambiguous }
@@ -304,6 +314,21 @@ pub fn Laptop.diagnose(
   problem.diagnosed_on = date
   problem.dispute = problem.dispute.after_changed_diagnosis(is_damage: diagnosis is :damage(_))
   :recorded
+}
+
+spec fn Laptop.appears_twice_undiagnosed(self, symptom: Str) -> Bool {
+  any problem in @problems {
+    problem.is_open(symptom) and problem.diagnosis is none and @reappears(problem)
+  }
+}
+
+// Since the problem was found, one check has left its symptom out and a later one has named it.
+spec fn Laptop.reappears(self, problem: Problem) -> Bool {
+  any again in problem.found_at..@history.size {
+    shows(@history[again], problem.symptom) and any gap in problem.found_at..again {
+      @history[gap].what is :checked(_) and not shows(@history[gap], problem.symptom)
+    }
+  }
 }
 
 table is_harsher(diagnosis: Diagnosis, present: Diagnosis?) -> Bool {

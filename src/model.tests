@@ -136,6 +136,28 @@ fn is_unfair(log: [Entry], fault: Fault, diagnosis: Diagnosis) -> Bool {
   false
 }
 
+// Counts the unbroken runs of checks that named the fault, up to its repair.
+fn appearances(log: [Entry], fault: Fault) -> Int {
+  var was_named = List<Bool>()
+  for entry in log[fault.at..] {
+    if entry.event == :repair(fault.tag, fault.symptom) { break }
+    if entry.event is :check(tag, symptoms) and tag == fault.tag {
+      was_named.push(symptoms.has(fault.symptom))
+    }
+  }
+
+  was_named.dedup()
+  was_named.count(it => it)
+}
+
+// Says whether a diagnosis with no date may follow the log.
+fn may_diagnose(log: [Entry], tag: Str, symptom: Str, diagnosis: Diagnosis) -> Bool {
+  pending =
+    faults_in(log).filter(it => it.tag == tag and it.symptom == symptom and it.diagnosis is none)
+  open = pending.first_where(it => it.is_open) else return false
+  diagnosis is :defect | :wear or appearances(log, open) == 1
+}
+
 fn dispute_of(fault: Fault) -> Dispute {
   if fault.rulings.any(it => it.event is :waive(_, _, _)) { return :waived }
   if fault.rulings.last()?.event is some(:deny(_, _, _)) { return :denied }
@@ -767,6 +789,10 @@ fn compare_on_random_log(
         expect (refusal is none) == may_follow(log, rules, entry)
       } else {
         expect refusal == refusal_of(edit undisputed, entry)
+      }
+
+      if entry.event is :diagnose(tag, symptom, none, diagnosis) {
+        expect (refusal is none) == may_diagnose(log, tag, symptom, diagnosis)
       }
 
       if refusal is none { log.push(entry) }
