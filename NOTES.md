@@ -27,7 +27,7 @@
 - A defect is final. A mistaken line has to be corrected in the log.
 - A repeat fault is a defect with the same symptom as an earlier defect of that laptop. Three dead batteries are two repeats.
 - Moving a laptop to a place named `lost` uses no allowance.
-- An open problem stays open until its repair is logged, even if a check leaves it out. Seeing it again isn't a new problem.
+- A diagnosis of damage with no date is told of the missing repair even if the problem that came back is already diagnosed, or is the device's.
 - A repair interrupts sole custody. What the next check finds is the device's, since the repair may have failed or caused it.
 - What a laptop's first check finds is the device's. So is wear, which doesn't count toward retirement.
 - A harsher diagnosis is refused after another student has had the laptop even if the first has left, or the damage is waived, under appeal or too old to count today, since it would still go on their record.

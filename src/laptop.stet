@@ -39,7 +39,14 @@ pub data Charge { student: Text, severity: Severity, found: Date }
 // `number` says which, counting from 1.
 pub data Found { on: Date, number: Int? = none }
 
-pub type DiagnosisOutcome = recorded | no_such_problem | ambiguous | defect_is_final | passed_on
+pub type DiagnosisOutcome =
+  | recorded
+  | no_such_problem
+  | ambiguous
+  | came_back
+  | defect_is_final
+  | passed_on
+
 pub type StepOutcome = recorded | no_such_problem | ambiguous | refused(Objection)
 
 pub type Laptop { pub readonly history: List<Record>, pub readonly problems: List<Problem> = [] }
@@ -137,6 +144,10 @@ spec fn Laptop.cost(self, problem: Problem, student: Text) -> Int {
 
 spec fn shows(record: Record, symptom: Str) -> Bool {
   record.what is :checked(symptoms) and symptoms.has(symptom)
+}
+
+spec fn leaves_out(record: Record, symptom: Str) -> Bool {
+  record.what is :checked(symptoms) and not symptoms.has(symptom)
 }
 
 pub fn Holder.is_student(self, name: Str) -> Bool { self is :student(student) and student == name }
@@ -295,7 +306,12 @@ pub fn Laptop.diagnose(
       if @is_ambiguous(symptom, named) { return :ambiguous }
       @nth_found(symptom, named.on, named.number else 1)
     }
-    none => @problems.find_where(problem => problem.is_open(symptom) and problem.diagnosis is none)
+    none => {
+      open = @problems.find_where(problem => problem.is_open(symptom)) else return :no_such_problem
+      if diagnosis is :damage(_) and @came_back(@problems[open]) { return :came_back }
+      if @problems[open].diagnosis is not none { return :no_such_problem }
+      open
+    }
   }
 
   at = meant else return :no_such_problem
@@ -325,9 +341,8 @@ spec fn Laptop.appears_twice_undiagnosed(self, symptom: Str) -> Bool {
 // Since the problem was found, one check has left its symptom out and a later one has named it.
 spec fn Laptop.reappears(self, problem: Problem) -> Bool {
   any again in problem.found_at..@history.size {
-    shows(@history[again], problem.symptom) and any gap in problem.found_at..again {
-      @history[gap].what is :checked(_) and not shows(@history[gap], problem.symptom)
-    }
+    shows(@history[again], problem.symptom)
+      and any gap in problem.found_at..again { leaves_out(@history[gap], problem.symptom) }
   }
 }
 
@@ -344,6 +359,22 @@ fn Laptop.was_passed_on(self, problem: Problem, student: Text) -> Bool {
     record = @history[at]
     if record.what is :repaired(symptom) and symptom == problem.symptom { return false }
     if record.custody.holder is :student(other) and other != student { return true }
+  }
+
+  false
+}
+
+// An open problem that came back may be new damage, after a repair that wasn't logged.
+fn Laptop.came_back(self, problem: Problem) -> Bool {
+  claim result == @reappears(problem)
+
+  var was_left_out = false
+  for at in problem.found_at..@history.size {
+    invariant was_left_out
+      == any gap in problem.found_at..at { leaves_out(@history[gap], problem.symptom) }
+
+    :checked(seen) = @history[at].what else continue
+    if not seen.has(problem.symptom) { was_left_out = true } else if was_left_out { return true }
   }
 
   false
@@ -413,6 +444,7 @@ pub spec fn Laptop.can_diagnose(self, symptom: Str, found: Found?, diagnosis: Di
     @is_meant(at, symptom, found)
       and (problem.diagnosis != :defect or diagnosis == :defect)
       and not @may_blame_wrongly(problem, diagnosis)
+      and not (found is none and diagnosis is :damage(_) and @appears_twice_undiagnosed(symptom))
   }
 }
 

@@ -178,3 +178,19 @@ test "damage that was repaired in time can be raised, though the next student ha
   laptop.check(day(4), ["crack"])
   expect laptop.diagnose(day(4), "crack", Found { on: day(3) }, :damage(:major)) == :recorded
 }
+
+test "a symptom that came back needs its date only to be diagnosed as damage" {
+  var laptop = sound_with_ann()
+  laptop.check(day(3), ["crack", "hinge", "key"])
+  laptop.check(day(4), ["lid"])
+  laptop.check(day(5), ["crack", "hinge", "lid"])
+  damage = Diagnosis.damage(each(Severity.all))
+  expect laptop.diagnose(day(5), "crack", none, damage) == :came_back
+
+  laptop.check(day(6), [])  // Going away again doesn't settle which was meant.
+  expect laptop.diagnose(day(6), "crack", none, damage) == :came_back
+  expect laptop.diagnose(day(6), "crack", Found { on: day(3) }, damage) == :recorded
+  expect laptop.diagnose(day(6), "crack", none, damage) == :came_back
+  expect laptop.diagnose(day(6), "hinge", none, each(:defect, :wear)) == :recorded
+  expect laptop.diagnose(day(6), each("key", "lid"), none, damage) == :recorded
+}

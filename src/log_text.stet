@@ -136,6 +136,10 @@ fn explain(refusal: Refusal) -> Text {
     :ambiguous(tag, symptom) => {
       "{symptom} was newly found on {tag} more than once that day; for the first, add: number 1"
     }
+    :came_back(tag, symptom) => {
+      "{symptom} on {tag} came back after a check left it out; if the earlier problem is meant, "
+        + "add: found DATE, or else insert the missing repair"
+    }
     :defect_is_final(tag, symptom) => "{symptom} on {tag} was diagnosed as a defect, which is final"
     :passed_on(tag, symptom) => {
       "{symptom} on {tag} went unrepaired to another student, so its diagnosis can't be made "

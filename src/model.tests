@@ -301,6 +301,11 @@ fn naming(log: [Entry], fault: Fault) -> Found {
   Found { on: day(log[fault.at].on), number: earlier + 1 }
 }
 
+fn naming_latest(log: [Entry], tag: Str, symptom: Str) -> Found {
+  faults = faults_in(log).filter(it => it.tag == tag and it.symptom == symptom)
+  naming(log, faults.last() else panic("a check has found it"))
+}
+
 // Logs the denial, to see where the student stands then.
 fn appeal_of(log: [Entry], rules: Policy, fault: Fault, today: Int) -> Appeal? {
   :under_appeal(appealed) = dispute_of(fault) else return none
@@ -782,17 +787,24 @@ fn compare_on_random_log(
   var undisputed = copy actual
   for today in 1..=24 {
     for _ in 0..13 {
-      entry = Entry { on: today, event: next_event(edit rng, today, log) }
-      refusal = refusal_of(edit actual, entry)
+      event = next_event(edit rng, today, log)
+      var entry = Entry { on: today, event }
+      var refusal = refusal_of(edit actual, entry)
+      if event is :diagnose(tag, symptom, none, diagnosis) {
+        expect (refusal is none) == may_diagnose(log, tag, symptom, diagnosis)
+
+        // A date is added where it's asked for, or these logs would soon have little damage.
+        if refusal is some(:came_back(_, _)) {
+          entry.event = :diagnose(tag, symptom, naming_latest(log, tag, symptom), diagnosis)
+          refusal = refusal_of(edit actual, entry)
+        }
+      }
+
       expect refusal == refusal_of(edit other, entry)
       if is_dispute(entry.event) {
         expect (refusal is none) == may_follow(log, rules, entry)
       } else {
         expect refusal == refusal_of(edit undisputed, entry)
-      }
-
-      if entry.event is :diagnose(tag, symptom, none, diagnosis) {
-        expect (refusal is none) == may_diagnose(log, tag, symptom, diagnosis)
       }
 
       if refusal is none { log.push(entry) }
