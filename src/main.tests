@@ -956,3 +956,60 @@ test "a student isn't suspended when her undiagnosed symptom comes back in other
 
   expect_run(three_years, log, "--on 2026-12-01 --show privileges", refused(1, message))
 }
+
+test "a student isn't suspended by the verdict on the last one's repaired screen" with scenarios {
+  log = """
+    {sound_with_ann}
+    2026-10-05 check L1 cracked-screen
+    2026-10-05 move L1 bench
+    2026-10-06 repair L1 cracked-screen
+    2026-10-07 handout L1 bo
+    2026-10-07 check L1 ok
+    2026-11-07 check L1 cracked-screen
+    2026-11-08 diagnose L1 cracked-screen major-damage
+    """
+  message = "log:12: an earlier cracked-screen on L1 also awaits diagnosis; to say which is meant, "
+    + "add: found DATE"
+
+  expect_run(three_years, log, "--on 2026-12-01 --show privileges", refused(1, message))
+}
+
+test "a diagnosis needs no date if it's not damage, or just one appearance awaits it"
+    with scenarios {
+  log = """
+    {sound_with_ann}
+    2026-10-05 check L1 cracked-screen dead-battery missing-key scratched-lid
+    2026-10-05 move L1 bench
+    2026-10-06 repair L1 cracked-screen
+    2026-10-07 handout L1 bo
+    2026-10-07 check L1 ok
+    2026-11-07 check L1 cracked-screen dead-battery scratched-lid
+    2026-11-08 diagnose L1 cracked-screen major-damage found 2026-10-05
+    2026-11-08 diagnose L1 cracked-screen minor-damage
+    2026-11-08 diagnose L1 dead-battery defect
+    2026-11-08 diagnose L1 missing-key minor-damage
+    2026-11-08 diagnose L1 scratched-lid minor-damage found 2026-10-05
+    """
+  stdout = """
+    Standing on 2026-12-01
+
+    Take-home privileges
+    Student  Minor   Major   May take home
+    ann      2 of 1  1 of 0  nothing (over allowance until 2027-04-03)
+    bo       1 of 1  0 of 0  own laptop
+
+    Students' damage records
+    Student  Found       Laptop  Symptom         Diagnosis     Last sound
+    ann      2026-10-05  L1      cracked-screen  major damage  2026-09-02
+    ann      2026-10-05  L1      missing-key     minor damage  2026-09-02
+    ann      2026-10-05  L1      scratched-lid   minor damage  2026-09-02
+    bo       2026-11-07  L1      cracked-screen  minor damage  2026-10-07
+
+    Laptops' fault records
+    Laptop  Found       Symptom       Diagnosis  Repaired  Put down to
+    L1      2026-10-05  dead-battery  defect     no        the device
+
+    """
+  options = "--on 2026-12-01 --show privileges --show students --show devices"
+  expect_run(three_years, log, options, CommandResult { stdout })
+}
