@@ -154,6 +154,10 @@ pub fn Holder.is_student(self, name: Str) -> Bool { self is :student(student) an
 
 fn Problem.is_open(self, symptom: Str) -> Bool { @symptom == symptom and not @is_repaired }
 
+fn Problem.awaits_diagnosis(self, symptom: Str) -> Bool {
+  @symptom == symptom and @diagnosis is none
+}
+
 pub spec fn Laptop.has_open(self, symptom: Str) -> Bool {
   any problem in @problems { problem.symptom == symptom and not problem.is_repaired }
 }
@@ -332,9 +336,12 @@ pub fn Laptop.diagnose(
   :recorded
 }
 
+// The two appearances may be on record as one problem or as two.
 spec fn Laptop.appears_twice_undiagnosed(self, symptom: Str) -> Bool {
-  any problem in @problems {
-    problem.is_open(symptom) and problem.diagnosis is none and @reappears(problem)
+  any at, problem in @problems {
+    problem.awaits_diagnosis(symptom)
+      and (@reappears(problem)
+        or any earlier in 0..at { @problems[earlier].awaits_diagnosis(symptom) })
   }
 }
 

@@ -154,8 +154,8 @@ fn appearances(log: [Entry], fault: Fault) -> Int {
 fn may_diagnose(log: [Entry], tag: Str, symptom: Str, diagnosis: Diagnosis) -> Bool {
   pending =
     faults_in(log).filter(it => it.tag == tag and it.symptom == symptom and it.diagnosis is none)
-  open = pending.first_where(it => it.is_open) else return false
-  diagnosis is :defect | :wear or appearances(log, open) == 1
+  if not pending.any(it => it.is_open) { return false }
+  diagnosis is :defect | :wear or pending.sum(it => appearances(log, it)) == 1
 }
 
 fn dispute_of(fault: Fault) -> Dispute {
