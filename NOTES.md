@@ -19,6 +19,7 @@
 13. A statement names no other student, and its rows that count add up to the allowances that it shows as used.
 14. With `one-charge-per-check`, what one check finds never uses more than one allowance.
 15. Adding `one-charge-per-check` never raises either of a student's counts, and without it nothing is "same incident".
+16. A diagnosis without `found DATE` never charges anyone while two appearances of that symptom on the laptop are undiagnosed.
 
 ## Other rules
 - Both checks must be logged while the student holds the laptop, so one just before a handout or just after a return doesn't count. Damage across a change of hands is the device's, and doesn't count toward retirement.

@@ -55,6 +55,8 @@ The last three name a problem as a diagnosis does. It must be diagnosed damage o
 
 **Log every repair. Until one is logged, a symptom that comes back is still the old problem,** even after clean checks and in another student's hands. So if a check has left an open problem out and a later one has named it again, a diagnosis of damage without `found DATE` is refused. Add the date if the earlier problem is meant, or else insert the missing repair.
 
+**A problem that's repaired first still awaits its diagnosis.** Until it has one, a diagnosis of damage with that symptom on that laptop is refused without `found DATE`, since it could be about either problem.
+
 ## An appeal, from start to end
 In the example, Ann's cracked screen was diagnosed as major damage on November 17, and she's suspended. The report names other students, so give her family the statement that `--on 2026-11-20 --student ann` prints in its place. That can't be used with `--show`.
 

@@ -44,6 +44,7 @@ pub type DiagnosisOutcome =
   | no_such_problem
   | ambiguous
   | came_back
+  | earlier_undiagnosed
   | defect_is_final
   | passed_on
 
@@ -257,7 +258,8 @@ pub spec fn Laptop.is_after_repair(self, was: Laptop, date: Date, symptom: Str) 
 }
 
 // Without `found`, this only diagnoses an open problem for the first time. Otherwise a line about
-// new damage could change the diagnosis of an earlier student's.
+// new damage could change the diagnosis of an earlier student's. Damage also needs `found` if two
+// appearances of the symptom await diagnosis, since the wrong student could be charged.
 pub fn Laptop.diagnose(
   edit self,
   date: Date,
@@ -314,6 +316,11 @@ pub fn Laptop.diagnose(
       open = @problems.find_where(problem => problem.is_open(symptom)) else return :no_such_problem
       if diagnosis is :damage(_) and @came_back(@problems[open]) { return :came_back }
       if @problems[open].diagnosis is not none { return :no_such_problem }
+      if diagnosis is :damage(_)
+          and @problems[..open].any(earlier => earlier.awaits_diagnosis(symptom)) {
+        return :earlier_undiagnosed
+      }
+
       open
     }
   }

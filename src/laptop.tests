@@ -194,3 +194,19 @@ test "a symptom that came back needs its date only to be diagnosed as damage" {
   expect laptop.diagnose(day(6), "hinge", none, each(:defect, :wear)) == :recorded
   expect laptop.diagnose(day(6), each("key", "lid"), none, damage) == :recorded
 }
+
+test "damage needs its date while any earlier problem with its symptom awaits diagnosis" {
+  var laptop = sound_with_ann()
+  laptop.check(day(3), ["crack"])
+  expect laptop.repair(day(3), "crack")
+  laptop.check(day(4), ["crack"])
+  expect laptop.diagnose(day(4), "crack", none, each(:defect, :wear)) == :recorded
+  expect laptop.repair(day(4), "crack")
+  laptop.check(day(5), ["crack", "hinge"])
+  damage = Diagnosis.damage(each(Severity.all))
+  expect laptop.diagnose(day(5), "crack", none, damage) == :earlier_undiagnosed
+  expect laptop.diagnose(day(5), "hinge", none, damage) == :recorded
+
+  expect laptop.diagnose(day(5), "crack", Found { on: day(3) }, :wear) == :recorded
+  expect laptop.diagnose(day(5), "crack", none, damage) == :recorded
+}

@@ -140,6 +140,9 @@ fn explain(refusal: Refusal) -> Text {
       "{symptom} on {tag} came back after a check left it out; if the earlier problem is meant, "
         + "add: found DATE, or else insert the missing repair"
     }
+    :earlier_undiagnosed(tag, symptom) => {
+      "an earlier {symptom} on {tag} also awaits diagnosis; to say which is meant, add: found DATE"
+    }
     :defect_is_final(tag, symptom) => "{symptom} on {tag} was diagnosed as a defect, which is final"
     :passed_on(tag, symptom) => {
       "{symptom} on {tag} went unrepaired to another student, so its diagnosis can't be made "

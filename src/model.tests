@@ -794,7 +794,7 @@ fn compare_on_random_log(
         expect (refusal is none) == may_diagnose(log, tag, symptom, diagnosis)
 
         // A date is added where it's asked for, or these logs would soon have little damage.
-        if refusal is some(:came_back(_, _)) {
+        if refusal is some(:came_back(_, _) | :earlier_undiagnosed(_, _)) {
           entry.event = :diagnose(tag, symptom, naming_latest(log, tag, symptom), diagnosis)
           refusal = refusal_of(edit actual, entry)
         }

@@ -41,8 +41,9 @@ pub type Refusal =
   | due_in_past(due: Date)
   | not_open(tag: Text, symptom: Text)
   | nothing_to_diagnose(tag: Text, symptom: Text, found: Found?)
-  | ambiguous(tag: Text, symptom: Text)  // It was found more than once on the day given.
-  | came_back(tag: Text, symptom: Text)  // A check left it out, and a later one named it again.
+  | ambiguous(tag: Text, symptom: Text)            // It was found more than once on the day given.
+  | came_back(tag: Text, symptom: Text)            // A check left it out, and a later one named it.
+  | earlier_undiagnosed(tag: Text, symptom: Text)  // A repaired one also awaits diagnosis.
   | defect_is_final(tag: Text, symptom: Text)
   | passed_on(tag: Text, symptom: Text)  // It's harsher, and another student has had the laptop.
   | nothing_to_dispute(tag: Text, symptom: Text, found: Found)
@@ -401,6 +402,7 @@ fn School.diagnose(
     :no_such_problem => fail :nothing_to_diagnose(tag, symptom, found)
     :ambiguous => fail :ambiguous(tag, symptom)
     :came_back => fail :came_back(tag, symptom)
+    :earlier_undiagnosed => fail :earlier_undiagnosed(tag, symptom)
     :defect_is_final => fail :defect_is_final(tag, symptom)
     :passed_on => fail :passed_on(tag, symptom)
   }
