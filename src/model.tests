@@ -197,6 +197,19 @@ fn used(days_found: [Int], group: Group, today: Int) -> Int {
   days_found.count(found => today < found + days)
 }
 
+// Says whether some enroll found damage of that day too old for the group of the enroll before it.
+fn lapsed_for_good(log: [Entry], rules: Policy, name: Str, found: Int) -> Bool {
+  var previous: Group? = none
+  for entry in log {
+    if entry.event is :enroll(it, group) and it == name {
+      if previous is some(left) and used([found], left, entry.on) == 0 { return true }
+      previous = rules.groups[group]
+    }
+  }
+
+  false
+}
+
 fn is_over(minor: [Int], major: [Int], group: Group, today: Int) -> Bool {
   used(minor, group, today) > group.minor_allowance
     or used(major, group, today) > group.major_allowance
@@ -227,6 +240,7 @@ fn damage_days(log: [Entry], rules: Policy, name: Str, severity: Severity) -> Li
     .filter(fault => dispute_of(fault) is :undisputed | :denied)
     .filter(fault => same_incident_as(log, rules, fault) is none)
     .map(fault => log[fault.at].on)
+    .filter(found => not lapsed_for_good(log, rules, name, found))
 }
 
 fn compare_privileges(answer: Standing, rules: Policy, log: [Entry], today: Int) {
@@ -472,7 +486,8 @@ fn periods_of(log: [Entry], name: Str) -> List<Period> {
 }
 
 // Tries an appeal at the end of the day, to see whether it may be made.
-fn item_of(log: [Entry], rules: Policy, group: Group, fault: Fault, today: Int) -> Item {
+fn item_of(log: [Entry], rules: Policy, name: Str, fault: Fault, today: Int) -> Item {
+  group = rules.groups[group_after(log, name) else panic("they're enrolled")]
   found = log[fault.at].on
   appeal = Entry { on: today, event: :appeal(fault.tag, fault.symptom, naming(log, fault)) }
   deadline = deadline_of(fault, rules).map(last => day(last))
@@ -487,7 +502,7 @@ fn item_of(log: [Entry], rules: Policy, group: Group, fault: Fault, today: Int) 
       _ if fault.diagnosis is none => :awaits_diagnosis
       :waived => :waived
       :under_appeal(_) => :under_appeal
-      _ if used([found], group, today) == 0 => :lapsed
+      _ if used([found], group, today) == 0 or lapsed_for_good(log, rules, name, found) => :lapsed
       _ if same_incident_as(log, rules, fault) is some(worst) => :same_incident(worst)
       _ => :counts(group.counts_for_days.map(days => day(found + days)))
     },
@@ -501,7 +516,7 @@ fn compare_statements(actual: School, answer: Standing, log: [Entry], today: Int
     name = privilege.student
     items = faults
       .filter(fault => holder_after(log[..fault.at], fault.tag) == :student(name))
-      .map(fault => item_of(log, actual.policy, privilege.group, fault, today))
+      .map(fault => item_of(log, actual.policy, name, fault, today))
 
     given = Statement.of(actual, name, day(today)) else panic("they're enrolled")
     expect given

@@ -1,7 +1,9 @@
 import ./fixtures {
-  appeal_crack, day, diagnose_crack, incident, log, on_day_2, sample_policy, sample_school,
-  school_with_crack, school_with_drop, waive_crack,
+  appeal_crack, day, deny_crack, diagnose_crack, incident, log, on_day_2, sample_policy,
+  sample_school, school_with_crack, school_with_drop, waive_crack,
 }
+import ./school { Event }
+import ./standing { Standing }
 
 fn for_ann(school: School, on: Int) -> Statement {
   Statement.of(school, "ann", day(on)) else panic("she's enrolled")
@@ -117,4 +119,30 @@ test "nor does it matter if the minor damage is diagnosed after the waiver" {
   var school = school_with_drop([("key", :wear), ("crack", :damage(:major))])
   log(edit school, 3, [waive_crack, :diagnose("L1", "key", on_day_2, :damage(:minor))])
   expect statuses(school, 3) == [:same_incident("crack"), :waived] and used(school, 3) == (0, 0)
+}
+
+test "damage that has lapsed never counts again, whatever is logged later" (later: List<(u8, u8)>) {
+  events: List<Event> = [
+    :enroll("ann", "upper"),
+    :enroll("ann", "lower"),
+    :leave("ann"),
+    appeal_crack,
+    deny_crack,
+    diagnose_crack(:wear),
+    diagnose_crack(:damage(:minor)),
+    diagnose_crack(:damage(:major)),
+  ]
+
+  var school = school_with_crack(:damage(:minor)), today = 12
+  school.apply(day(3), :move("L1", "shelf"))
+  expect statuses(school, today) == [:lapsed]
+
+  if each(false, true) { school.apply(day(3), :leave("ann")) }
+  for (wait, choice) in later {
+    today += wait % 3
+    school.apply(day(today), events[choice % events.size]) catch _ {}  // Many are refused.
+    if not school.students.has("ann") { continue }
+    expect used(school, today) == (0, 0)
+    expect Standing.of(school, day(today)).appeals.all(it => it.if_denied is :within_allowance)
+  }
 }
