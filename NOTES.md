@@ -20,6 +20,7 @@
 14. With `one-charge-per-check`, what one check finds never uses more than one allowance.
 15. Adding `one-charge-per-check` never raises either of a student's counts, and without it nothing is "same incident".
 16. A diagnosis without `found DATE` never charges anyone while two appearances of that symptom on the laptop are undiagnosed.
+17. Damage that has lapsed never counts again, whatever is logged later.
 
 ## Other rules
 - Both checks must be logged while the student holds the laptop, so one just before a handout or just after a return doesn't count. Damage across a change of hands is the device's, and doesn't count toward retirement.
@@ -43,7 +44,8 @@
 - A day that would fall past the end of the calendar never comes, so a statement says "counts" or "yes" in its place.
 - A statement's table that has no rows is printed as "none", like the report's.
 - A report or a statement for an earlier day uses only what was logged by then, but the whole log has to be valid.
-- A name is one student for good. A damage record outlasts leaving, and is judged by the student's present group.
+- A name is one student for good. A damage record outlasts leaving, and what hasn't lapsed is judged by the student's present group.
+- Even a group that a student is in for less than a day lapses their old damage for good. So a mistaken `enroll` has to be corrected in its own line, and not by another.
 - A student may hold several laptops. A laptop has to be moved to a place before it goes to another student.
 - A student's wait isn't restarted when they return a loaner or change group, or when a machine in their hands comes to need work or be due to retire.
 - A student's own laptop is the last one handed out to them since they joined, so only the later of two handouts is kept. It's kept for them while they need one, even if they hold it while it needs work or it's lent in the meantime, unless it's retired, due to retire or handed out to someone else. Until it's ready, they're offered only a loan.

@@ -27,7 +27,7 @@ Each line begins with its date, as in `2026-09-02 handout L1 ann`, and lines go 
 
 | Entry | Meaning |
 |-|-|
-| `enroll STUDENT GROUP` | Adds a student, or changes their group. |
+| `enroll STUDENT GROUP` | Adds a student, or changes their group. Damage that has lapsed stays so. |
 | `leave STUDENT` | A student who holds no laptop leaves. |
 | `add LAPTOP regular\|loaner PLACE` | Adds a laptop. |
 | `handout LAPTOP STUDENT` | A regular laptop goes from a place to a student, as their own. |
@@ -46,6 +46,8 @@ Each line begins with its date, as in `2026-09-02 handout L1 ann`, and lines go 
 The last three name a problem as a diagnosis does. It must be diagnosed damage on a student's record, even a leaver's or too old to count, and not already waived.
 
 **A name is one student for good.** A new student who's enrolled under a leaver's name gets that damage record, with no warning. So use school IDs as names.
+
+**Damage that has lapsed never counts again.** On the day of an `enroll`, whatever is already too old to count under the student's previous group stays so for good. A leaver's previous group is the one that they left. This goes by the day found, even if the damage is diagnosed, or its appeal is denied, later. Newer damage follows the new group.
 
 **Log a check just after a laptop goes out, and just before it comes back.** Damage counts against a student only if they held the laptop at the check that found it, at the check before, and all the time between. The report's "Checks to do" lists the laptops that still need the first of those.
 

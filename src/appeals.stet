@@ -18,21 +18,21 @@ pub data Appeal {
 }
 
 // Lists the oldest appeal first. Ties go by student, and then in the order of `findings`.
-internal fn list(findings: [Finding], enrolled: [Privilege], today: Date) -> List<Appeal> {
+internal fn list(findings: [Finding], enrolled: [Privilege]) -> List<Appeal> {
   by_student = Map.of(enrolled, privilege => (privilege.student, privilege))
   findings
-    .filter_map(finding => appeal_of(finding, by_student, today))
+    .filter_map(finding => appeal_of(finding, by_student))
     .sorted_by(appeal => (appeal.appealed, appeal.charge.student[..]))
 }
 
-fn appeal_of(finding: Finding, by_student: Map<Text, Privilege>, today: Date) -> Appeal? {
+fn appeal_of(finding: Finding, by_student: Map<Text, Privilege>) -> Appeal? {
   :under_appeal(appealed) = finding.dispute else return none
   charge = finding.liability() else panic("only a student's damage is under appeal")
   if_denied: IfDenied = match by_student.get(charge.student) {
     none => :has_left
     some(privilege) if privilege.is_suspended => :over_allowance
     some(_) if finding.same_incident_as is not none => :within_allowance
-    some(privilege) if privilege.would_be_over(charge, today) => :over_allowance
+    some(privilege) if privilege.would_be_over(charge) => :over_allowance
     some(_) => :within_allowance
   }
 

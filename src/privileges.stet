@@ -9,6 +9,7 @@ import ./school { Asset, School }
 pub data Privilege {
   student: Text,
   group: Group,
+  lapsed_through: Date?,  // Damage that was found by this day no longer counts.
   minor_used: Size,
   major_used: Size,
   take_home: TakeHome,  // This is nothing while they're suspended.
@@ -30,7 +31,7 @@ internal fn list(school: School, today: Date) -> List<Privilege> {
     group = school.policy.groups[student.group]
     own = charges.get(name) else []
     prove own == all_charges(school).filter(charge => charge.student == name)
-    privileges.push(privilege_of(name, group, own, today))
+    privileges.push(privilege_of(name, group, school.lapsed_through(name, today), own, today))
   }
 
   privileges.sorted_by(privilege => privilege.student[..])
@@ -39,24 +40,40 @@ internal fn list(school: School, today: Date) -> List<Privilege> {
 spec fn is_right(privilege: Privilege, school: School, today: Date) -> Bool {
   student = school.students.get(privilege.student) else return false
   group = school.policy.groups.get(student.group) else return false
-  privilege.group == group and tallies(privilege, all_charges(school), today)
+  privilege.group == group
+    and privilege.lapsed_through == school.lapsed_through(privilege.student, today)
+    and tallies(privilege, all_charges(school))
+}
+
+// Just the damage that has lapsed is left out of a student's counts for its age.
+pub proof fn counts_until_lapsed(
+  school: School,
+  privilege: Privilege,
+  charge: Charge,
+  today: Date,
+) {
+  require is_right(privilege, school, today)
+
+  claim still_counts(charge, privilege.lapsed_through)
+    == not school.has_lapsed(privilege.student, charge.found, today)
 }
 
 // Says whether the privilege follows from those of the charges that are its student's.
-pub spec fn tallies(privilege: Privilege, charges: [Charge], today: Date) -> Bool {
+pub spec fn tallies(privilege: Privilege, charges: [Charge]) -> Bool {
   own = charges.filter(charge => charge.student == privilege.student)
-  follows_from(privilege, own, privilege.group, today)
+  follows_from(privilege, own, privilege.group)
 }
 
-pub proof fn order_is_ignored(privilege: Privilege, a: [Charge], b: [Charge], today: Date) {
+pub proof fn order_is_ignored(privilege: Privilege, a: [Charge], b: [Charge]) {
   require is_permutation(a, b)
 
-  claim tallies(privilege, a, today) == tallies(privilege, b, today)
+  claim tallies(privilege, a) == tallies(privilege, b)
 }
 
-spec fn follows_from(privilege: Privilege, own: [Charge], group: Group, today: Date) -> Bool {
-  minor = own.count(charge => charge.severity == :minor and still_counts(charge, group, today))
-  major = own.count(charge => charge.severity == :major and still_counts(charge, group, today))
+spec fn follows_from(privilege: Privilege, own: [Charge], group: Group) -> Bool {
+  lapsed_through = privilege.lapsed_through
+  minor = own.count(charge => charge.severity == :minor and still_counts(charge, lapsed_through))
+  major = own.count(charge => charge.severity == :major and still_counts(charge, lapsed_through))
   is_over = minor > group.minor_allowance or major > group.major_allowance
   privilege.minor_used == minor
     and privilege.major_used == major
@@ -85,21 +102,30 @@ pub fn all_charges(school: School) -> List<Charge> {
   charges
 }
 
-fn privilege_of(student: Str, group: Group, charges: [Charge], today: Date) -> Privilege {
-  claim result.student == student and result.group == group
-  claim follows_from(result, charges, group, today)
+fn privilege_of(
+  student: Str,
+  group: Group,
+  lapsed_through: Date?,
+  charges: [Charge],
+  today: Date,
+) -> Privilege {
+  claim result.student == student
+    and result.group == group
+    and result.lapsed_through == lapsed_through
+  claim follows_from(result, charges, group)
 
   // Nobody is suspended without damage of their own.
   claim if charges.is_empty() {
     not result.is_suspended and result.take_home == group.take_home
   }
 
-  minor = counted(charges, :minor, group, today)
-  major = counted(charges, :major, group, today)
+  minor = counted(charges, :minor, lapsed_through)
+  major = counted(charges, :major, lapsed_through)
   is_suspended = minor.size > group.minor_allowance or major.size > group.major_allowance
   Privilege {
     student,
     group,
+    lapsed_through,
     minor_used: minor.size,
     major_used: major.size,
     take_home: if is_suspended { :nothing } else { group.take_home },
@@ -109,26 +135,21 @@ fn privilege_of(student: Str, group: Group, charges: [Charge], today: Date) -> P
 }
 
 // Says whether the student would be over an allowance today with one more charge.
-internal fn Privilege.would_be_over(self, charge: Charge, today: Date) -> Bool {
+internal fn Privilege.would_be_over(self, charge: Charge) -> Bool {
   is_used_up = match charge.severity {
     :minor => @minor_used >= @group.minor_allowance
     :major => @major_used >= @group.major_allowance
   }
 
-  @is_suspended or (is_used_up and still_counts(charge, @group, today))
+  @is_suspended or (is_used_up and still_counts(charge, @lapsed_through))
 }
 
-fn counted(charges: [Charge], severity: Severity, group: Group, today: Date) -> List<Charge> {
-  charges.filter(charge => charge.severity == severity and still_counts(charge, group, today))
+fn counted(charges: [Charge], severity: Severity, lapsed_through: Date?) -> List<Charge> {
+  charges.filter(charge => charge.severity == severity and still_counts(charge, lapsed_through))
 }
 
-internal fn still_counts(charge: Charge, group: Group, today: Date) -> Bool {
-  claim result
-    == not (group.counts_for_days is some(days)
-      and today.day_number() >= charge.found.day_number() + days)
-
-  days = group.counts_for_days else return true
-  time.days_between(charge.found, today) < days
+internal fn still_counts(charge: Charge, lapsed_through: Date?) -> Bool {
+  not (lapsed_through is some(last) and charge.found <= last)
 }
 
 // Returns none if it counts for good, or to the end of the calendar.
@@ -167,10 +188,10 @@ pub proof fn counts_never_rise(
 
   (earlier, later) = (before.assets.values(), after.assets.values())
   one_per_check = before.policy.one_charge_per_check
-  tally_is_a_count(was, all_charges(before), today)
-  tally_is_a_count(now, all_charges(after), today)
-  fewer_in_all(earlier, later, one_per_check, charge => uses_allowance(charge, was, :minor, today))
-  fewer_in_all(earlier, later, one_per_check, charge => uses_allowance(charge, was, :major, today))
+  tally_is_a_count(was, all_charges(before))
+  tally_is_a_count(now, all_charges(after))
+  fewer_in_all(earlier, later, one_per_check, charge => uses_allowance(charge, was, :minor))
+  fewer_in_all(earlier, later, one_per_check, charge => uses_allowance(charge, was, :major))
 }
 
 // Adding one-charge-per-check to the policy raises neither count, on any laptops' records.
@@ -178,38 +199,31 @@ pub proof fn one_per_check_raises_no_count(
   assets: [Asset],
   without: Privilege,
   with_line: Privilege,
-  today: Date,
 ) {
-  require tallies(without, charges_on_all(assets, false), today)
-  require tallies(with_line, charges_on_all(assets, true), today)
-  require with_line.student == without.student and with_line.group == without.group
+  require tallies(without, charges_on_all(assets, false))
+  require tallies(with_line, charges_on_all(assets, true))
+  require with_line.student == without.student
+    and with_line.lapsed_through == without.lapsed_through
 
   claim with_line.minor_used <= without.minor_used and with_line.major_used <= without.major_used
 
-  tally_is_a_count(without, charges_on_all(assets, false), today)
-  tally_is_a_count(with_line, charges_on_all(assets, true), today)
-  fewer_with_line(assets, charge => uses_allowance(charge, without, :minor, today))
-  fewer_with_line(assets, charge => uses_allowance(charge, without, :major, today))
+  tally_is_a_count(without, charges_on_all(assets, false))
+  tally_is_a_count(with_line, charges_on_all(assets, true))
+  fewer_with_line(assets, charge => uses_allowance(charge, without, :minor))
+  fewer_with_line(assets, charge => uses_allowance(charge, without, :major))
 }
 
-pub proof fn tally_is_a_count(privilege: Privilege, charges: [Charge], today: Date) {
-  require tallies(privilege, charges, today)
+pub proof fn tally_is_a_count(privilege: Privilege, charges: [Charge]) {
+  require tallies(privilege, charges)
 
-  claim privilege.minor_used
-    == charges.count(charge => uses_allowance(charge, privilege, :minor, today))
-  claim privilege.major_used
-    == charges.count(charge => uses_allowance(charge, privilege, :major, today))
+  claim privilege.minor_used == charges.count(charge => uses_allowance(charge, privilege, :minor))
+  claim privilege.major_used == charges.count(charge => uses_allowance(charge, privilege, :major))
 }
 
-pub spec fn uses_allowance(
-  charge: Charge,
-  privilege: Privilege,
-  severity: Severity,
-  today: Date,
-) -> Bool {
+pub spec fn uses_allowance(charge: Charge, privilege: Privilege, severity: Severity) -> Bool {
   charge.student == privilege.student
     and charge.severity == severity
-    and still_counts(charge, privilege.group, today)
+    and still_counts(charge, privilege.lapsed_through)
 }
 
 pub spec fn charges_on(record: Laptop, one_per_check: Bool) -> [Charge] {

@@ -8,6 +8,7 @@ test "going over an allowance suspends a student until enough damage has lapsed"
   expect ann(school, 2) == Privilege {
     student: "ann",
     group: sample_policy().groups["upper"],
+    lapsed_through: day(-8),
     minor_used: 1,
     major_used: 0,
     take_home: :own_laptop,
@@ -45,6 +46,6 @@ test "a student keeps their record through leaving, and is judged by their prese
 test "a suspension that outlasts the calendar has no end" {
   group = Group { ..sample_policy().groups["upper"], counts_for_days: Int.max_value() }
   charge = Charge { student: "ann", severity: :major, found: day(1) }
-  privilege = privilege_of("ann", group, [charge], day(2))
+  privilege = privilege_of("ann", group, none, [charge], day(2))
   expect privilege.is_suspended and privilege.restored_on is none
 }

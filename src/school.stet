@@ -63,12 +63,16 @@ pub data Student {
   holds: Set<Text> = Set(),
   own: Text? = none,    // The last laptop that was handed out to them.
   waiting_since: Date,  // When they enrolled, or last gave up a laptop that was handed out.
+
+  // Damage that was found by this day had lapsed at their latest `enroll`, and stays so.
+  lapsed_through: Date? = none,
 }
 
 pub type School {
   pub readonly policy: Policy,
   pub readonly assets: Map<Text, Asset> = Map(),
   pub readonly students: Map<Text, Student> = Map(),
+  leavers: Map<Text, Student> = Map(),  // Each is as they were when they last left.
   pub readonly latest: Date? = none,
 }
   // The laptops and the students agree on who has what, so no two students have the same laptop.
@@ -97,6 +101,7 @@ pub type School {
   claim every _, student in @students {
     @policy.groups.has(student.group) and if student.own is some(tag) { @assets.has(tag) }
   }
+  claim every _, leaver in @leavers { @policy.groups.has(leaver.group) }
 
 pub fn School.new(take policy: Policy) -> School { School { policy } }
 
@@ -169,6 +174,32 @@ pub fn School.apply(edit self, date: Date, event: Event) fails Refusal {
 
 // Returns none if the school has no such laptop.
 pub fn School.holder_of(self, tag: Str) -> Holder? { (try @assets.get(tag)).laptop.holder() }
+
+// Returns the last day whose damage is too old to count against the student today, if any is. A
+// leaver's damage goes on lapsing under the group that they left.
+internal fn School.lapsed_through(self, name: Str, today: Date) -> Date? {
+  claim every found: Date {
+    (result is some(last) and found <= last) == @has_lapsed(name, found, today)
+  }
+
+  roll = if @students.has(name) { @students } else { @leavers }
+  student = try roll.get(name)
+  days = @policy.groups[student.group].counts_for_days else return student.lapsed_through
+  too_old = today.plus_days(-days) else return student.lapsed_through
+  if student.lapsed_through is some(kept) and kept > too_old { kept } else { too_old }
+}
+
+// Says whether damage that was found on that day is too old to count against the student today.
+pub spec fn School.has_lapsed(self, name: Str, found: Date, today: Date) -> Bool {
+  student = (@students.get(name) else @leavers.get(name)) else return false
+  (student.lapsed_through is some(last) and found <= last)
+    or @is_too_old(student.group, found, today)
+}
+
+spec fn School.is_too_old(self, group: Text, found: Date, today: Date) -> Bool {
+  @policy.groups.get(group)?.counts_for_days is some(days)
+    and today.day_number() >= found.day_number() + days
+}
 
 // Says whether the event can have happened, as README.md describes each entry.
 spec fn School.allows(self, date: Date, event: Event) -> Bool {
@@ -312,14 +343,18 @@ spec fn School.wait_start_after(self, date: Date, event: Event, name: Text) -> D
   if gives_up_own { date } else { student.waiting_since }
 }
 
-fn School.enroll(edit self, date: Date, student: Str, group: Str) fails Refusal {
+fn School.enroll(edit self, date: Date, name: Str, group: Str) fails Refusal {
   if not @policy.groups.has(group) { fail :unknown_group(group) }
-  @students.get_or_insert(student, Student { group, waiting_since: date }).group = group
+  lapsed_through = @lapsed_through(name, date)
+  edit student = @students.get_or_insert(name, Student { group, waiting_since: date })
+  student.group = group
+  student.lapsed_through = lapsed_through
 }
 
 fn School.leave(edit self, student: Str) fails Refusal {
   @ensure_student(student)
   if @students[student].holds.keys().first() is some(tag) { fail :in_use(tag, student) }
+  @leavers[student] = @students[student]
   _ = @students.swap_remove(student)
 }
 

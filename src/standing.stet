@@ -80,13 +80,12 @@ pub fn Standing.of(school: School, today: Date) -> Standing {
 
   // A student's allowances are used by just the damage that's on their record.
   claim every privilege in result.privileges {
-    privileges.tallies(privilege, charges_in(result.findings), today)
+    privileges.tallies(privilege, charges_in(result.findings))
   } by {
     privileges.order_is_ignored(
       privilege,
       privileges.all_charges(school),
       charges_in(result.findings),
-      today,
     )
   }
 
@@ -97,14 +96,14 @@ pub fn Standing.of(school: School, today: Date) -> Standing {
     and result.loans == loans.list(school, result.turns, today)
     and result.machines == machines(school)
     and result.findings == findings(school)
-    and result.appeals == appeals.list(result.findings, result.privileges, today)
+    and result.appeals == appeals.list(result.findings, result.privileges)
 
   turns = offers.list(school)
   enrolled = privileges.list(school, today)
   all_findings = findings(school)
   Standing {
     today,
-    appeals: appeals.list(all_findings, enrolled, today),
+    appeals: appeals.list(all_findings, enrolled),
     privileges: enrolled,
     loans: loans.list(school, turns, today),
     machines: machines(school),

@@ -63,7 +63,7 @@ pub fn Statement.of(school: School, student: Str, today: Date) -> Statement? {
 
   enrolled = privileges.list(school, today)
   privilege = try enrolled.first_where(each => each.student == student)
-  proof privileges.tally_is_a_count(privilege, privileges.all_charges(school), today)
+  proof privileges.tally_is_a_count(privilege, privileges.all_charges(school))
   Statement {
     today,
     privilege,
@@ -111,7 +111,7 @@ fn items_of(school: School, privilege: Privilege, today: Date) -> List<Item> {
   claim every severity: Severity {
     counting(result, severity)
       == privileges.charges_on_all(school.assets.values(), school.policy.one_charge_per_check)
-        .count(charge => privileges.uses_allowance(charge, privilege, severity, today))
+        .count(charge => privileges.uses_allowance(charge, privilege, severity))
   }
 
   var items = List<Item>()
@@ -121,7 +121,7 @@ fn items_of(school: School, privilege: Privilege, today: Date) -> List<Item> {
         == privileges.charges_on_all(
           school.assets.values()[..school.assets.size - _rest.size()],
           school.policy.one_charge_per_check,
-        ).count(charge => privileges.uses_allowance(charge, privilege, severity, today))
+        ).count(charge => privileges.uses_allowance(charge, privilege, severity))
     }
 
     items.append(items_on(tag, asset.laptop, privilege, school.policy, today))
@@ -142,10 +142,8 @@ fn items_on(
   }
 
   claim every severity: Severity {
-    counting(result, severity)
-      == privileges.charges_on(record, rules.one_charge_per_check).count(charge => {
-        privileges.uses_allowance(charge, privilege, severity, today)
-      })
+    counting(result, severity) == privileges.charges_on(record, rules.one_charge_per_check)
+      .count(charge => privileges.uses_allowance(charge, privilege, severity))
   }
 
   var items = List<Item>()
@@ -154,7 +152,7 @@ fn items_on(
       counting(items, severity)
         == record.problems[..at]
           .filter_map(each => record.charge(each, rules.one_charge_per_check))
-          .count(charge => privileges.uses_allowance(charge, privilege, severity, today))
+          .count(charge => privileges.uses_allowance(charge, privilege, severity))
     }
 
     check = record.history[problem.found_at]
@@ -165,7 +163,7 @@ fn items_on(
       symptom: problem.symptom,
       diagnosis: problem.diagnosis,
       last_sound: if record.assignment(problem) is :custody(_, date) { date } else { none },
-      status: status_of(record, problem, privilege.group, rules.one_charge_per_check, today),
+      status: status_of(record, problem, privilege, rules.one_charge_per_check),
       may_appeal: may_appeal(record, problem, rules.appeal_within_days, today),
     })
   }
@@ -177,18 +175,17 @@ fn items_on(
 fn status_of(
   record: Laptop,
   problem: Problem,
-  group: Group,
+  privilege: Privilege,
   one_per_check: Bool,
-  today: Date,
 ) -> Status {
   if record.assignment(problem) is :device(_) { return :on_device }
   charge = record.liability(problem) else return :awaits_diagnosis
   match problem.dispute {
     :waived => :waived
     :under_appeal(_) => :under_appeal
-    _ if not privileges.still_counts(charge, group, today) => :lapsed
+    _ if not privileges.still_counts(charge, privilege.lapsed_through) => :lapsed
     _ if record.same_incident_as(problem, one_per_check) is some(worst) => :same_incident(worst)
-    :undisputed | :denied => :counts(privileges.lapses_on(charge, group))
+    :undisputed | :denied => :counts(privileges.lapses_on(charge, privilege.group))
   }
 }
 
