@@ -864,7 +864,7 @@ test "when the minor damage that counted is waived, the other counts" with scena
     Problems
     Found       Laptop  Symptom      Diagnosis     Last sound  Status                   May appeal
     2026-10-05  L1      missing-key  minor damage  2026-09-02  waived                   no
-    2026-10-05  L1      loose-hinge  minor damage  2026-09-02  counts until 2027-04-03  by 2026-10-19
+    2026-10-05  L1      loose-hinge  minor damage  2026-09-02  counts until 2027-04-03  by 2026-10-20
 
     """
   options = "--on 2026-10-08 --student ann"
@@ -1093,4 +1093,52 @@ test "just the damage that's too old on the day of an enroll stays lapsed" with 
 
     """
   expect_run(three_years, log, "--on 2027-06-01 --show privileges", CommandResult { stdout })
+}
+
+const screen_becomes_defect = """
+  {sound_with_ann}
+  2026-09-10 check L1 missing-key
+  2026-09-10 diagnose L1 missing-key minor-damage
+  2026-10-05 check L1 cracked-screen loose-hinge scratched-lid missing-key
+  2026-10-05 diagnose L1 cracked-screen major-damage
+  2026-10-05 diagnose L1 loose-hinge minor-damage
+  2026-10-05 diagnose L1 scratched-lid minor-damage
+  2026-11-01 diagnose L1 cracked-screen defect found 2026-10-05
+  """
+
+test "damage that comes to count in place of the worst can still be appealed" with scenarios {
+  stdout = """
+    Statement for ann on 2026-11-01
+
+    Take-home privileges
+    Student  Minor   Major   May take home
+    ann      2 of 1  0 of 0  nothing (over allowance until 2027-03-09)
+
+    Laptops held
+    Laptop  From        To
+    L1      2026-09-02  now
+
+    Problems
+    Found       Laptop  Symptom         Diagnosis     Last sound  Status                        May appeal
+    2026-09-10  L1      missing-key     minor damage  2026-09-02  counts until 2027-03-09       no
+    2026-10-05  L1      cracked-screen  defect        -           the device's                  no
+    2026-10-05  L1      loose-hinge     minor damage  2026-09-10  counts until 2027-04-03       by 2026-11-15
+    2026-10-05  L1      scratched-lid   minor damage  2026-09-10  same incident as loose-hinge  by 2026-11-15
+
+    """
+  policy = "{three_years}\none-charge-per-check"
+  options = "--on 2026-11-01 --student ann"
+  expect_run(policy, screen_becomes_defect, options, CommandResult { stdout })
+}
+
+test "repeating a diagnosis gives no more time to appeal its check's other damage" with scenarios {
+  log = """
+    {screen_becomes_defect}
+    2026-11-10 diagnose L1 cracked-screen defect found 2026-10-05
+    2026-11-15 appeal L1 loose-hinge found 2026-10-05
+    2026-11-16 appeal L1 scratched-lid found 2026-10-05
+    """
+  expected = refused(1, "log:15: scratched-lid on L1 had to be appealed by 2026-11-15")
+  policy = "{three_years}\none-charge-per-check"
+  expect_run(policy, log, "--on 2026-12-01 --show privileges", expected)
 }
