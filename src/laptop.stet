@@ -3,7 +3,7 @@ pub module
 
 import time { Date }
 import ./dispute { Dispute, Objection, Step }
-import ./policy { Positive }
+import ./policy { Policy, Positive }
 
 pub type Holder = student(Text) | place(Text)
 
@@ -307,6 +307,16 @@ pub fn Laptop.diagnose(
     }
   }
 
+  // Whatever it makes count can be appealed for the full time, unless a denial bars that.
+  claim every at, was in old @problems {
+    every rules: Policy {
+      if @charge(@problems[at], rules.one_charge_per_check) is some(charge)
+          and (old self).charge(was, rules.one_charge_per_check) != charge {
+        @problems[at].dispute is :denied or @has_full_time_to_appeal(@problems[at], date, rules)
+      }
+    }
+  }
+
   meant = match found {
     some(named) => {
       if @is_ambiguous(symptom, named) { return :ambiguous }
@@ -592,6 +602,13 @@ spec fn is_late(problem: Problem, date: Date, appeal_days: Positive?) -> Bool {
   appeal_days is some(days)
     and problem.diagnosed_on is some(diagnosed)
     and date.day_number() > diagnosed.day_number() + days
+}
+
+spec fn Laptop.has_full_time_to_appeal(self, problem: Problem, from: Date, rules: Policy) -> Bool {
+  every date: Date {
+    @allows_step(problem, date, :appeal, rules.appeal_within_days)
+      or (rules.appeal_within_days is some(days) and date.day_number() > from.day_number() + days)
+  }
 }
 
 // The problem that's meant is under appeal, denied or waived, and nothing else changes.

@@ -169,9 +169,13 @@ fn dispute_of(fault: Fault) -> Dispute {
   :undisputed
 }
 
-fn deadline_of(fault: Fault, rules: Policy) -> Int? {
-  changed = try fault.rulings.last_where(it => it.event is :diagnose(_, _, _, _))
-  changed.on + try rules.appeal_within_days
+fn deadline_of(log: [Entry], fault: Fault, rules: Policy) -> Int? {
+  changes = faults_in(log)
+    .filter(it => it == fault or (rules.one_charge_per_check and it.at == fault.at))
+    .flat_map(it => it.rulings)
+    .filter(it => it.event is :diagnose(_, _, _, _))
+
+  (try changes.map(it => it.on).max()) + try rules.appeal_within_days
 }
 
 // Says whether an appeal, a denial or a waiver may follow the log.
@@ -182,7 +186,7 @@ fn may_follow(log: [Entry], rules: Policy, entry: Entry) -> Bool {
   faults = faults_in(log)
   fault = faults[find_fault(log, faults, tag, symptom, found) else return false]
   if fault.diagnosis is not some(:damage(_)) or sole_holder(log, fault) is none { return false }
-  is_late = deadline_of(fault, rules) is some(last) and entry.on > last
+  is_late = deadline_of(log, fault, rules) is some(last) and entry.on > last
   match entry.event {
     :appeal(_, _, _) => dispute_of(fault) is :undisputed and not is_late
     :deny(_, _, _) => dispute_of(fault) is :under_appeal(_)
@@ -490,7 +494,7 @@ fn item_of(log: [Entry], rules: Policy, name: Str, fault: Fault, today: Int) -> 
   group = rules.groups[group_after(log, name) else panic("they're enrolled")]
   found = log[fault.at].on
   appeal = Entry { on: today, event: :appeal(fault.tag, fault.symptom, naming(log, fault)) }
-  deadline = deadline_of(fault, rules).map(last => day(last))
+  deadline = deadline_of(log, fault, rules).map(last => day(last))
   Item {
     found: day(found),
     tag: fault.tag,
@@ -761,7 +765,7 @@ fn compare_undisputed(actual: School, undisputed: School, today: Int) {
   }
 }
 
-// `other` has had the same entries, under a policy that differs just in one-charge-per-check.
+// `other` has had the same entries, and just one of the two has one-charge-per-check.
 fn compare_charging(actual: School, other: School, today: Int) {
   (with_line, without) = if actual.policy.one_charge_per_check {
     (actual, other)
@@ -791,7 +795,15 @@ fn compare_on_random_log(
   next_event: fn(edit random.Rng, Int, [Entry]) -> Event,
 ) {
   var actual = School.new(rules), log = List<Entry>()
-  var other = School.new(Policy { ..rules, one_charge_per_check: not rules.one_charge_per_check })
+
+  // The line changes which appeals are late, so `other` has no limit, and isn't given the late
+  // ones.
+  var other = School.new(Policy {
+    ..rules,
+    one_charge_per_check: not rules.one_charge_per_check,
+    appeal_within_days: none,
+  })
+
   for tag in tags {
     event: Event = :add(tag, if is_loaner(tag) { Role.loaner } else { Role.regular }, "shelf")
     actual.apply(day(1), event)
@@ -815,7 +827,10 @@ fn compare_on_random_log(
         }
       }
 
-      expect refusal == refusal_of(edit other, entry)
+      if refusal is not some(:cannot_dispute(_, _, :late(_))) {
+        expect refusal == refusal_of(edit other, entry)
+      }
+
       if is_dispute(entry.event) {
         expect (refusal is none) == may_follow(log, rules, entry)
       } else {
