@@ -21,6 +21,7 @@
 15. Adding `one-charge-per-check` never raises either of a student's counts, and without it nothing is "same incident".
 16. A diagnosis without `found DATE` never charges anyone while two appearances of that symptom on the laptop are undiagnosed.
 17. Damage that has lapsed never counts again, whatever is logged later.
+18. When a diagnosis makes damage start to count, there's the full time to appeal it, unless a denial bars that.
 
 ## Other rules
 - Both checks must be logged while the student holds the laptop, so one just before a handout or just after a return doesn't count. Damage across a change of hands is the device's, and doesn't count toward retirement.
@@ -35,7 +36,7 @@
 - A harsher diagnosis is refused after another student has had the laptop even if the first has left, or the damage is waived, under appeal or too old to count today, since it would still go on their record.
 - A milder diagnosis is accepted whoever has had the laptop. The two allowances are separate, so changing major damage to minor suspends a student who has no minor allowance left.
 - Each symptom is its own problem, so without `one-charge-per-check`, one drop can use two allowances unless one is waived. Damage to a loaner counts like any other.
-- With `one-charge-per-check`, an appeal or a waiver is still about one problem. If it's the one that counted, the next that's just as severe counts in its place. Minor damage never takes the place of excused major damage, in whatever order they were diagnosed and excused.
+- With `one-charge-per-check`, an appeal or a waiver is still about one problem. If it's the one that counted, the next that's just as severe counts in its place, with no more time to appeal it. Minor damage never takes the place of excused major damage, in whatever order they were diagnosed and excused.
 - "Same incident as" names the problem that counts. If all of the check's major damage is excused, it names the first of that.
 - Waived damage that's diagnosed again as wear or a defect is the device's, and isn't marked as waived. If the wear becomes damage again, it's still waived.
 - An appeal that a change to wear closed isn't reopened if the wear becomes damage again. The damage counts, and can be appealed afresh.

@@ -15,7 +15,7 @@ Names are single words, and case matters. A comment is a line that begins with `
 | Line | Meaning |
 |-|-|
 | `retire-after N` | N repeat faults retire a machine. A repeat is a defect whose symptom has been a defect on that laptop before, so with 1, a second bad battery retires it. |
-| `appeal-within N days` | An appeal is allowed through the Nth day after the diagnosis was made or last changed. Without this line, no appeal is late. |
+| `appeal-within N days` | An appeal is allowed through the Nth day after the diagnosis was made or last changed. With `one-charge-per-check`, that's the latest diagnosis of any problem first found by the same check. Without `appeal-within`, no appeal is late. |
 | `one-charge-per-check` | Of the damage that one `check` line first finds, only the worst counts. Unrelated damage also counts once if a single check finds it all. See [One drop counts once](#one-drop-counts-once). |
 | `group NAME minor N major N home RULE [for N days]` | How much minor and major damage a student is allowed. Within both, they may take home `nothing`, their `own-laptop`, or `any-laptop`, which includes a loaner. Over either, they may take nothing. Damage counts for that many days from when it was found, or else for good. |
 | `stock PLACE...` | Places whose laptops can be offered to students. |
@@ -103,6 +103,7 @@ With `one-charge-per-check` in the policy, when one `check` line first finds sev
 
 - **The log can't tell one accident from two.** Unrelated damage also counts once if a single check finds it all. Separate check lines count separately, even on one day, and a problem that's seen again belongs to the check that first found it.
 - **The choice follows the present diagnoses,** whoever has had the laptop since. If the worst turns out to be a defect or wear, the next counts.
+- **The time to appeal is shared.** It runs from the latest day that a diagnosis was made or changed for any problem first found by the same check, so the line can make an appeal timely that would be late without it. Repeating a diagnosis restarts nothing, nor does an appeal, a denial or a waiver. A denial still bars another appeal until that problem's own diagnosis changes.
 - **An appeal or a waiver is about one problem.** The next that's just as severe then counts in its place, so excuse each of those to excuse the whole drop.
 - **Minor damage never takes the place of major damage that's under appeal or waived,** since excusing a student mustn't raise their minor count. So if you've waived the major half of a drop to make it count once, adding the line leaves neither half counting.
 

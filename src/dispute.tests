@@ -1,8 +1,9 @@
 import ./fixtures {
-  appeal_crack, day, deny_crack, diagnose_crack, log, sample_school, school_with_crack, waive_crack,
+  appeal_crack, day, deny_crack, diagnose_crack, log, on_day_2, sample_school, school_with_crack,
+  school_with_drop, waive_crack,
 }
 import ./privileges { Privilege }
-import ./school { School }
+import ./school { Event, School }
 
 fn ann(school: School) -> Privilege { privileges.list(school, day(9))[0] }
 
@@ -77,4 +78,22 @@ test "no appeal is late if the limit outlasts the calendar" {
   var school = school_with_crack(:damage(:major), appeal_within_days: Int.max_value())
   school.apply(day(2_000_000), appeal_crack)
   expect school.assets["L1"].laptop.problems[0].dispute == :under_appeal(day(2_000_000))
+}
+
+fn school_with_crack_and_key() -> School {
+  school_with_drop([("crack", :damage(:major)), ("key", :damage(:minor))], appeal_within_days: 3)
+}
+
+test "an appeal, a denial or a waiver gives no more time to appeal its check's other damage" {
+  var school = school_with_crack_and_key()
+  log(edit school, 5, [appeal_crack, deny_crack, waive_crack])
+  appeal_key = Event.appeal("L1", "key", on_day_2)
+  expect school.apply(day(6), appeal_key) fails :cannot_dispute(_, _, :late(last))
+    and last == day(5)
+}
+
+test "a denial still bars an appeal once another of its check's problems is diagnosed again" {
+  var school = school_with_crack_and_key()
+  log(edit school, 3, [appeal_crack, deny_crack, :diagnose("L1", "key", on_day_2, :wear)])
+  expect school.apply(day(3), appeal_crack) fails :cannot_dispute(_, _, :already_denied)
 }

@@ -70,9 +70,12 @@ pub fn diagnose_crack(diagnosis: Diagnosis) -> Event {
 }
 
 // Only the worst of a check's damage counts. Ann holds L1, and one check on day 2 found these.
-pub fn school_with_drop(found: [(Text, Diagnosis)]) -> School {
+pub fn school_with_drop(
+  found: [(Text, Diagnosis)],
+  appeal_within_days: Positive? = none,
+) -> School {
   symptoms = found.map(((symptom, _)) => symptom)
-  var policy = Policy { ..sample_policy(), one_charge_per_check: true }
+  var policy = Policy { ..sample_policy(), one_charge_per_check: true, appeal_within_days }
   policy.symptoms.extend(symptoms)
   var school = School.new(policy)
   log(edit school, 1, [:enroll("ann", "upper"), :add("L1", :regular, "shelf")])

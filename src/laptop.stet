@@ -3,7 +3,7 @@ pub module
 
 import time { Date }
 import ./dispute { Dispute, Objection, Step }
-import ./policy { Policy, Positive }
+import ./policy { Policy }
 
 pub type Holder = student(Text) | place(Text)
 
@@ -514,10 +514,10 @@ pub fn Laptop.take_step(
   step: Step,
   symptom: Str,
   found: Found,
-  appeal_days: Positive?,
+  rules: Policy,
 ) -> StepOutcome {
   claim result is :recorded or identical(self, old self)
-  claim (result is :recorded) == (old self).can_take_step(date, step, symptom, found, appeal_days)
+  claim (result is :recorded) == (old self).can_take_step(date, step, symptom, found, rules)
   claim if result is :recorded { @is_after_step(old self, date, step, symptom, found) }
 
   claim step is :deny or @charges_no_more_than(old self)
@@ -528,9 +528,7 @@ pub fn Laptop.take_step(
 
   if @is_ambiguous(symptom, found) { return :ambiguous }
   at = @nth_found(symptom, found.on, found.number else 1) else return :no_such_problem
-  if @objection(@problems[at], date, step, appeal_days) is some(objection) {
-    return :refused(objection)
-  }
+  if @objection(@problems[at], date, step, rules) is some(objection) { return :refused(objection) }
 
   @problems[at].dispute = dispute.after_step(step, date)
   :recorded
@@ -542,15 +540,15 @@ pub fn Laptop.objection(
   problem: Problem,
   date: Date,
   step: Step,
-  appeal_days: Positive?,
+  rules: Policy,
 ) -> Objection? {
   require 0 < problem.found_at < @history.size
 
-  claim (result is none) == @allows_step(problem, date, step, appeal_days)
+  claim (result is none) == @allows_step(problem, date, step, rules)
 
   if @liability(problem) is none { return :not_students_damage }
   if dispute.objection_to(step, problem.dispute) is some(objection) { return objection }
-  if step is :appeal and problem.last_day_to_appeal(appeal_days) is some(last) and date > last {
+  if step is :appeal and @last_day_to_appeal(problem, rules) is some(last) and date > last {
     return :late(last)
   }
 
@@ -558,8 +556,22 @@ pub fn Laptop.objection(
 }
 
 // Returns none if no appeal is late, as when the limit outlasts the calendar.
-pub fn Problem.last_day_to_appeal(self, appeal_days: Positive?) -> Date? {
-  (try @diagnosed_on).plus_days(try appeal_days)
+pub fn Laptop.last_day_to_appeal(self, problem: Problem, rules: Policy) -> Date? {
+  claim every date: Date {
+    (result is some(last) and date > last) == @is_late(problem, date, rules)
+  }
+
+  days = try rules.appeal_within_days
+  own = try problem.diagnosed_on
+  if not rules.one_charge_per_check { return own.plus_days(days) }
+
+  // Diagnosing any of the check's problems may be what makes this one count.
+  dates = @problems.filter_map(other => {
+    if other.found_at == problem.found_at { other.diagnosed_on } else { none }
+  })
+
+  from = if dates.max() is some(latest) and latest > own { latest } else { own }
+  from.plus_days(days)
 }
 
 pub spec fn Laptop.can_take_step(
@@ -568,10 +580,10 @@ pub spec fn Laptop.can_take_step(
   step: Step,
   symptom: Str,
   found: Found,
-  appeal_days: Positive?,
+  rules: Policy,
 ) -> Bool {
   any at, problem in @problems {
-    @is_meant(at, symptom, found) and @allows_step(problem, date, step, appeal_days)
+    @is_meant(at, symptom, found) and @allows_step(problem, date, step, rules)
   }
 }
 
@@ -582,10 +594,10 @@ pub spec fn Laptop.allows_step(
   problem: Problem,
   date: Date,
   step: Step,
-  appeal_days: Positive?,
+  rules: Policy,
 ) -> Bool {
   @is_students_damage(problem) and match step {
-    :appeal => problem.dispute is :undisputed and not is_late(problem, date, appeal_days)
+    :appeal => problem.dispute is :undisputed and not @is_late(problem, date, rules)
     :deny => problem.dispute is :under_appeal(_)
     :waive => problem.dispute is not :waived
   }
@@ -598,16 +610,25 @@ spec fn Laptop.is_students_damage(self, problem: Problem) -> Bool {
     and before.custody.holder is :student(_)
 }
 
-spec fn is_late(problem: Problem, date: Date, appeal_days: Positive?) -> Bool {
-  appeal_days is some(days)
-    and problem.diagnosed_on is some(diagnosed)
-    and date.day_number() > diagnosed.day_number() + days
+// The time has run out since its own diagnosis, and with one charge per check, since each of those
+// of its check's problems.
+spec fn Laptop.is_late(self, problem: Problem, date: Date, rules: Policy) -> Bool {
+  problem.diagnosed_on is some(own) and has_run_out(own, date, rules) and every other in @problems {
+    if rules.one_charge_per_check
+        and other.found_at == problem.found_at
+        and other.diagnosed_on is some(its) {
+      has_run_out(its, date, rules)
+    }
+  }
+}
+
+spec fn has_run_out(from: Date, date: Date, rules: Policy) -> Bool {
+  rules.appeal_within_days is some(days) and date.day_number() > from.day_number() + days
 }
 
 spec fn Laptop.has_full_time_to_appeal(self, problem: Problem, from: Date, rules: Policy) -> Bool {
   every date: Date {
-    @allows_step(problem, date, :appeal, rules.appeal_within_days)
-      or (rules.appeal_within_days is some(days) and date.day_number() > from.day_number() + days)
+    @allows_step(problem, date, :appeal, rules) or has_run_out(from, date, rules)
   }
 }
 

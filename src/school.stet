@@ -250,7 +250,7 @@ spec fn School.allows_step(
 ) -> Bool {
   @policy.symptoms.has(symptom)
     and @assets.get(tag) is some(asset)
-    and asset.laptop.can_take_step(date, step, symptom, found, @policy.appeal_within_days)
+    and asset.laptop.can_take_step(date, step, symptom, found, @policy)
 }
 
 // `privileges.counts_never_rise` shows what this means for each student.
@@ -458,7 +458,7 @@ fn School.take_step(edit self, date: Date, step: Step, tag: Str, symptom: Str, f
     fails Refusal {
   @ensure_symptom(symptom)
   edit asset = @assets.get(tag) else fail :unknown_laptop(tag)
-  match asset.laptop.take_step(date, step, symptom, found, @policy.appeal_within_days) {
+  match asset.laptop.take_step(date, step, symptom, found, @policy) {
     :recorded => {}
     :no_such_problem => fail :nothing_to_dispute(tag, symptom, found)
     :ambiguous => fail :ambiguous(tag, symptom)

@@ -3,7 +3,7 @@ pub module
 
 import time { Date }
 import ./laptop { Diagnosis, Laptop, Problem, Severity }
-import ./policy { Group, Policy, Positive }
+import ./policy { Policy }
 import ./privileges { Privilege }
 import ./school { School }
 
@@ -164,7 +164,7 @@ fn items_on(
       diagnosis: problem.diagnosis,
       last_sound: if record.assignment(problem) is :custody(_, date) { date } else { none },
       status: status_of(record, problem, privilege, rules.one_charge_per_check),
-      may_appeal: may_appeal(record, problem, rules.appeal_within_days, today),
+      may_appeal: may_appeal(record, problem, rules, today),
     })
   }
 
@@ -189,17 +189,17 @@ fn status_of(
   }
 }
 
-fn may_appeal(record: Laptop, problem: Problem, appeal_days: Positive?, today: Date) -> MayAppeal {
-  claim (result is :no) == not record.allows_step(problem, today, :appeal, appeal_days)
+fn may_appeal(record: Laptop, problem: Problem, rules: Policy, today: Date) -> MayAppeal {
+  claim (result is :no) == not record.allows_step(problem, today, :appeal, rules)
 
   // The family is told the true deadline.
   claim if result is :yes(last_day) {
     every date: Date {
-      record.allows_step(problem, date, :appeal, appeal_days)
+      record.allows_step(problem, date, :appeal, rules)
         == not (last_day is some(last) and date > last)
     }
   }
 
-  if record.objection(problem, today, :appeal, appeal_days) is not none { return :no }
-  :yes(problem.last_day_to_appeal(appeal_days))
+  if record.objection(problem, today, :appeal, rules) is not none { return :no }
+  :yes(record.last_day_to_appeal(problem, rules))
 }
