@@ -1142,3 +1142,14 @@ test "repeating a diagnosis gives no more time to appeal its check's other damag
   policy = "{three_years}\none-charge-per-check"
   expect_run(policy, log, "--on 2026-12-01 --show privileges", expected)
 }
+
+test "a soft line break after a comment doesn't hide a waiver" with scenarios {
+  log = """
+    {sound_with_ann}
+    2026-10-05 check L1 cracked-screen
+    2026-10-05 diagnose L1 cracked-screen major-damage
+    # Knocked off her desk.\u{2028}2026-10-06 waive L1 cracked-screen found 2026-10-05
+    """
+  message = "log:8: this line has a line separator (U+2028); use an ordinary line break"
+  expect_run(three_years, log, "--on 2026-12-01 --show privileges", refused(1, message))
+}
