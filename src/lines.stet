@@ -44,3 +44,22 @@ test "every line is read and numbered, whatever ends the others" (shapes: List<(
 
   expect seen == expected
 }
+
+test "a line with any other kind of break is refused, wherever that is" (before: List<u8>, at: u8) {
+  var start = ""
+  for choice in before {
+    // The characters of the last two share bytes with those that are refused.
+    start.add([" ", "# note", "Åsa", "# “so…” ‧"][choice % 4])
+    start.add(["\n", "\r\n", "\r"][choice % 3])
+  }
+
+  for line in ["", " # note", "an entry", "an entry # note"] {
+    cut = Int(at) % (line.size + 1)
+    for other_break in "\u{b}\u{c}\u{85}\u{2028}\u{2029}".chars {
+      text = "{start}{line[..cut]}{other_break}{line[cut..]}"
+      expect each(text, _ => {}) fails BadLine { number, message }
+        and number == before.size + 1
+        and message.ends_with("use an ordinary line break")
+    }
+  }
+}
