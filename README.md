@@ -12,6 +12,8 @@ The first prints [example/report.txt](example/report.txt). Without `--on`, the r
 ## The policy
 Names are single words, and case matters. A comment is a line that begins with `#`, or follows a lone `#`.
 
+Use ordinary line breaks, here and in the log. Any line, even a comment, is refused if it has a vertical tab, a form feed, U+0085, U+2028 or U+2029, which a word processor can leave.
+
 | Line | Meaning |
 |-|-|
 | `retire-after N` | N repeat faults retire a machine. A repeat is a defect whose symptom has been a defect on that laptop before, so with 1, a second bad battery retires it. |

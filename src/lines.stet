@@ -14,6 +14,12 @@ internal fn each(text: Str, handle: fn([Str]) fails Mistake) fails BadLine {
     // `lines` splits at LF and CR LF, but CR alone ends a line too.
     for line in part.split('\r') {
       number += 1
+      for character in line.chars {
+        if other_break_name(character) is some(name) {
+          fail BadLine { number, message: "this line has {name}; use an ordinary line break" }
+        }
+      }
+
       if line.trim_start().starts_with("#") { continue }
       var words = line.words().list()
       if words.find("#") is some(at) { words.truncate(at) }
@@ -21,6 +27,16 @@ internal fn each(text: Str, handle: fn([Str]) fails Mistake) fails BadLine {
       handle(words) catch mistake { fail BadLine { number, message: mistake.message } }
     }
   }
+}
+
+// These can look like the end of a line, so a comment that had one could hide the next entry.
+table other_break_name(character: Char) -> Str? {
+  '\u{b}'    => "a vertical tab"
+  '\u{c}'    => "a form feed"
+  '\u{85}'   => "a next-line character (U+0085)"
+  '\u{2028}' => "a line separator (U+2028)"
+  '\u{2029}' => "a paragraph separator (U+2029)"
+  else       => none
 }
 
 test "comments, blank lines, CR LF and a byte-order mark are skipped" {

@@ -23,6 +23,7 @@ test "a mistake is reported with its line" {
     ("group a minor 1 major 1", "expected {group_form}"),
     ("group a minor 1 major 1 home yes", "expected {group_form}"),
     ("group a minor 1 major 1 home nothing for 3 weeks", "expected {group_form}"),
+    ("# New\u{b}one-charge-per-check", "this line has a vertical tab; use an ordinary line break"),
     ("group a minor -1 major 1 home nothing", "expected a whole number from 0 up, and found -1"),
     (
       "group a minor 1 major 1 home nothing for 0 days",
