@@ -1,8 +1,5 @@
 # Notes
 
-## Open questions
-- With `one-charge-per-check`, should a check's minor damage count once all its major damage is under appeal or waived? The ticket's "would otherwise count" says so, but then the appeal or the waiver would raise the minor count, and could suspend the student, against rule 11. So the rule is kept: the minor damage stays "same incident", and that check uses no allowance.
-
 ## Rules that must always hold
 1. Damage counts against a student only if it arose between two condition checks during their sole custody.
 2. A fault diagnosed as a defect never uses a student's allowance.

@@ -1,4 +1,5 @@
 # Reviews
+The owner has since decided all the cases below. Numbers 1, 2, 10, 11 and 12 are mended, and the others keep their answers.
 
 ## After "One drop counts once" (6f76aa6)
 **No bug found.**
@@ -15,7 +16,7 @@ Each of these follows README.md or NOTES.md, but could hurt someone. All were se
 1. **Ann can be suspended for Bo's damage, even after two clean checks.** A check in her hands finds `cracked-screen`, which nobody diagnoses. Her next check is `ok`, and so is Bo's when he gets L1. A month later his check finds `cracked-screen`, and `diagnose L1 cracked-screen major-damage` suspends Ann, with no warning, and leaves Bo's record empty. Should a late first diagnosis need `found DATE` once another student has had the laptop?
 2. **Damage can start to count when it's too late to appeal.** Ann has used her minor allowance. On October 5, one check's `cracked-screen` is diagnosed as major and its `loose-hinge` as minor, so the hinge is "same incident". On November 1 the screen is changed to a defect. The hinge now suspends her, and "May appeal" is "no", as its 14 days ran out while it didn't count. Only a waiver helps. Should they run from when it starts to count?
 3. **Winning an appeal can change nothing.** The screen and the hinge are both major. Ann appeals the screen, the only one that her statement says counts. The hinge counts in its place, so she's suspended during the appeal, and after the waiver on October 25, when it's too late to appeal the hinge. Should excusing the worst excuse its check?
-4. **Waiving major damage also lets off that check's minor damage,** even if it's diagnosed after the waiver. This is the open question in NOTES.md. It also means that a harsher diagnosis can lower a count: if both are minor and the screen is waived, the hinge counts until the screen is changed to major, and then nothing does.
+4. **Waiving major damage also lets off that check's minor damage,** even if it's diagnosed after the waiver. It also means that a harsher diagnosis can lower a count: if both are minor and the screen is waived, the hinge counts until the screen is changed to major, and then nothing does.
 5. **A repair that isn't logged hides what comes next.** Ann's `missing-key` is diagnosed, and replaced without a `repair` line. Bo's checks are `ok` and then `missing-key`, and nothing is recorded against him. In the same way, a dead battery that comes back after a clean check isn't a repeat fault. Should the report point out an open problem that a check left out?
 6. **A student isn't charged if a check is missed.** A screen that's found cracked on the line after `swap`, and not the line before, is the device's. So is one that's found a month after a key was repaired in Ann's hands, with no check between.
 7. **A milder diagnosis can suspend a student.** In year11, with two minor problems and one major, Ann is within her allowances. Changing the major one to minor suspends her.
