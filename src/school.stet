@@ -144,6 +144,9 @@ pub fn School.apply(edit self, date: Date, event: Event) fails Refusal {
     }
   }
 
+  // Damage that has lapsed by an event's day stays so. Only an enroll changes when the rest lapses.
+  claim if succeeds { @lapses_follow(old self, date, event) }
+
   // An appeal or a waiver charges nobody anything new.
   claim if event is :appeal(_, _, _) | :waive(_, _, _) { @charges_no_more_than(old self) }
 
@@ -261,6 +264,36 @@ pub spec fn School.charges_no_more_than(self, was: School) -> Bool {
     and every at, asset in @assets.values() {
       asset.laptop.charges_no_more_than(was.assets.values()[at].laptop)
     }
+}
+
+spec fn School.lapses_follow(self, was: School, date: Date, event: Event) -> Bool {
+  every name: Text, found: Date, later: Date {
+    @has_lapsed(name, found, later)
+      == if event is :enroll(it, group) and it == name {
+        was.has_lapsed(name, found, date) or was.is_too_old(group, found, later)
+      } else {
+        was.has_lapsed(name, found, later)
+      }
+  }
+}
+
+// Neither time nor any event brings lapsed damage back, since `School.apply` meets the first
+// requirement.
+pub proof fn lapsed_stays_lapsed(
+  before: School,
+  after: School,
+  date: Date,
+  event: Event,
+  earlier: Date,
+  later: Date,
+) {
+  require after.lapses_follow(before, date, event), earlier <= date and date <= later
+
+  claim every name: Text, found: Date {
+    if before.has_lapsed(name, found, earlier) {
+      before.has_lapsed(name, found, later) and after.has_lapsed(name, found, later)
+    }
+  }
 }
 
 spec fn School.is_free(self, tag: Text) -> Bool {
