@@ -72,3 +72,21 @@ test "$(grep -c '0 of 1  0 of 0  own laptop$' out)" = 2500
 
 "$PROGRAM" policy log --on 2024-09-01 --student s10 > out
 test "$(grep -c ' same incident as crack ' out)" = 1
+
+# A year on, the leavers rejoin, and everyone passes through a group where just the drops still count.
+# One drop in five turns out to have had a defective screen, so its battery counts.
+awk -v n=50000 'BEGIN {
+  for (i = 0; i < n; i++) print "2025-09-01 enroll s" i " brief\n2025-09-01 enroll s" i " all"
+  for (i = 0; i < n / 2; i += 5) print "2025-09-01 diagnose X" i " crack defect found 2024-09-01"
+}' >> log
+echo 'group brief minor 1 major 0 home own-laptop for 400 days' >> policy
+echo 'appeal-within 1400 days' >> policy
+
+"$PROGRAM" policy log --on 2025-09-01 > out
+test "$(grep -c '0 of 1  1 of 0  nothing' out)" = 20000
+test "$(grep -c '1 of 1  0 of 0  own laptop$' out)" = 5000
+test "$(grep -c '0 of 1  0 of 0  own laptop$' out)" = 25000
+
+"$PROGRAM" policy log --on 2025-09-01 --student s10 > out
+test "$(grep -c ' lapsed ' out)" = 1
+test "$(grep -c ' battery .* counts  *by 2029-07-02$' out)" = 1
