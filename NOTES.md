@@ -27,7 +27,7 @@
 - A defect is final. A mistaken line has to be corrected in the log.
 - A repeat fault is a defect with the same symptom as an earlier defect of that laptop. Three dead batteries are two repeats.
 - Moving a laptop to a place named `lost` uses no allowance.
-- A diagnosis of damage with no date is told of the missing repair even if the problem that came back is already diagnosed, or is the device's.
+- A diagnosis of damage needs `found DATE` for two appearances even if both are the device's. If the open problem came back, the refusal tells of the missing repair, even if that problem is already diagnosed or an earlier one isn't.
 - A repair interrupts sole custody. What the next check finds is the device's, since the repair may have failed or caused it.
 - What a laptop's first check finds is the device's. So is wear, which doesn't count toward retirement.
 - A harsher diagnosis is refused after another student has had the laptop even if the first has left, or the damage is waived, under appeal or too old to count today, since it would still go on their record.
@@ -43,6 +43,7 @@
 - A statement's table that has no rows is printed as "none", like the report's.
 - A report or a statement for an earlier day uses only what was logged by then, but the whole log has to be valid.
 - A name is one student for good. A damage record outlasts leaving, and what hasn't lapsed is judged by the student's present group.
+- An `enroll` goes by its own date. One that's typed in late, but dated before some damage lapsed, puts that damage under the new group.
 - Even a group that a student is in for less than a day lapses their old damage for good. So a mistaken `enroll` has to be corrected in its own line, and not by another.
 - A student may hold several laptops. A laptop has to be moved to a place before it goes to another student.
 - A student's wait isn't restarted when they return a loaner or change group, or when a machine in their hands comes to need work or be due to retire.

@@ -38,7 +38,7 @@ Each line begins with its date, as in `2026-09-02 handout L1 ann`, and lines go 
 | `extend LAPTOP due DATE` | Changes a loan's due date. |
 | `move LAPTOP PLACE` | A laptop is returned, or goes to another place. |
 | `check LAPTOP ok\|SYMPTOM...` | A condition check, with all that it found. |
-| `diagnose LAPTOP SYMPTOM defect\|wear\|minor-damage\|major-damage [found DATE [number N]]` | Diagnoses an open problem. For one that's already repaired or diagnosed, give the date of the check that first found it. If the symptom was found, repaired and found again on that day, also say which problem, counting from 1. |
+| `diagnose LAPTOP SYMPTOM defect\|wear\|minor-damage\|major-damage [found DATE [number N]]` | Diagnoses an open problem. For one that's already repaired or diagnosed, give the date of the check that first found it. Damage also needs that date if the line could mean either of two appearances, as below. If the symptom was found, repaired and found again on that day, also say which problem, counting from 1. |
 | `repair LAPTOP SYMPTOM` | Closes a problem. |
 | `retire LAPTOP` | Takes a laptop out of service, or writes off a lost one. |
 | `appeal LAPTOP SYMPTOM found DATE [number N]` | Opens an appeal, during which the damage uses no allowance. It's refused if it's late, one is open, or one was denied since the diagnosis last changed. |
@@ -124,6 +124,8 @@ expect standing.turns[0].offer == :spare("L1")
 
 Appeals and waivers are the events `:appeal`, `:deny` and `:waive`. `Statement.of(school, "ann", today)` gives her statement, or none if she isn't enrolled, and `report.statement_text` lays its tables out.
 
+A diagnosis of damage that needs its date is refused with `:came_back` or `:earlier_undiagnosed`. A privilege's `lapsed_through` is the last day whose damage no longer counts against that student.
+
 Set the policy's `one_charge_per_check` for one charge per check. The other damage then has the worst's symptom in its finding's `same_incident_as`, and the status `:same_incident` in a statement.
 
 ## What's proved, and what's only tested
@@ -133,6 +135,7 @@ These are proved of the library, for any policy and any events. Damage is "charg
 - An event is accepted exactly when it can have happened: it's in date order, what it names exists, and the laptop, loan or problem is in a state that allows it. One that's refused changes nothing.
 - Each laptop has one holder or place. An event moves the laptops that it names to where it says, and no others.
 - A move, check or repair goes on the record of the laptop that it names, with its date. A repair closes just the problem that it names, and a diagnosis changes just the one that it names. Only a line with `found DATE` can change an earlier diagnosis. A date that fits two problems is refused without a number, and every problem can be named.
+- A diagnosis without `found DATE` changes nobody's charges while two appearances of that symptom on the laptop are undiagnosed, whether they're two problems, or one that a check left out and a later check named again.
 - Only a handout makes a laptop a student's own. A student's wait starts when they enroll, and restarts only when they give up a laptop that was handed out.
 
 **Damage and faults**
@@ -142,12 +145,14 @@ These are proved of the library, for any policy and any events. Damage is "charg
 - A problem that's recorded as a defect stays one, and uses nobody's allowance.
 - Once another student has held a laptop with a problem unrepaired, its diagnosis can't be changed to one that costs the first student more: from wear to damage, or from minor to major. A first diagnosis or a denied appeal can still charge them. With `one-charge-per-check`, the problem can also come to count in place of other damage from the same check.
 - A student is suspended exactly when the charges that still count exceed one of their group's allowances.
+- A charge has lapsed exactly when it's too old under the student's present group, or was too old under their previous group on the day of an `enroll`. Once it has, no event on that day or later makes it count again.
 - Each problem is on a student's record or else on its laptop's, and the two have as many rows as there are problems. A student is charged for just the damage on their record that isn't under appeal, waived or "same incident".
 - A machine in service is listed to retire exactly when its repeat faults reach the policy's number. Only defects are counted.
 - A laptop needs a check exactly when a student holds it, and it hasn't had one since it was last moved or repaired.
 
 **Appeals, waivers and statements**
 - An appeal, a denial or a waiver is accepted exactly when the rules above allow it, and changes only whether the problem that it names is under appeal, denied or waived.
+- When a diagnosis makes any damage start to be charged, or changes its charge, there's the full time from that day to appeal it, unless a denial bars that.
 - Damage uses no allowance while it's under appeal, and never again once it's waived, whatever is logged later.
 - An appeal or a waiver never raises either count of any student.
 - None of the three changes a laptop's holder, loan, history, diagnoses or repeat faults, or whether it needs work or is retired.
@@ -172,19 +177,19 @@ A machine needs work if it has an unrepaired problem that's undiagnosed, a defec
 **Where the proofs stop.** They run from `School.apply` to the `Standing` and the `Statement`, and on to which of the report's two record tables lists each problem. They cover the calls that return, and don't rule out a panic. Of the text log, they say only that a replay applies nothing after its day.
 
 These are only tested:
-- Reading the policy and the log, and that a replay has all the entries up to its day.
+- Reading the policy and the log, with the line breaks that are refused, and that a replay has all the entries up to its day.
 - What the two record tables print under "Diagnosis", "Repaired" and "Put down to", including the marks "under appeal", "waived" and "same incident".
 - The rows of the report's other seven tables and of a statement, the layout of all of them, the order of every list but the turns, and the exit codes.
 - Which reason is given for refusing an event, and which for recalling a loaner if several are true.
 - The date on which a suspension ends.
 - That a log gives the very same offers and recalls without its appeals, denials and waivers.
 - That a check's problems are recorded in the order that its line names them, so that a tie goes to the symptom named first. Also which rows say "same incident", and the symptom that they name.
-- That `one-charge-per-check` changes no refusal, machine, offer or loan, and nothing else on the records.
+- That `one-charge-per-check` changes no machine, offer or loan, nothing else on the records, and no refusal but of a late appeal.
 - The list of open appeals, with its "If denied".
 - That a statement's text names no other student and leaves out none of the student's problems, its laptops held, the dates and "May appeal" in its rows, and the reason that it gives for a problem that doesn't count.
 - Which of the free machines goes to which student.
 - The inventory's counts, and its conditions other than "to retire".
 
-The tests compare the whole standing and each statement with a separate model, on random logs under random policies, both event by event and replayed from text to an earlier day. They also run a district of 50,000 students, whose million entries take about a second and 225 MB. Time grows with the square of the problems on any one laptop, and of the times that one problem's diagnosis is made harsher, which starts to show at about 10,000.
+The tests compare the whole standing and each statement with a separate model, on random logs under random policies, both event by event and replayed from text to an earlier day. They also run a district of 50,000 students, whose million entries take about a second and 235 MB. Time grows with the square of the problems on any one laptop, and of the times that one problem's diagnosis is made harsher, which starts to show at about 10,000.
 
 Asking the library for a standing or a statement on a day before the school's last event is checked at run time, and panics.
