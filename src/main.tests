@@ -11,6 +11,41 @@ fn with_tool(scene: fn()) {
   scenarios.run(main, autostart: false, files: files, scene)
 }
 
+fn expect_run(policy: Str, log: Str, options: Str, expected: CommandResult) {
+  with_tool(() => {
+    write_file("policy", policy)
+    write_file("log", log)
+    expect run_command("policy log {options}") == expected
+  })
+}
+
+fn refused(exit_code: u8, message: Str) -> CommandResult {
+  CommandResult { exit_code, stderr: "laptops: {message}\n" }
+}
+
+// Years 8 to 10 differ only in how long their damage counts.
+fn school_policy(
+  retire_after: Int = 1,
+  appeal_within: Int? = none,
+  one_charge_per_check: Bool = false,
+) -> Text {
+  var text = """
+    retire-after {retire_after}
+    group year7   minor 2 major 1 home nothing
+    group year8   minor 1 major 0 home own-laptop
+    group year9   minor 1 major 0 home own-laptop for 180 days
+    group year10  minor 1 major 0 home own-laptop for 60 days
+    group year11  minor 2 major 1 home any-laptop for 365 days
+    group year12  minor 1 major 1 home any-laptop
+    stock shelf
+    aside bench
+    symptoms cracked-screen scratched-lid dead-battery loose-hinge missing-key
+    """
+  if appeal_within is some(days) { text.add("\nappeal-within {days} days") }
+  if one_charge_per_check { text.add("\none-charge-per-check") }
+  text
+}
+
 test "the example's whole report" with scenarios {
   with_tool(() => {
     expect run_command("policy log --on 2026-11-20")
@@ -31,10 +66,6 @@ test "some sections, for an earlier day" with scenarios {
 
       """
   })
-}
-
-fn refused(exit_code: u8, message: Str) -> CommandResult {
-  CommandResult { exit_code, stderr: "laptops: {message}\n" }
 }
 
 test "bad input prints no report, and says where it is" with scenarios {
@@ -67,69 +98,59 @@ test "damaged input is read or refused, with no panic" (in_log: Bool, at: u16, b
   }
 }
 
-const year9_policy = """
-  retire-after 1
-  group year9 minor 1 major 0 home own-laptop
-  stock shelf
-  aside bench
-  symptoms screen battery hinge
-  """
-
-fn expect_on_october_2(log: Str, options: Str, expected: CommandResult) {
-  expect_run(year9_policy, log, "--on 2026-10-02 {options}", expected)
-}
-
 const passed_on = "went unrepaired to another student, so its diagnosis can't be made harsher; "
   + "log worse damage as another symptom, or else correct the earlier line"
 
 test "a student isn't suspended for what the next one did" with scenarios {
   log = """
-    2026-09-01 enroll ann year9
-    2026-09-01 enroll bo year9
+    2026-09-01 enroll ann year8
+    2026-09-01 enroll bo year8
     2026-09-01 add L1 regular shelf
     2026-09-02 handout L1 ann
     2026-09-02 check L1 ok
-    2026-09-10 check L1 screen
-    2026-09-10 diagnose L1 screen minor-damage
+    2026-09-10 check L1 cracked-screen
+    2026-09-10 diagnose L1 cracked-screen minor-damage
     2026-09-10 move L1 shelf
     2026-09-11 handout L1 bo
-    2026-09-11 check L1 screen
-    2026-10-01 check L1 screen
-    2026-10-01 diagnose L1 screen major-damage found 2026-09-10
+    2026-09-11 check L1 cracked-screen
+    2026-10-01 check L1 cracked-screen
+    2026-10-01 diagnose L1 cracked-screen major-damage found 2026-09-10
     """
-  expect_on_october_2(log, "", refused(1, "log:12: screen on L1 {passed_on}"))
+  expected = refused(1, "log:12: cracked-screen on L1 {passed_on}")
+  expect_run(school_policy(), log, "--on 2026-10-02", expected)
 }
 
 test "a loaner's wear can't become damage after the next loan, even once repaired" with scenarios {
   log = """
-    2026-09-01 enroll ann year9
-    2026-09-01 enroll bo year9
+    2026-09-01 enroll ann year8
+    2026-09-01 enroll bo year8
     2026-09-01 add L1 regular shelf
     2026-09-01 add X1 loaner shelf
     2026-09-02 handout L1 bo
     2026-09-02 lend X1 ann due 2026-09-10
     2026-09-02 check X1 ok
-    2026-09-10 check X1 hinge
-    2026-09-10 diagnose X1 hinge wear
+    2026-09-10 check X1 loose-hinge
+    2026-09-10 diagnose X1 loose-hinge wear
     2026-09-10 move X1 shelf
     2026-09-11 swap L1 X1 bench due 2026-09-20
     2026-09-20 move X1 bench
-    2026-09-20 repair X1 hinge
-    2026-09-20 diagnose X1 hinge minor-damage found 2026-09-10
+    2026-09-20 repair X1 loose-hinge
+    2026-09-20 diagnose X1 loose-hinge minor-damage found 2026-09-10
     """
-  expect_on_october_2(log, "", refused(1, "log:14: hinge on X1 {passed_on}"))
+  expected = refused(1, "log:14: loose-hinge on X1 {passed_on}")
+  expect_run(school_policy(), log, "--on 2026-10-02", expected)
 }
 
 // L1 was repaired before Zed got it, L2 went back to Bo, and L3's damage is the device's. L4's
 // diagnoses are milder than before, and L5's is its first.
 test "other late diagnoses are accepted" with scenarios {
   log = """
-    2026-09-01 enroll ann year9
-    2026-09-01 enroll bo year9
-    2026-09-01 enroll cy year9
-    2026-09-01 enroll di year9
-    2026-09-01 enroll ed year9
-    2026-09-01 enroll zed year9
+    2026-09-01 enroll ann year8
+    2026-09-01 enroll bo year8
+    2026-09-01 enroll cy year8
+    2026-09-01 enroll di year8
+    2026-09-01 enroll ed year8
+    2026-09-01 enroll zed year8
     2026-09-01 add L1 regular shelf
     2026-09-01 add L2 regular shelf
     2026-09-01 add L3 regular shelf
@@ -140,37 +161,37 @@ test "other late diagnoses are accepted" with scenarios {
     2026-09-02 handout L2 bo
     2026-09-02 check L2 ok
     2026-09-02 handout L3 cy
-    2026-09-02 check L3 screen
-    2026-09-02 diagnose L3 screen minor-damage
+    2026-09-02 check L3 cracked-screen
+    2026-09-02 diagnose L3 cracked-screen minor-damage
     2026-09-02 handout L4 di
     2026-09-02 check L4 ok
     2026-09-02 handout L5 ed
     2026-09-02 check L5 ok
-    2026-09-10 check L1 screen
-    2026-09-10 diagnose L1 screen minor-damage
+    2026-09-10 check L1 cracked-screen
+    2026-09-10 diagnose L1 cracked-screen minor-damage
     2026-09-10 move L1 bench
-    2026-09-10 repair L1 screen
-    2026-09-10 check L2 screen
-    2026-09-10 diagnose L2 screen minor-damage
+    2026-09-10 repair L1 cracked-screen
+    2026-09-10 check L2 cracked-screen
+    2026-09-10 diagnose L2 cracked-screen minor-damage
     2026-09-10 move L2 bench
     2026-09-10 move L3 shelf
-    2026-09-10 check L4 screen battery
-    2026-09-10 diagnose L4 screen major-damage
-    2026-09-10 diagnose L4 battery minor-damage
+    2026-09-10 check L4 cracked-screen dead-battery
+    2026-09-10 diagnose L4 cracked-screen major-damage
+    2026-09-10 diagnose L4 dead-battery minor-damage
     2026-09-10 move L4 shelf
-    2026-09-10 check L5 screen
+    2026-09-10 check L5 cracked-screen
     2026-09-10 move L5 shelf
     2026-09-11 handout L1 zed
     2026-09-11 handout L2 bo
     2026-09-11 handout L3 zed
     2026-09-11 handout L4 zed
     2026-09-11 handout L5 zed
-    2026-10-01 diagnose L1 screen major-damage found 2026-09-10
-    2026-10-01 diagnose L2 screen major-damage found 2026-09-10
-    2026-10-01 diagnose L3 screen major-damage found 2026-09-02
-    2026-10-01 diagnose L4 screen minor-damage found 2026-09-10
-    2026-10-01 diagnose L4 battery defect found 2026-09-10
-    2026-10-01 diagnose L5 screen minor-damage
+    2026-10-01 diagnose L1 cracked-screen major-damage found 2026-09-10
+    2026-10-01 diagnose L2 cracked-screen major-damage found 2026-09-10
+    2026-10-01 diagnose L3 cracked-screen major-damage found 2026-09-02
+    2026-10-01 diagnose L4 cracked-screen minor-damage found 2026-09-10
+    2026-10-01 diagnose L4 dead-battery defect found 2026-09-10
+    2026-10-01 diagnose L5 cracked-screen minor-damage
     """
   stdout = """
     Standing on 2026-10-02
@@ -185,28 +206,27 @@ test "other late diagnoses are accepted" with scenarios {
     zed      0 of 1  0 of 0  own laptop
 
     Students' damage records
-    Student  Found       Laptop  Symptom  Diagnosis     Last sound
-    ann      2026-09-10  L1      screen   major damage  2026-09-02
-    bo       2026-09-10  L2      screen   major damage  2026-09-02
-    di       2026-09-10  L4      screen   minor damage  2026-09-02
-    ed       2026-09-10  L5      screen   minor damage  2026-09-02
+    Student  Found       Laptop  Symptom         Diagnosis     Last sound
+    ann      2026-09-10  L1      cracked-screen  major damage  2026-09-02
+    bo       2026-09-10  L2      cracked-screen  major damage  2026-09-02
+    di       2026-09-10  L4      cracked-screen  minor damage  2026-09-02
+    ed       2026-09-10  L5      cracked-screen  minor damage  2026-09-02
 
     Laptops' fault records
-    Laptop  Found       Symptom  Diagnosis     Repaired  Put down to
-    L3      2026-09-02  screen   major damage  no        the device (no earlier check)
-    L4      2026-09-10  battery  defect        no        the device
+    Laptop  Found       Symptom         Diagnosis     Repaired  Put down to
+    L3      2026-09-02  cracked-screen  major damage  no        the device (no earlier check)
+    L4      2026-09-10  dead-battery    defect        no        the device
 
     """
-  expect_on_october_2(log, "--show privileges --show students --show devices", CommandResult {
-    stdout,
-  })
+  options = "--on 2026-10-02 --show privileges --show students --show devices"
+  expect_run(school_policy(), log, options, CommandResult { stdout })
 }
 
 test "a student with a dead machine is offered a loan, or keeps a working one" with scenarios {
   log = """
-    2026-09-01 enroll ann year9
-    2026-09-01 enroll bo year9
-    2026-09-01 enroll cy year9
+    2026-09-01 enroll ann year8
+    2026-09-01 enroll bo year8
+    2026-09-01 enroll cy year8
     2026-09-01 add L1 regular shelf
     2026-09-01 add L2 regular shelf
     2026-09-01 add L3 regular shelf
@@ -217,12 +237,12 @@ test "a student with a dead machine is offered a loan, or keeps a working one" w
     2026-09-02 handout L1 ann
     2026-09-02 handout L2 bo
     2026-09-02 handout L3 cy
-    2026-10-01 check L1 battery
-    2026-10-01 check L2 battery
-    2026-10-01 diagnose L2 battery defect
+    2026-10-01 check L1 dead-battery
+    2026-10-01 check L2 dead-battery
+    2026-10-01 diagnose L2 dead-battery defect
     2026-10-01 lend X1 bo due 2026-10-20
     2026-10-01 swap L3 X2 bench due 2026-10-20
-    2026-10-02 check X2 battery
+    2026-10-02 check X2 dead-battery
     """
   stdout = """
     Standing on 2026-10-02
@@ -239,15 +259,16 @@ test "a student with a dead machine is offered a loan, or keeps a working one" w
     bo       still needs their loaner
 
     """
-  expect_on_october_2(log, "--show loaners --show next", CommandResult { stdout })
+  options = "--on 2026-10-02 --show loaners --show next"
+  expect_run(school_policy(), log, options, CommandResult { stdout })
 }
 
 test "major damage calls for a loan, but not wear, minor damage or a repaired defect"
     with scenarios {
   log = """
-    2026-09-01 enroll ann year9
-    2026-09-01 enroll bo year9
-    2026-09-01 enroll cy year9
+    2026-09-01 enroll ann year8
+    2026-09-01 enroll bo year8
+    2026-09-01 enroll cy year8
     2026-09-01 add L1 regular shelf
     2026-09-01 add L2 regular shelf
     2026-09-01 add L3 regular shelf
@@ -255,14 +276,14 @@ test "major damage calls for a loan, but not wear, minor damage or a repaired de
     2026-09-02 handout L1 ann
     2026-09-02 handout L2 bo
     2026-09-02 handout L3 cy
-    2026-10-01 check L1 screen hinge
-    2026-10-01 diagnose L1 screen minor-damage
-    2026-10-01 diagnose L1 hinge wear
-    2026-10-01 check L2 battery
-    2026-10-01 diagnose L2 battery defect
-    2026-10-01 repair L2 battery
-    2026-10-01 check L3 screen
-    2026-10-01 diagnose L3 screen major-damage
+    2026-10-01 check L1 cracked-screen loose-hinge
+    2026-10-01 diagnose L1 cracked-screen minor-damage
+    2026-10-01 diagnose L1 loose-hinge wear
+    2026-10-01 check L2 dead-battery
+    2026-10-01 diagnose L2 dead-battery defect
+    2026-10-01 repair L2 dead-battery
+    2026-10-01 check L3 cracked-screen
+    2026-10-01 diagnose L3 cracked-screen major-damage
     """
   stdout = """
     Standing on 2026-10-02
@@ -272,16 +293,16 @@ test "major damage calls for a loan, but not wear, minor damage or a repaired de
     cy       L4 on loan
 
     """
-  expect_on_october_2(log, "--show next", CommandResult { stdout })
+  expect_run(school_policy(), log, "--on 2026-10-02 --show next", CommandResult { stdout })
 }
 
 test "a loaner is due back because it needs work only if there's no other reason" with scenarios {
   log = """
-    2026-09-01 enroll ann year9
-    2026-09-01 enroll bo year9
-    2026-09-01 enroll cy year9
-    2026-09-01 enroll di year9
-    2026-09-01 enroll ed year9
+    2026-09-01 enroll ann year8
+    2026-09-01 enroll bo year8
+    2026-09-01 enroll cy year8
+    2026-09-01 enroll di year8
+    2026-09-01 enroll ed year8
     2026-09-01 add L1 regular shelf
     2026-09-01 add L2 regular shelf
     2026-09-01 add X1 loaner shelf
@@ -291,20 +312,20 @@ test "a loaner is due back because it needs work only if there's no other reason
     2026-09-01 add X5 loaner shelf
     2026-09-02 handout L1 ann
     2026-09-02 handout L2 bo
-    2026-09-02 check X4 battery
-    2026-09-02 diagnose X4 battery defect
-    2026-09-02 repair X4 battery
+    2026-09-02 check X4 dead-battery
+    2026-09-02 diagnose X4 dead-battery defect
+    2026-09-02 repair X4 dead-battery
     2026-09-20 lend X1 ann due 2026-10-20
     2026-09-20 swap L2 X2 shelf due 2026-10-20
     2026-09-20 lend X3 cy due 2026-10-01
     2026-09-20 lend X4 di due 2026-10-20
     2026-09-20 lend X5 ed due 2026-10-20
-    2026-10-02 check X1 battery
-    2026-10-02 check X2 battery
-    2026-10-02 check X3 battery
-    2026-10-02 check X4 battery
-    2026-10-02 check X5 battery
-    2026-10-02 diagnose X4 battery defect
+    2026-10-02 check X1 dead-battery
+    2026-10-02 check X2 dead-battery
+    2026-10-02 check X3 dead-battery
+    2026-10-02 check X4 dead-battery
+    2026-10-02 check X5 dead-battery
+    2026-10-02 diagnose X4 dead-battery defect
     """
   stdout = """
     Standing on 2026-10-02
@@ -325,26 +346,27 @@ test "a loaner is due back because it needs work only if there's no other reason
     bo       L2, their own, back
 
     """
-  expect_on_october_2(log, "--show loaners --show next", CommandResult { stdout })
+  options = "--on 2026-10-02 --show loaners --show next"
+  expect_run(school_policy(), log, options, CommandResult { stdout })
 }
 
 test "a student with nothing gets the spare before one whose laptop is due to retire"
     with scenarios {
   log = """
-    2026-09-01 enroll ann year9
-    2026-09-01 enroll cy year9
+    2026-09-01 enroll ann year8
+    2026-09-01 enroll cy year8
     2026-09-01 add L1 regular shelf
     2026-09-01 add L2 regular shelf
     2026-09-01 add X1 loaner shelf
     2026-09-02 handout L1 cy
     2026-09-02 lend X1 ann due 2026-10-20
-    2026-09-10 check L1 hinge
-    2026-09-10 diagnose L1 hinge defect
-    2026-09-10 repair L1 hinge
-    2026-09-20 enroll bo year9
-    2026-10-01 check L1 hinge
-    2026-10-01 diagnose L1 hinge defect
-    2026-10-01 repair L1 hinge
+    2026-09-10 check L1 loose-hinge
+    2026-09-10 diagnose L1 loose-hinge defect
+    2026-09-10 repair L1 loose-hinge
+    2026-09-20 enroll bo year8
+    2026-10-01 check L1 loose-hinge
+    2026-10-01 diagnose L1 loose-hinge defect
+    2026-10-01 repair L1 loose-hinge
     """
   stdout = """
     Standing on 2026-10-02
@@ -356,77 +378,63 @@ test "a student with nothing gets the spare before one whose laptop is due to re
     ann      still needs their loaner
 
     """
-  expect_on_october_2(log, "--show next", CommandResult { stdout })
-}
-
-const two_groups = """
-  retire-after 1
-  group year9 minor 1 major 0 home own-laptop for 60 days
-  group year11 minor 1 major 1 home any-laptop
-  stock shelf
-  aside bench
-  symptoms screen hinge key lid battery
-  """
-
-const ten_days_to_appeal = "{two_groups}\nappeal-within 10 days"
-
-fn expect_run(policy: Str, log: Str, options: Str, expected: CommandResult) {
-  with_tool(() => {
-    write_file("policy", policy)
-    write_file("log", log)
-    expect run_command("policy log {options}") == expected
-  })
+  expect_run(school_policy(), log, "--on 2026-10-02 --show next", CommandResult { stdout })
 }
 
 const smashed_screen = """
-  2026-09-01 enroll ann year9
+  2026-09-01 enroll ann year10
   2026-09-01 add L1 regular shelf
   2026-09-02 handout L1 ann
   2026-09-02 check L1 ok
-  2026-10-01 check L1 screen
+  2026-10-01 check L1 cracked-screen
   2026-10-01 move L1 shelf
-  2026-10-03 diagnose L1 screen major-damage
+  2026-10-03 diagnose L1 cracked-screen major-damage
   """
 
 test "repeating a diagnosis gives no more time to appeal" with scenarios {
   log = """
     {smashed_screen}
-    2026-10-10 diagnose L1 screen major-damage found 2026-10-01
-    2026-10-14 appeal L1 screen found 2026-10-01
+    2026-10-10 diagnose L1 cracked-screen major-damage found 2026-10-01
+    2026-10-14 appeal L1 cracked-screen found 2026-10-01
     """
-  message = "log:9: screen on L1 had to be appealed by 2026-10-13"
-  expect_run(ten_days_to_appeal, log, "--on 2026-10-15", refused(1, message))
+  message = "log:9: cracked-screen on L1 had to be appealed by 2026-10-13"
+  policy = school_policy(appeal_within: 10)
+  expect_run(policy, log, "--on 2026-10-15", refused(1, message))
 }
 
 test "a denied appeal can't be made again" with scenarios {
   log = """
     {smashed_screen}
-    2026-10-04 appeal L1 screen found 2026-10-01
-    2026-10-05 deny L1 screen found 2026-10-01
-    2026-10-06 appeal L1 screen found 2026-10-01
+    2026-10-04 appeal L1 cracked-screen found 2026-10-01
+    2026-10-05 deny L1 cracked-screen found 2026-10-01
+    2026-10-06 appeal L1 cracked-screen found 2026-10-01
     """
-  message = "log:10: screen on L1 had an appeal denied, and its diagnosis hasn't changed since"
-  expect_run(ten_days_to_appeal, log, "--on 2026-10-15", refused(1, message))
+  message =
+    "log:10: cracked-screen on L1 had an appeal denied, and its diagnosis hasn't changed " + "since"
+
+  policy = school_policy(appeal_within: 10)
+  expect_run(policy, log, "--on 2026-10-15", refused(1, message))
 }
 
 test "the device's damage can't be waived" with scenarios {
   log = """
-    2026-09-01 enroll ann year9
+    2026-09-01 enroll ann year10
     2026-09-01 add L1 regular shelf
     2026-09-02 handout L1 ann
-    2026-09-02 check L1 lid
-    2026-09-02 diagnose L1 lid minor-damage
-    2026-09-03 waive L1 lid found 2026-09-02
+    2026-09-02 check L1 scratched-lid
+    2026-09-02 diagnose L1 scratched-lid minor-damage
+    2026-09-03 waive L1 scratched-lid found 2026-09-02
     """
-  message = "log:6: lid on L1 isn't diagnosed damage on a student's record"
-  expect_run(ten_days_to_appeal, log, "--on 2026-09-03", refused(1, message))
+  message = "log:6: scratched-lid on L1 isn't diagnosed damage on a student's record"
+  policy = school_policy(appeal_within: 10)
+  expect_run(policy, log, "--on 2026-09-03", refused(1, message))
 }
 
 test "a waiver ends the suspension, and the laptop still needs work" with scenarios {
   log = """
     {smashed_screen}
-    2026-10-13 appeal L1 screen found 2026-10-01
-    2026-10-15 waive L1 screen found 2026-10-01
+    2026-10-13 appeal L1 cracked-screen found 2026-10-01
+    2026-10-15 waive L1 cracked-screen found 2026-10-01
     """
   stdout = """
     Standing on 2026-10-15
@@ -446,8 +454,8 @@ test "a waiver ends the suspension, and the laptop still needs work" with scenar
     Checks to do: none
 
     Students' damage records
-    Student  Found       Laptop  Symptom  Diagnosis             Last sound
-    ann      2026-10-01  L1      screen   major damage, waived  2026-09-02
+    Student  Found       Laptop  Symptom         Diagnosis             Last sound
+    ann      2026-10-01  L1      cracked-screen  major damage, waived  2026-09-02
 
     Laptops' fault records: none
 
@@ -458,15 +466,16 @@ test "a waiver ends the suspension, and the laptop still needs work" with scenar
     Open appeals: none
 
     """
-  expect_run(ten_days_to_appeal, log, "--on 2026-10-15", CommandResult { stdout })
+  policy = school_policy(appeal_within: 10)
+  expect_run(policy, log, "--on 2026-10-15", CommandResult { stdout })
 }
 
 test "open appeals are listed oldest first, with what each denial would mean" with scenarios {
   log = """
-    2026-09-01 enroll ann year9
-    2026-09-01 enroll bo year9
-    2026-09-01 enroll cy year9
-    2026-09-01 enroll di year9
+    2026-09-01 enroll ann year10
+    2026-09-01 enroll bo year10
+    2026-09-01 enroll cy year10
+    2026-09-01 enroll di year10
     2026-09-01 add L1 regular shelf
     2026-09-01 add L2 regular shelf
     2026-09-01 add L3 regular shelf
@@ -479,27 +488,27 @@ test "open appeals are listed oldest first, with what each denial would mean" wi
     2026-09-02 check L3 ok
     2026-09-02 handout L4 di
     2026-09-02 check L4 ok
-    2026-10-01 check L1 hinge lid
-    2026-10-01 diagnose L1 hinge minor-damage
-    2026-10-01 diagnose L1 lid minor-damage
-    2026-10-01 check L2 screen
-    2026-10-01 diagnose L2 screen minor-damage
-    2026-10-01 check L3 screen
-    2026-10-01 diagnose L3 screen major-damage
-    2026-10-01 check L4 key screen
-    2026-10-01 diagnose L4 key minor-damage
-    2026-10-01 diagnose L4 screen major-damage
+    2026-10-01 check L1 loose-hinge scratched-lid
+    2026-10-01 diagnose L1 loose-hinge minor-damage
+    2026-10-01 diagnose L1 scratched-lid minor-damage
+    2026-10-01 check L2 cracked-screen
+    2026-10-01 diagnose L2 cracked-screen minor-damage
+    2026-10-01 check L3 cracked-screen
+    2026-10-01 diagnose L3 cracked-screen major-damage
+    2026-10-01 check L4 missing-key cracked-screen
+    2026-10-01 diagnose L4 missing-key minor-damage
+    2026-10-01 diagnose L4 cracked-screen major-damage
     2026-10-02 move L3 bench
     2026-10-02 leave cy
-    2026-10-02 appeal L2 screen found 2026-10-01
-    2026-10-05 appeal L3 screen found 2026-10-01
-    2026-10-05 appeal L1 lid found 2026-10-01
-    2026-10-05 appeal L1 hinge found 2026-10-01 number 1
-    2026-10-05 appeal L4 key found 2026-10-01
-    2026-10-05 appeal L4 screen found 2026-10-01
-    2026-10-06 diagnose L2 screen major-damage found 2026-10-01
-    2026-10-06 diagnose L4 key wear found 2026-10-01
-    2026-10-20 deny L4 screen found 2026-10-01
+    2026-10-02 appeal L2 cracked-screen found 2026-10-01
+    2026-10-05 appeal L3 cracked-screen found 2026-10-01
+    2026-10-05 appeal L1 scratched-lid found 2026-10-01
+    2026-10-05 appeal L1 loose-hinge found 2026-10-01 number 1
+    2026-10-05 appeal L4 missing-key found 2026-10-01
+    2026-10-05 appeal L4 cracked-screen found 2026-10-01
+    2026-10-06 diagnose L2 cracked-screen major-damage found 2026-10-01
+    2026-10-06 diagnose L4 missing-key wear found 2026-10-01
+    2026-10-20 deny L4 cracked-screen found 2026-10-01
     """
   stdout = """
     Standing on 2026-10-20
@@ -511,56 +520,57 @@ test "open appeals are listed oldest first, with what each denial would mean" wi
     di       0 of 1  1 of 0  nothing (over allowance until 2026-11-30)
 
     Students' damage records
-    Student  Found       Laptop  Symptom  Diagnosis                   Last sound
-    ann      2026-10-01  L1      hinge    minor damage, under appeal  2026-09-02
-    ann      2026-10-01  L1      lid      minor damage, under appeal  2026-09-02
-    bo       2026-10-01  L2      screen   major damage, under appeal  2026-09-02
-    cy       2026-10-01  L3      screen   major damage, under appeal  2026-09-02
-    di       2026-10-01  L4      screen   major damage                2026-09-02
+    Student  Found       Laptop  Symptom         Diagnosis                   Last sound
+    ann      2026-10-01  L1      loose-hinge     minor damage, under appeal  2026-09-02
+    ann      2026-10-01  L1      scratched-lid   minor damage, under appeal  2026-09-02
+    bo       2026-10-01  L2      cracked-screen  major damage, under appeal  2026-09-02
+    cy       2026-10-01  L3      cracked-screen  major damage, under appeal  2026-09-02
+    di       2026-10-01  L4      cracked-screen  major damage                2026-09-02
 
     Open appeals
-    Student  Appealed    Found       Laptop  Symptom  Diagnosis     If denied
-    bo       2026-10-02  2026-10-01  L2      screen   major damage  over allowance
-    ann      2026-10-05  2026-10-01  L1      hinge    minor damage  within allowance
-    ann      2026-10-05  2026-10-01  L1      lid      minor damage  within allowance
-    cy       2026-10-05  2026-10-01  L3      screen   major damage  has left
+    Student  Appealed    Found       Laptop  Symptom         Diagnosis     If denied
+    bo       2026-10-02  2026-10-01  L2      cracked-screen  major damage  over allowance
+    ann      2026-10-05  2026-10-01  L1      loose-hinge     minor damage  within allowance
+    ann      2026-10-05  2026-10-01  L1      scratched-lid   minor damage  within allowance
+    cy       2026-10-05  2026-10-01  L3      cracked-screen  major damage  has left
 
     """
   options = "--on 2026-10-20 --show privileges --show students --show appeals"
-  expect_run(ten_days_to_appeal, log, options, CommandResult { stdout })
+  policy = school_policy(appeal_within: 10)
+  expect_run(policy, log, options, CommandResult { stdout })
 }
 
 test "a statement gives each problem's status, and leaves out the next borrower" with scenarios {
   log = """
-    2026-09-01 enroll ann year9
-    2026-09-01 enroll bo year9
+    2026-09-01 enroll ann year10
+    2026-09-01 enroll bo year10
     2026-09-01 add L1 regular shelf
     2026-09-01 add X1 loaner shelf
     2026-09-02 handout L1 ann
-    2026-09-02 check L1 lid
-    2026-09-02 diagnose L1 lid minor-damage
-    2026-09-10 check L1 key lid
-    2026-09-10 diagnose L1 key minor-damage
-    2026-10-20 check L1 battery key lid
+    2026-09-02 check L1 scratched-lid
+    2026-09-02 diagnose L1 scratched-lid minor-damage
+    2026-09-10 check L1 missing-key scratched-lid
+    2026-09-10 diagnose L1 missing-key minor-damage
+    2026-10-20 check L1 dead-battery missing-key scratched-lid
     2026-10-20 swap L1 X1 bench due 2026-11-05
     2026-10-20 check X1 ok
-    2026-10-21 diagnose L1 battery defect
-    2026-11-02 repair L1 battery
-    2026-11-05 check X1 hinge lid screen
+    2026-10-21 diagnose L1 dead-battery defect
+    2026-11-02 repair L1 dead-battery
+    2026-11-05 check X1 loose-hinge scratched-lid cracked-screen
     2026-11-05 move X1 shelf
     2026-11-05 handout L1 ann
-    2026-11-05 check L1 key lid
-    2026-11-06 diagnose X1 hinge minor-damage
-    2026-11-06 diagnose X1 lid minor-damage
-    2026-11-06 diagnose X1 screen minor-damage
-    2026-11-06 waive X1 lid found 2026-11-05
+    2026-11-05 check L1 missing-key scratched-lid
+    2026-11-06 diagnose X1 loose-hinge minor-damage
+    2026-11-06 diagnose X1 scratched-lid minor-damage
+    2026-11-06 diagnose X1 cracked-screen minor-damage
+    2026-11-06 waive X1 scratched-lid found 2026-11-05
     2026-11-06 lend X1 bo due 2026-11-30
-    2026-11-06 check X1 hinge lid screen
-    2026-11-09 appeal X1 screen found 2026-11-05
-    2026-11-09 check X1 hinge key lid screen
-    2026-11-09 diagnose X1 key minor-damage
-    2026-11-09 check L1 hinge key lid
-    2026-11-12 deny X1 screen found 2026-11-05
+    2026-11-06 check X1 loose-hinge scratched-lid cracked-screen
+    2026-11-09 appeal X1 cracked-screen found 2026-11-05
+    2026-11-09 check X1 loose-hinge missing-key scratched-lid cracked-screen
+    2026-11-09 diagnose X1 missing-key minor-damage
+    2026-11-09 check L1 loose-hinge missing-key scratched-lid
+    2026-11-12 deny X1 cracked-screen found 2026-11-05
     """
   stdout = """
     Statement for ann on 2026-11-09, leaving out 1 later entry
@@ -576,34 +586,35 @@ test "a statement gives each problem's status, and leaves out the next borrower"
     L1      2026-11-05  now
 
     Problems
-    Found       Laptop  Symptom  Diagnosis     Last sound  Status                   May appeal
-    2026-09-02  L1      lid      minor damage  -           the device's             no
-    2026-09-10  L1      key      minor damage  2026-09-02  lapsed                   no
-    2026-10-20  L1      battery  defect        -           the device's             no
-    2026-11-05  X1      hinge    minor damage  2026-10-20  counts until 2027-01-04  by 2026-11-16
-    2026-11-05  X1      lid      minor damage  2026-10-20  waived                   no
-    2026-11-05  X1      screen   minor damage  2026-10-20  under appeal             no
-    2026-11-09  L1      hinge    pending       2026-11-05  awaits diagnosis         no
+    Found       Laptop  Symptom         Diagnosis     Last sound  Status                   May appeal
+    2026-09-02  L1      scratched-lid   minor damage  -           the device's             no
+    2026-09-10  L1      missing-key     minor damage  2026-09-02  lapsed                   no
+    2026-10-20  L1      dead-battery    defect        -           the device's             no
+    2026-11-05  X1      loose-hinge     minor damage  2026-10-20  counts until 2027-01-04  by 2026-11-16
+    2026-11-05  X1      scratched-lid   minor damage  2026-10-20  waived                   no
+    2026-11-05  X1      cracked-screen  minor damage  2026-10-20  under appeal             no
+    2026-11-09  L1      loose-hinge     pending       2026-11-05  awaits diagnosis         no
 
     """
-  expect_run(ten_days_to_appeal, log, "--on 2026-11-09 --student ann", CommandResult { stdout })
+  policy = school_policy(appeal_within: 10)
+  expect_run(policy, log, "--on 2026-11-09 --student ann", CommandResult { stdout })
 }
 
 test "a statement has no dates where damage counts for good and no appeal is late" with scenarios {
   log = """
-    2026-09-01 enroll cy year11
+    2026-09-01 enroll cy year12
     2026-09-01 add L1 regular shelf
     2026-09-02 handout L1 cy
     2026-09-02 check L1 ok
-    2026-10-01 check L1 hinge screen
-    2026-10-01 diagnose L1 hinge minor-damage
-    2026-10-01 diagnose L1 screen major-damage
-    2026-10-02 waive L1 hinge found 2026-10-01
-    2026-10-03 diagnose L1 hinge wear found 2026-10-01
-    2026-10-04 diagnose L1 hinge major-damage found 2026-10-01
-    2026-12-01 appeal L1 screen found 2026-10-01
-    2026-12-02 deny L1 screen found 2026-10-01
-    2026-12-03 diagnose L1 screen minor-damage found 2026-10-01
+    2026-10-01 check L1 loose-hinge cracked-screen
+    2026-10-01 diagnose L1 loose-hinge minor-damage
+    2026-10-01 diagnose L1 cracked-screen major-damage
+    2026-10-02 waive L1 loose-hinge found 2026-10-01
+    2026-10-03 diagnose L1 loose-hinge wear found 2026-10-01
+    2026-10-04 diagnose L1 loose-hinge major-damage found 2026-10-01
+    2026-12-01 appeal L1 cracked-screen found 2026-10-01
+    2026-12-02 deny L1 cracked-screen found 2026-10-01
+    2026-12-03 diagnose L1 cracked-screen minor-damage found 2026-10-01
     """
   stdout = """
     Statement for cy on 2026-12-20
@@ -617,18 +628,19 @@ test "a statement has no dates where damage counts for good and no appeal is lat
     L1      2026-09-02  now
 
     Problems
-    Found       Laptop  Symptom  Diagnosis     Last sound  Status  May appeal
-    2026-10-01  L1      hinge    major damage  2026-09-02  waived  no
-    2026-10-01  L1      screen   minor damage  2026-09-02  counts  yes
+    Found       Laptop  Symptom         Diagnosis     Last sound  Status  May appeal
+    2026-10-01  L1      loose-hinge     major damage  2026-09-02  waived  no
+    2026-10-01  L1      cracked-screen  minor damage  2026-09-02  counts  yes
 
     """
-  expect_run(two_groups, log, "--on 2026-12-20 --student cy", CommandResult { stdout })
+  expect_run(school_policy(), log, "--on 2026-12-20 --student cy", CommandResult { stdout })
 }
 
 test "a student who enrolls later has no statement yet" with scenarios {
-  log = "{smashed_screen}\n2026-10-20 enroll zed year9"
+  log = "{smashed_screen}\n2026-10-20 enroll zed year10"
   expected = refused(2, "zed isn't enrolled on 2026-10-15")
-  expect_run(ten_days_to_appeal, log, "--on 2026-10-15 --student zed", expected)
+  policy = school_policy(appeal_within: 10)
+  expect_run(policy, log, "--on 2026-10-15 --student zed", expected)
 }
 
 test "a statement has no sections to choose from" with scenarios {
@@ -699,19 +711,8 @@ test "the appeal in README.md" with scenarios {
   })
 }
 
-const one_charge_per_check = """
-  retire-after 1
-  appeal-within 14 days
-  group year9 minor 1 major 0 home own-laptop for 180 days
-  group year11 minor 1 major 1 home any-laptop
-  stock shelf
-  aside bench
-  symptoms cracked-screen loose-hinge missing-key scratched-lid dead-battery
-  one-charge-per-check
-  """
-
 const bad_drop = """
-  2026-09-01 enroll ann year11
+  2026-09-01 enroll ann year12
   2026-09-01 add L1 regular shelf
   2026-09-02 handout L1 ann
   2026-09-02 check L1 ok
@@ -747,7 +748,8 @@ test "only the worst of what one check finds counts, and the rest is marked" wit
 
     """
   options = "--on 2026-10-09 --show privileges --show students"
-  expect_run(one_charge_per_check, bad_drop, options, CommandResult { stdout })
+  policy = school_policy(appeal_within: 14, one_charge_per_check: true)
+  expect_run(policy, bad_drop, options, CommandResult { stdout })
 }
 
 test "until the worst is diagnosed, the first named of the minor damage counts" with scenarios {
@@ -770,7 +772,8 @@ test "until the worst is diagnosed, the first named of the minor damage counts" 
 
     """
   options = "--on 2026-10-07 --student ann"
-  expect_run(one_charge_per_check, bad_drop, options, CommandResult { stdout })
+  policy = school_policy(appeal_within: 14, one_charge_per_check: true)
+  expect_run(policy, bad_drop, options, CommandResult { stdout })
 }
 
 test "when the worst turns out to be a defect, the next counts" with scenarios {
@@ -793,7 +796,8 @@ test "when the worst turns out to be a defect, the next counts" with scenarios {
 
     """
   options = "--on 2026-10-12 --show privileges --show students --show devices"
-  expect_run(one_charge_per_check, log, options, CommandResult { stdout })
+  policy = school_policy(appeal_within: 14, one_charge_per_check: true)
+  expect_run(policy, log, options, CommandResult { stdout })
 }
 
 test "separate checks count separately, and a problem belongs to the one that first found it"
@@ -822,7 +826,8 @@ test "separate checks count separately, and a problem belongs to the one that fi
 
     """
   options = "--on 2026-11-03 --show privileges --show students"
-  expect_run(one_charge_per_check, log, options, CommandResult { stdout })
+  policy = school_policy(appeal_within: 14, one_charge_per_check: true)
+  expect_run(policy, log, options, CommandResult { stdout })
 }
 
 test "a row that's under appeal keeps just that mark" with scenarios {
@@ -845,7 +850,8 @@ test "a row that's under appeal keeps just that mark" with scenarios {
 
     """
   options = "--on 2026-10-08 --show privileges --show students --show appeals"
-  expect_run(one_charge_per_check, log, options, CommandResult { stdout })
+  policy = school_policy(appeal_within: 14, one_charge_per_check: true)
+  expect_run(policy, log, options, CommandResult { stdout })
 }
 
 test "when the minor damage that counted is waived, the other counts" with scenarios {
@@ -868,7 +874,8 @@ test "when the minor damage that counted is waived, the other counts" with scena
 
     """
   options = "--on 2026-10-08 --student ann"
-  expect_run(one_charge_per_check, log, options, CommandResult { stdout })
+  policy = school_policy(appeal_within: 14, one_charge_per_check: true)
+  expect_run(policy, log, options, CommandResult { stdout })
 }
 
 test "a statement says lapsed before it says same incident" with scenarios {
@@ -890,12 +897,13 @@ test "a statement says lapsed before it says same incident" with scenarios {
 
     """
   options = "--on 2027-04-03 --student ann"
-  expect_run(one_charge_per_check, light_drop, options, CommandResult { stdout })
+  policy = school_policy(appeal_within: 14, one_charge_per_check: true)
+  expect_run(policy, light_drop, options, CommandResult { stdout })
 }
 
 test "one-charge-per-check can't be given twice" with scenarios {
-  policy = "{one_charge_per_check}\none-charge-per-check"
-  expected = refused(1, "policy:9: one-charge-per-check is given twice")
+  policy = school_policy(appeal_within: 14, one_charge_per_check: true) + "\none-charge-per-check"
+  expected = refused(1, "policy:13: one-charge-per-check is given twice")
   expect_run(policy, light_drop, "--on 2026-10-08 --show privileges", expected)
 }
 
@@ -917,19 +925,9 @@ test "the mark outlasts a denied appeal, the student's leaving and the damage's 
     ann      2026-10-05  L1      loose-hinge  minor damage, same incident  2026-09-02
 
     """
-  expect_run(one_charge_per_check, log, "--on 2028-01-01 --show students", CommandResult { stdout })
+  policy = school_policy(appeal_within: 14, one_charge_per_check: true)
+  expect_run(policy, log, "--on 2028-01-01 --show students", CommandResult { stdout })
 }
-
-const three_years = """
-  retire-after 1
-  appeal-within 14 days
-  group year7 minor 2 major 1 home nothing
-  group year9 minor 1 major 0 home own-laptop for 180 days
-  group year11 minor 2 major 1 home any-laptop for 365 days
-  stock shelf
-  aside bench
-  symptoms cracked-screen scratched-lid dead-battery loose-hinge missing-key
-  """
 
 const sound_with_ann = """
   2026-09-01 enroll ann year9
@@ -954,7 +952,8 @@ test "a student isn't suspended when her undiagnosed symptom comes back in other
   message = "log:12: cracked-screen on L1 came back after a check left it out; if the earlier "
     + "problem is meant, add: found DATE, or else insert the missing repair"
 
-  expect_run(three_years, log, "--on 2026-12-01 --show privileges", refused(1, message))
+  policy = school_policy(appeal_within: 14)
+  expect_run(policy, log, "--on 2026-12-01 --show privileges", refused(1, message))
 }
 
 test "a student isn't suspended by the verdict on the last one's repaired screen" with scenarios {
@@ -971,7 +970,8 @@ test "a student isn't suspended by the verdict on the last one's repaired screen
   message = "log:12: an earlier cracked-screen on L1 also awaits diagnosis; to say which is meant, "
     + "add: found DATE"
 
-  expect_run(three_years, log, "--on 2026-12-01 --show privileges", refused(1, message))
+  policy = school_policy(appeal_within: 14)
+  expect_run(policy, log, "--on 2026-12-01 --show privileges", refused(1, message))
 }
 
 test "a diagnosis needs no date if it's not damage, or just one appearance awaits it"
@@ -1011,7 +1011,8 @@ test "a diagnosis needs no date if it's not damage, or just one appearance await
 
     """
   options = "--on 2026-12-01 --show privileges --show students --show devices"
-  expect_run(three_years, log, options, CommandResult { stdout })
+  policy = school_policy(appeal_within: 14)
+  expect_run(policy, log, options, CommandResult { stdout })
 }
 
 test "a suspension that has ended doesn't come back in a group where damage counts for longer"
@@ -1042,7 +1043,8 @@ test "a suspension that has ended doesn't come back in a group where damage coun
     2026-10-05  L1      scratched-lid  minor damage  2026-09-02  lapsed  no
 
     """
-  expect_run(three_years, log, "--on 2027-09-01 --student ann", CommandResult { stdout })
+  policy = school_policy(appeal_within: 14)
+  expect_run(policy, log, "--on 2027-09-01 --student ann", CommandResult { stdout })
 }
 
 // Ann moves on the last day that hers counts, and Bo on the next. Cy's lapses after he has left,
@@ -1092,7 +1094,8 @@ test "just the damage that's too old on the day of an enroll stays lapsed" with 
     di       0 of 2  0 of 1  any laptop
 
     """
-  expect_run(three_years, log, "--on 2027-06-01 --show privileges", CommandResult { stdout })
+  policy = school_policy(appeal_within: 14)
+  expect_run(policy, log, "--on 2027-06-01 --show privileges", CommandResult { stdout })
 }
 
 const screen_becomes_defect = """
@@ -1126,7 +1129,7 @@ test "damage that comes to count in place of the worst can still be appealed" wi
     2026-10-05  L1      scratched-lid   minor damage  2026-09-10  same incident as loose-hinge  by 2026-11-15
 
     """
-  policy = "{three_years}\none-charge-per-check"
+  policy = school_policy(appeal_within: 14, one_charge_per_check: true)
   options = "--on 2026-11-01 --student ann"
   expect_run(policy, screen_becomes_defect, options, CommandResult { stdout })
 }
@@ -1139,7 +1142,7 @@ test "repeating a diagnosis gives no more time to appeal its check's other damag
     2026-11-16 appeal L1 scratched-lid found 2026-10-05
     """
   expected = refused(1, "log:15: scratched-lid on L1 had to be appealed by 2026-11-15")
-  policy = "{three_years}\none-charge-per-check"
+  policy = school_policy(appeal_within: 14, one_charge_per_check: true)
   expect_run(policy, log, "--on 2026-12-01 --show privileges", expected)
 }
 
@@ -1151,5 +1154,6 @@ test "a soft line break after a comment doesn't hide a waiver" with scenarios {
     # Knocked off her desk.\u{2028}2026-10-06 waive L1 cracked-screen found 2026-10-05
     """
   message = "log:8: this line has a line separator (U+2028); use an ordinary line break"
-  expect_run(three_years, log, "--on 2026-12-01 --show privileges", refused(1, message))
+  policy = school_policy(appeal_within: 14)
+  expect_run(policy, log, "--on 2026-12-01 --show privileges", refused(1, message))
 }
