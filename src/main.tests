@@ -38,8 +38,9 @@ pub fn school_policy(
     group year10  minor 1 major 0 home own-laptop for 60 days
     group year11  minor 2 major 1 home any-laptop for 365 days
     group year12  minor 1 major 1 home any-laptop
+    group visitor minor 0 major 0 home nothing for 7 days
     stock shelf
-    aside bench
+    aside bench lost
     symptoms cracked-screen scratched-lid dead-battery loose-hinge missing-key
     """
   if appeal_within is some(days) { text.add("\nappeal-within {days} days") }
@@ -151,6 +152,33 @@ test "bad input prints no report, and says where it is" with scenarios {
     expect run_command("policy log --on 2026-02-30").exit_code == 2
     expect run_command("policy empty").exit_code == 0
   })
+}
+
+test "a log may have a byte-order mark, CR LF, tabs, comments and # in a tag" with scenarios {
+  log = [
+    "\u{feff}# Autumn term",
+    "2026-09-01 enroll ann year9",
+    "2026-09-01 add #12 regular shelf",
+    "2026-09-02 handout #12 ann",
+    "2026-09-02 check #12 ok",
+    "",
+    "  #2026-10-01 move #12 shelf",
+    "2026-10-05 check\t#12  missing-key # cracked-screen",
+    "2026-10-05 diagnose #12 missing-key minor-damage",
+    "",
+  ].join("\r\n")
+
+  stdout = """
+    Standing on 2026-10-08
+
+    Students' damage records
+    Student  Found       Laptop  Symptom      Diagnosis     Last sound
+    ann      2026-10-05  #12     missing-key  minor damage  2026-09-02
+
+    """
+  policy = school_policy(retire_after: 2, appeal_within: 14)
+  options = "--on 2026-10-08 --show students"
+  expect_run(policy, log, options, CommandResult { stdout })
 }
 
 test "a soft line break after a comment doesn't hide a waiver" with scenarios {

@@ -150,3 +150,39 @@ test "repeating a diagnosis gives no more time to appeal" with scenarios {
   policy = school_policy(appeal_within: 10)
   expect_run(policy, log, "--on 2026-10-15", refused(1, message))
 }
+
+test "a number tells apart two problems with one symptom and day" with scenarios {
+  log = """
+    2026-09-01 enroll ann year9
+    2026-09-01 add L1 regular shelf
+    2026-09-02 handout L1 ann
+    2026-09-02 check L1 ok
+    2026-10-05 check L1 missing-key
+    2026-10-05 repair L1 missing-key
+    2026-10-05 check L1 ok
+    2026-10-05 check L1 missing-key
+    2026-10-06 diagnose L1 missing-key major-damage found 2026-10-05 number 2
+    2026-10-07 diagnose L1 missing-key minor-damage found 2026-10-05 number 1
+    2026-10-08 appeal L1 missing-key found 2026-10-05 number 2
+    """
+  stdout = """
+    Statement for ann on 2026-10-08
+
+    Take-home privileges
+    Student  Minor   Major   May take home
+    ann      1 of 1  0 of 0  own laptop
+
+    Laptops held
+    Laptop  From        To
+    L1      2026-09-02  now
+
+    Problems
+    Found       Laptop  Symptom      Diagnosis     Last sound  Status                   May appeal
+    2026-10-05  L1      missing-key  minor damage  2026-09-02  counts until 2027-04-03  by 2026-10-21
+    2026-10-05  L1      missing-key  major damage  2026-10-05  under appeal             no
+
+    """
+  policy = school_policy(retire_after: 2, appeal_within: 14)
+  options = "--on 2026-10-08 --student ann"
+  expect_run(policy, log, options, CommandResult { stdout })
+}

@@ -203,3 +203,19 @@ test "a diagnosis needs no date if it's not damage, or just one appearance await
   policy = school_policy(appeal_within: 14)
   expect_run(policy, log, options, CommandResult { stdout })
 }
+
+test "a defect is final, even in an entry after the report's day" with scenarios {
+  log = """
+    2026-09-01 enroll ann year9
+    2026-09-01 add L1 regular shelf
+    2026-09-02 handout L1 ann
+    2026-09-02 check L1 ok
+    2026-10-05 check L1 dead-battery
+    2026-10-05 diagnose L1 dead-battery defect
+    2026-10-09 diagnose L1 dead-battery major-damage found 2026-10-05
+    """
+  message = "log:7: dead-battery on L1 was diagnosed as a defect, which is final"
+  policy = school_policy(retire_after: 2, appeal_within: 14)
+  options = "--on 2026-09-30 --show privileges"
+  expect_run(policy, log, options, refused(1, message))
+}

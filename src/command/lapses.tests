@@ -84,3 +84,34 @@ test "just the damage that's too old on the day of an enroll stays lapsed" with 
   policy = school_policy(appeal_within: 14)
   expect_run(policy, log, "--on 2027-06-01 --show privileges", CommandResult { stdout })
 }
+
+test "a group that's left on the same day still lapses old damage" with scenarios {
+  log = """
+    2026-09-01 enroll ann year9
+    2026-09-01 add L1 regular shelf
+    2026-09-02 handout L1 ann
+    2026-09-02 check L1 ok
+    2026-10-05 check L1 cracked-screen
+    2026-10-05 diagnose L1 cracked-screen major-damage
+    2026-10-06 check L1 cracked-screen missing-key
+    2026-10-06 diagnose L1 missing-key minor-damage
+    2026-10-07 appeal L1 cracked-screen found 2026-10-05
+    2026-10-12 enroll ann visitor
+    2026-10-12 enroll ann year9
+    """
+  stdout = """
+    Standing on 2026-11-01
+
+    Take-home privileges
+    Student  Minor   Major   May take home
+    ann      1 of 1  0 of 0  own laptop
+
+    Open appeals
+    Student  Appealed    Found       Laptop  Symptom         Diagnosis     If denied
+    ann      2026-10-07  2026-10-05  L1      cracked-screen  major damage  within allowance
+
+    """
+  policy = school_policy(retire_after: 2, appeal_within: 14)
+  options = "--on 2026-11-01 --show privileges --show appeals"
+  expect_run(policy, log, options, CommandResult { stdout })
+}

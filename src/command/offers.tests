@@ -160,3 +160,50 @@ test "a loaner is due back because it needs work only if there's no other reason
   options = "--on 2026-10-02 --show loaners --show next"
   expect_run(school_policy(), log, options, CommandResult { stdout })
 }
+
+test "a due date can be moved either way, and the best spare goes first" with scenarios {
+  log = """
+    2026-09-01 enroll ann year9
+    2026-09-01 add L1 regular shelf
+    2026-09-02 handout L1 ann
+    2026-09-02 check L1 ok
+    2026-09-02 enroll bo year9
+    2026-09-02 enroll cy year9
+    2026-09-02 add L2 regular shelf
+    2026-09-02 add L3 regular shelf
+    2026-09-02 add L4 regular shelf
+    2026-09-02 add L5 regular shelf
+    2026-09-02 add X1 loaner shelf
+    2026-09-02 add X2 loaner shelf
+    2026-09-02 handout L2 bo
+    2026-09-02 handout L3 cy
+    2026-09-10 check L4 dead-battery
+    2026-09-10 diagnose L4 dead-battery defect
+    2026-09-10 repair L4 dead-battery
+    2026-09-20 swap L1 X1 bench due 2026-09-30
+    2026-09-20 swap L2 X2 bench due 2026-10-20
+    2026-10-01 extend X1 due 2026-10-09
+    2026-10-01 extend X2 due 2026-10-02
+    2026-10-01 move L3 bench
+    2026-10-02 enroll abe year9
+    """
+  stdout = """
+    Standing on 2026-10-02
+
+    Loaners
+    Laptop  Student  Due         Due back now
+    X2      bo       2026-10-02  yes, due today
+    X1      ann      2026-10-09  no
+
+    Who gets what next
+    Student  Gets
+    cy       L5 on loan
+    abe      L4 as their own
+    ann      still needs their loaner
+    bo       still needs their loaner
+
+    """
+  policy = school_policy(retire_after: 2, appeal_within: 14)
+  options = "--on 2026-10-02 --show loaners --show next"
+  expect_run(policy, log, options, CommandResult { stdout })
+}

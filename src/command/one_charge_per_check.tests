@@ -36,7 +36,7 @@ const screen_becomes_defect = """
 
 test "one-charge-per-check can't be given twice" with scenarios {
   policy = school_policy(appeal_within: 14, one_charge_per_check: true) + "\none-charge-per-check"
-  expected = refused(1, "policy:13: one-charge-per-check is given twice")
+  expected = refused(1, "policy:{policy.lines().size}: one-charge-per-check is given twice")
   expect_run(policy, light_drop, "--on 2026-10-08 --show privileges", expected)
 }
 
@@ -266,4 +266,37 @@ test "repeating a diagnosis gives no more time to appeal its check's other damag
   expected = refused(1, "log:15: scratched-lid on L1 had to be appealed by 2026-11-15")
   policy = school_policy(appeal_within: 14, one_charge_per_check: true)
   expect_run(policy, log, "--on 2026-12-01 --show privileges", expected)
+}
+
+test "minor damage doesn't count in place of waived major damage" with scenarios {
+  log = """
+    2026-09-01 enroll ann year9
+    2026-09-01 add L1 regular shelf
+    2026-09-02 handout L1 ann
+    2026-09-02 check L1 ok
+    2026-10-05 check L1 loose-hinge cracked-screen
+    2026-10-05 diagnose L1 cracked-screen major-damage
+    2026-10-06 waive L1 cracked-screen found 2026-10-05
+    2026-10-07 diagnose L1 loose-hinge minor-damage
+    """
+  stdout = """
+    Statement for ann on 2026-10-08
+
+    Take-home privileges
+    Student  Minor   Major   May take home
+    ann      0 of 1  0 of 0  own laptop
+
+    Laptops held
+    Laptop  From        To
+    L1      2026-09-02  now
+
+    Problems
+    Found       Laptop  Symptom         Diagnosis     Last sound  Status                           May appeal
+    2026-10-05  L1      loose-hinge     minor damage  2026-09-02  same incident as cracked-screen  by 2026-10-21
+    2026-10-05  L1      cracked-screen  major damage  2026-09-02  waived                           no
+
+    """
+  policy = school_policy(retire_after: 2, appeal_within: 14, one_charge_per_check: true)
+  options = "--on 2026-10-08 --student ann"
+  expect_run(policy, log, options, CommandResult { stdout })
 }
