@@ -10,9 +10,7 @@ pub type DiagnosisOutcome =
   | defect_is_final
   | passed_on
 
-// Without `found`, this only diagnoses an open problem for the first time. Otherwise a line about
-// new damage could change the diagnosis of an earlier student's. Damage also needs `found` if two
-// appearances of the symptom await diagnosis, since the wrong student could be charged.
+// Without `found`, this only diagnoses an open problem for the first time.
 pub fn Laptop.diagnose(
   edit self,
   date: Date,
@@ -70,25 +68,13 @@ pub fn Laptop.diagnose(
     }
   }
 
-  meant = match found {
-    some(named) => {
-      if @is_ambiguous(symptom, named) { return :ambiguous }
-      @nth_found(symptom, named.on, named.number else 1)
-    }
-    none => {
-      open = @problems.find_where(problem => problem.is_open(symptom)) else return :no_such_problem
-      if diagnosis is :damage(_) and @came_back(@problems[open]) { return :came_back }
-      if @problems[open].diagnosis is not none { return :no_such_problem }
-      if diagnosis is :damage(_)
-          and @problems[..open].any(earlier => earlier.awaits_diagnosis(symptom)) {
-        return :earlier_undiagnosed
-      }
-
-      open
-    }
+  at = match @look_up(symptom, found) {
+    :at(position) => position
+    :no_such_problem => return :no_such_problem
+    :ambiguous => return :ambiguous
   }
 
-  at = meant else return :no_such_problem
+  if found is none and @refusal_without_date(at, diagnosis) is some(refusal) { return refusal }
   if @problems[at].diagnosis == diagnosis { return :recorded }  // Repeating it changes nothing.
   if @problems[at].diagnosis == :defect { return :defect_is_final }
 
@@ -104,6 +90,22 @@ pub fn Laptop.diagnose(
   problem.diagnosed_on = date
   problem.dispute = problem.dispute.after_changed_diagnosis(is_damage: diagnosis is :damage(_))
   :recorded
+}
+
+// Returns none if the open problem at `at` can have this diagnosis from a line with no date. Such a
+// line can't change a diagnosis, as it may be about new damage and not an earlier student's. Nor
+// can it diagnose damage while two appearances await diagnosis, as the wrong student could be
+// charged.
+fn Laptop.refusal_without_date(self, at: Size, diagnosis: Diagnosis) -> DiagnosisOutcome? {
+  open = @problems[at]
+  is_damage = diagnosis is :damage(_)
+  if is_damage and @came_back(open) { return :came_back }
+  if open.diagnosis is not none { return :no_such_problem }
+  if is_damage and @problems[..at].any(earlier => earlier.awaits_diagnosis(open.symptom)) {
+    return :earlier_undiagnosed
+  }
+
+  none
 }
 
 // An open problem that came back may be new damage, after a repair that wasn't logged.

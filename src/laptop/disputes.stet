@@ -22,8 +22,12 @@ pub fn Laptop.take_step(
   claim @history == old @history and @works() == (old self).works()
   claim @defects() == (old self).defects() and @repeats() == (old self).repeats()
 
-  if @is_ambiguous(symptom, found) { return :ambiguous }
-  at = @nth_found(symptom, found.on, found.number else 1) else return :no_such_problem
+  at = match @look_up(symptom, found) {
+    :at(position) => position
+    :no_such_problem => return :no_such_problem
+    :ambiguous => return :ambiguous
+  }
+
   if @objection(@problems[at], date, step, rules) is some(objection) { return :refused(objection) }
 
   @problems[at].dispute = dispute.after_step(step, date)

@@ -5,8 +5,19 @@ part of laptop
 // `number` says which, counting from 1.
 pub data Found { on: Date, number: Int? = none }
 
-fn Laptop.is_ambiguous(self, symptom: Str, found: Found) -> Bool {
-  found.number is none and @nth_found(symptom, found.on, 2) is not none
+type Lookup = at(position: Size) | no_such_problem | ambiguous
+
+// With no date, an entry names the open problem that has its symptom.
+fn Laptop.look_up(self, symptom: Str, found: Found?) -> Lookup {
+  position = match found {
+    none => @problems.find_where(problem => problem.is_open(symptom))
+    some(named) => {
+      if named.number is none and @nth_found(symptom, named.on, 2) is not none { return :ambiguous }
+      @nth_found(symptom, named.on, named.number else 1)
+    }
+  }
+
+  if position is some(at) { :at(at) } else { :no_such_problem }
 }
 
 // Returns the position of the problem that was the `number`th with this symptom on this day.
