@@ -18,12 +18,7 @@ pub fn Laptop.diagnose(
   found: Found?,
   diagnosis: Diagnosis,
 ) -> DiagnosisOutcome {
-  claim @history == old @history
   claim result is :recorded or identical(self, old self)
-  claim if result is :recorded {
-    @problems.any(problem => problem.symptom == symptom and problem.diagnosis == diagnosis)
-  }
-
   claim (result is :recorded) == (old self).can_diagnose(symptom, found, diagnosis)
   claim if result is :recorded {
     @is_after_diagnosis(old self, date, symptom, found, diagnosis)

@@ -2,7 +2,6 @@
 part of laptop
 
 pub fn Laptop.new(date: Date, place: Str) -> Laptop {
-  claim result.holder() == :place(place)
   claim result.is_new(date, place)
 
   custody = Custody { holder: :place(place), since: date }
@@ -17,8 +16,6 @@ pub fn Laptop.holder(self) -> read Holder { @custody().holder }
 pub fn Laptop.was_just_checked(self) -> Bool { @history[@history.size - 1].what is :checked(_) }
 
 pub fn Laptop.move(edit self, date: Date, take holder: Holder) {
-  claim @holder() == old holder
-  claim @history.size == (old @history).size + 1 and not @was_just_checked()
   claim @is_after_move(old self, date, old holder)
 
   @history.push(Record { date, what: :moved, custody: Custody { holder, since: date } })
@@ -26,9 +23,6 @@ pub fn Laptop.move(edit self, date: Date, take holder: Holder) {
 
 // A problem that's already open isn't found again, even if the checks in between missed it.
 pub fn Laptop.check(edit self, date: Date, symptoms: [Text]) {
-  claim @holder() == (old self).holder()
-  claim @history.size == (old @history).size + 1
-  claim @history[@history.size - 1].what is :checked(seen) and seen == symptoms
   claim @is_after_check(old self, date, symptoms)
 
   record = Record { date, what: :checked(copy symptoms), custody: @custody() }
