@@ -94,19 +94,24 @@ pub fn Laptop.same_incident_as(self, problem: Problem, one_per_check: Bool) -> T
 
   // A check's problems are in the order that it named them, and `max_by` takes the first of a tie.
   worst = try @problems.max_by(other => {
-    if other.found_at == problem.found_at { weight(other.diagnosis, other.dispute) } else { 0 }
+    is_same_check = other.found_at == problem.found_at
+    Int(if is_same_check { weight(other.diagnosis, other.dispute) } else { Weight.nothing })
   })
 
-  is_as_bad = weight(worst.diagnosis, worst.dispute) >= weight(problem.diagnosis, :undisputed)
+  unexcused = weight(problem.diagnosis, :undisputed)
+  is_as_bad = Int(weight(worst.diagnosis, worst.dispute)) >= Int(unexcused)
   if is_as_bad and worst.symptom != problem.symptom { worst.symptom } else { none }
 }
 
-// Excused major damage still outweighs minor damage, or excusing it would raise the minor count.
-fn weight(diagnosis: Diagnosis?, dispute: Dispute) -> Int {
+// How a check's problems rank, from lightest to heaviest. Excused major damage still outweighs
+// minor damage, or excusing it would raise the minor count.
+type Weight = nothing | excused_minor | minor | excused_major | major
+
+fn weight(diagnosis: Diagnosis?, dispute: Dispute) -> Weight {
   match diagnosis {
-    some(:damage(:major)) => if dispute.excuses() { 3 } else { 4 }
-    some(:damage(:minor)) => if dispute.excuses() { 1 } else { 2 }
-    none | some(:defect | :wear) => 0
+    some(:damage(:major)) => if dispute.excuses() { :excused_major } else { :major }
+    some(:damage(:minor)) => if dispute.excuses() { :excused_minor } else { :minor }
+    none | some(:defect | :wear) => :nothing
   }
 }
 
