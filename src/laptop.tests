@@ -1,4 +1,4 @@
-import ./fixtures { day }
+import ./fixtures { day, sample_policy }
 
 test "a laptop is wherever it was last moved to" {
   var laptop = Laptop.new(day(1), "shelf")
@@ -68,7 +68,9 @@ test "a repair that no check confirmed isn't held against the holder" {
   expect laptop.assignments() == [:custody(with_ann, day(2)), :device(:unchecked_since_repair)]
 }
 
-fn Laptop.charges(self) -> List<Charge> { @problems.filter_map(problem => @charge(problem, false)) }
+fn Laptop.charges(self) -> List<Charge> {
+  @problems.filter_map(problem => @charge(problem, sample_policy()))
+}
 
 test "a problem is charged only once it's diagnosed as damage" {
   var laptop = sound_with_ann()

@@ -6,7 +6,7 @@ part privileges/one_charge_proof
 
 import time { Date }
 import ./laptop { Charge, Laptop, Problem, Severity }
-import ./policy { Group, TakeHome }
+import ./policy { Group, Policy, TakeHome }
 import ./school { Asset, School }
 
 pub data Privilege {
@@ -48,13 +48,12 @@ pub fn all_charges(school: School) -> List<Charge> {
   }
 
   // Each problem that's charged is listed once.
-  claim result == charges_on_all(school.assets.values(), school.policy.one_charge_per_check)
+  claim result == charges_on_all(school.assets.values(), school.policy)
 
-  one_per_check = school.policy.one_charge_per_check
   var charges = List<Charge>()
   for _, asset in school.assets {
     for problem in asset.laptop.problems {
-      if asset.laptop.charge(problem, one_per_check) is some(charge) { charges.push(charge) }
+      if asset.laptop.charge(problem, school.policy) is some(charge) { charges.push(charge) }
     }
   }
 
@@ -163,12 +162,12 @@ pub spec fn uses_allowance(charge: Charge, privilege: Privilege, severity: Sever
     and still_counts(charge, privilege.lapsed_through)
 }
 
-pub spec fn charges_on(record: Laptop, one_per_check: Bool) -> [Charge] {
-  record.problems.filter_map(problem => record.charge(problem, one_per_check))
+pub spec fn charges_on(record: Laptop, rules: Policy) -> [Charge] {
+  record.problems.filter_map(problem => record.charge(problem, rules))
 }
 
-pub spec fn charges_on_all(assets: [Asset], one_per_check: Bool) -> [Charge] {
-  assets.flat_map(asset => charges_on(asset.laptop, one_per_check))
+pub spec fn charges_on_all(assets: [Asset], rules: Policy) -> [Charge] {
+  assets.flat_map(asset => charges_on(asset.laptop, rules))
 }
 
 // The proofs below state rules that aren't about any one call.

@@ -7,6 +7,7 @@ import ./dispute { Dispute }
 import ./laptop { Assignment, Charge, Diagnosis, Holder, Laptop, Problem }
 import ./loans { Loan }
 import ./offers { Turn }
+import ./policy { Policy }
 import ./privileges { Privilege }
 import ./school { School }
 
@@ -169,18 +170,17 @@ fn findings(school: School) -> List<Finding> {
   // The damage on the students' records is just what they're charged for.
   claim is_permutation(charges_in(result), privileges.all_charges(school))
 
-  one_per_check = school.policy.one_charge_per_check
   var list = List<Finding>()
   for tag, asset in school.assets {
     invariant charges_in(list) == privileges.charges_on_all(
       school.assets.values()[..school.assets.size - _rest.size()],
-      one_per_check,
+      school.policy,
     )
 
     // Stating this keeps the proof quick.
     invariant every finding in list { is_on_record(finding, school) }
 
-    list.append(findings_on(tag, asset.laptop, one_per_check))
+    list.append(findings_on(tag, asset.laptop, school.policy))
   }
 
   prove charges_in(list) == privileges.all_charges(school)
@@ -196,10 +196,10 @@ fn findings(school: School) -> List<Finding> {
   list
 }
 
-fn findings_on(tag: Text, record: Laptop, one_per_check: Bool) -> List<Finding> {
+fn findings_on(tag: Text, record: Laptop, rules: Policy) -> List<Finding> {
   claim result.size == record.problems.size
   claim every at, problem in record.problems { reports(result[at], tag, record, problem) }
-  claim charges_in(result) == privileges.charges_on(record, one_per_check)
+  claim charges_in(result) == privileges.charges_on(record, rules)
 
   record.problems.map(problem => Finding {
     tag,
@@ -209,7 +209,7 @@ fn findings_on(tag: Text, record: Laptop, one_per_check: Bool) -> List<Finding> 
     is_repaired: problem.is_repaired,
     assignment: record.assignment(problem),
     dispute: problem.dispute,
-    same_incident_as: record.same_incident_as(problem, one_per_check),
+    same_incident_as: record.same_incident_as(problem, rules),
   })
 }
 

@@ -110,7 +110,7 @@ fn items_of(school: School, privilege: Privilege, today: Date) -> List<Item> {
   claim every item in result { is_theirs(item, privilege.student, school) }
   claim every severity: Severity {
     counting(result, severity)
-      == privileges.charges_on_all(school.assets.values(), school.policy.one_charge_per_check)
+      == privileges.charges_on_all(school.assets.values(), school.policy)
         .count(charge => privileges.uses_allowance(charge, privilege, severity))
   }
 
@@ -120,7 +120,7 @@ fn items_of(school: School, privilege: Privilege, today: Date) -> List<Item> {
       counting(items, severity)
         == privileges.charges_on_all(
           school.assets.values()[..school.assets.size - _rest.size()],
-          school.policy.one_charge_per_check,
+          school.policy,
         ).count(charge => privileges.uses_allowance(charge, privilege, severity))
     }
 
@@ -142,7 +142,7 @@ fn items_on(
   }
 
   claim every severity: Severity {
-    counting(result, severity) == privileges.charges_on(record, rules.one_charge_per_check)
+    counting(result, severity) == privileges.charges_on(record, rules)
       .count(charge => privileges.uses_allowance(charge, privilege, severity))
   }
 
@@ -151,7 +151,7 @@ fn items_on(
     invariant every severity: Severity {
       counting(items, severity)
         == record.problems[..at]
-          .filter_map(each => record.charge(each, rules.one_charge_per_check))
+          .filter_map(each => record.charge(each, rules))
           .count(charge => privileges.uses_allowance(charge, privilege, severity))
     }
 
@@ -163,7 +163,7 @@ fn items_on(
       symptom: problem.symptom,
       diagnosis: problem.diagnosis,
       last_sound: if record.assignment(problem) is :custody(_, date) { date } else { none },
-      status: status_of(record, problem, privilege, rules.one_charge_per_check),
+      status: status_of(record, problem, privilege, rules),
       may_appeal: may_appeal(record, problem, rules, today),
     })
   }
@@ -172,19 +172,14 @@ fn items_on(
 }
 
 // What the problem means for the student who held the laptop when it was found.
-fn status_of(
-  record: Laptop,
-  problem: Problem,
-  privilege: Privilege,
-  one_per_check: Bool,
-) -> Status {
+fn status_of(record: Laptop, problem: Problem, privilege: Privilege, rules: Policy) -> Status {
   if record.assignment(problem) is :device(_) { return :on_device }
   charge = record.liability(problem) else return :awaits_diagnosis
   match problem.dispute {
     :waived => :waived
     :under_appeal(_) => :under_appeal
     _ if not privileges.still_counts(charge, privilege.lapsed_through) => :lapsed
-    _ if record.same_incident_as(problem, one_per_check) is some(worst) => :same_incident(worst)
+    _ if record.same_incident_as(problem, rules) is some(worst) => :same_incident(worst)
     :undisputed | :denied => :counts(privileges.lapses_on(charge, privilege.group))
   }
 }

@@ -60,37 +60,35 @@ pub fn Laptop.liability(self, problem: Problem) -> Charge? {
 }
 
 // What a student is liable for, unless it's excused or another problem stands for its check.
-pub fn Laptop.charge(self, problem: Problem, one_per_check: Bool) -> Charge? {
+pub fn Laptop.charge(self, problem: Problem, rules: Policy) -> Charge? {
   require 0 < problem.found_at < @history.size
 
   claim if result is some(charge) and @problems.has(problem) { @justifies(problem, charge) }
   claim if problem.diagnosis == :defect { result is none }
   claim if problem.dispute is :waived | :under_appeal(_) { result is none }
-  claim if problem.dispute is :undisputed | :denied and not one_per_check {
+  claim if problem.dispute is :undisputed | :denied and not rules.one_charge_per_check {
     result == @liability(problem)
   }
 
   claim every at, each in @problems {
-    if each == problem and problem.dispute is :undisputed | :denied and one_per_check {
+    if each == problem and problem.dispute is :undisputed | :denied and rules.one_charge_per_check {
       result == if @is_outranked(at) { none } else { @liability(problem) }
     }
   }
 
-  if problem.dispute.excuses() or @same_incident_as(problem, one_per_check) is not none {
-    return none
-  }
+  if problem.dispute.excuses() or @same_incident_as(problem, rules) is not none { return none }
 
   @liability(problem)
 }
 
 // Returns the symptom of the worst damage that the problem's check first found, if that keeps this
 // problem from counting against its student, or would if this one weren't excused.
-pub fn Laptop.same_incident_as(self, problem: Problem, one_per_check: Bool) -> Text? {
+pub fn Laptop.same_incident_as(self, problem: Problem, rules: Policy) -> Text? {
   require 0 < problem.found_at < @history.size
 
-  claim one_per_check or result is none
+  claim rules.one_charge_per_check or result is none
 
-  if not one_per_check or @liability(problem) is none { return none }
+  if not rules.one_charge_per_check or @liability(problem) is none { return none }
 
   // A check's problems are in the order that it named them, and `max_by` takes the first of a tie.
   worst = try @problems.max_by(other => {
@@ -181,19 +179,22 @@ pub spec fn Laptop.charges_no_more_than(self, was: Laptop) -> Bool {
 
 // The proofs below state rules that aren't about any one call.
 
-pub proof fn one_check_is_charged_once(laptop: Laptop, check_at: Int) {
+pub proof fn one_check_is_charged_once(laptop: Laptop, check_at: Int, rules: Policy) {
+  require rules.one_charge_per_check
+
   claim laptop.problems.count(problem => {
-    problem.found_at == check_at and laptop.charge(problem, true) is not none
+    problem.found_at == check_at and laptop.charge(problem, rules) is not none
   }) <= 1
 }
 
 // Excusing damage may move a check's charge to another of its problems, but never changes it.
-pub proof fn charge_is_not_new(before: Laptop, after: Laptop, at: Int) {
+pub proof fn charge_is_not_new(before: Laptop, after: Laptop, at: Int, rules: Policy) {
+  require rules.one_charge_per_check
   require after.charges_no_more_than(before), 0 <= at < after.problems.size
 
-  claim if after.charge(after.problems[at], true) is some(charge) {
+  claim if after.charge(after.problems[at], rules) is some(charge) {
     any problem in before.problems {
-      problem.found_at == after.problems[at].found_at and before.charge(problem, true) == charge
+      problem.found_at == after.problems[at].found_at and before.charge(problem, rules) == charge
     }
   }
 }

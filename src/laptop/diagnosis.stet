@@ -34,7 +34,7 @@ pub fn Laptop.diagnose(
   // No diagnosis makes a student pay for damage that was excused.
   claim every at, was in old @problems {
     if was.dispute is :under_appeal(_) | :waived {
-      every one_per_check: Bool { @charge(@problems[at], one_per_check) is none }
+      every rules: Policy { @charge(@problems[at], rules) is none }
     }
   }
 
@@ -47,8 +47,8 @@ pub fn Laptop.diagnose(
   // things.
   claim if found is none and (old self).appears_twice_undiagnosed(symptom) {
     every at, was in old @problems {
-      every one_per_check: Bool {
-        @charge(@problems[at], one_per_check) == (old self).charge(was, one_per_check)
+      every rules: Policy {
+        @charge(@problems[at], rules) == (old self).charge(was, rules)
       }
     }
   }
@@ -56,8 +56,7 @@ pub fn Laptop.diagnose(
   // Whatever it makes count can be appealed for the full time, unless a denial bars that.
   claim every at, was in old @problems {
     every rules: Policy {
-      if @charge(@problems[at], rules.one_charge_per_check) is some(charge)
-          and (old self).charge(was, rules.one_charge_per_check) != charge {
+      if @charge(@problems[at], rules) is some(charge) and (old self).charge(was, rules) != charge {
         @problems[at].dispute is :denied or @has_full_time_to_appeal(@problems[at], date, rules)
       }
     }

@@ -17,11 +17,11 @@ pub proof fn counts_never_rise(
   }
 
   (earlier, later) = (before.assets.values(), after.assets.values())
-  one_per_check = before.policy.one_charge_per_check
+  rules = before.policy
   tally_is_a_count(was, all_charges(before))
   tally_is_a_count(now, all_charges(after))
-  fewer_once_excused(earlier, later, one_per_check, charge => uses_allowance(charge, was, :minor))
-  fewer_once_excused(earlier, later, one_per_check, charge => uses_allowance(charge, was, :major))
+  fewer_once_excused(earlier, later, rules, charge => uses_allowance(charge, was, :minor))
+  fewer_once_excused(earlier, later, rules, charge => uses_allowance(charge, was, :major))
 }
 
 // Excusing damage adds no charge, laptop by laptop. Here and below, `is_counted` picks the charges
@@ -29,52 +29,69 @@ pub proof fn counts_never_rise(
 proof fn fewer_once_excused(
   before: [Asset],
   after: [Asset],
-  one_per_check: Bool,
+  rules: Policy,
   is_counted: fn(Charge) -> Bool,
 ) {
   require before.size == after.size
   require every at, asset in after { asset.laptop.charges_no_more_than(before[at].laptop) }
 
-  claim charges_on_all(after, one_per_check).count(is_counted)
-    <= charges_on_all(before, one_per_check).count(is_counted)
+  claim charges_on_all(after, rules).count(is_counted)
+    <= charges_on_all(before, rules).count(is_counted)
 
   if after.size > 0 {
     last = after.size - 1
-    fewer_once_excused(before[..last], after[..last], one_per_check, is_counted)
+    fewer_once_excused(before[..last], after[..last], rules, is_counted)
     (was, now) = (before[last].laptop, after[last].laptop)
-    if one_per_check {
-      fewer_check_by_check(was, now, is_counted)
+    if rules.one_charge_per_check {
+      fewer_check_by_check(was, now, rules, is_counted)
     } else {
-      fewer_one_by_one(was, now, now.problems.size, is_counted)
+      fewer_one_by_one(was, now, now.problems.size, rules, is_counted)
     }
   }
 }
 
 // Without one-charge-per-check, each problem up to `end` keeps its charge or loses it.
-proof fn fewer_one_by_one(before: Laptop, after: Laptop, end: Int, is_counted: fn(Charge) -> Bool) {
+proof fn fewer_one_by_one(
+  before: Laptop,
+  after: Laptop,
+  end: Int,
+  rules: Policy,
+  is_counted: fn(Charge) -> Bool,
+) {
+  require not rules.one_charge_per_check
   require after.charges_no_more_than(before), 0 <= end <= after.problems.size
 
-  claim after.problems[..end].filter_map(problem => after.charge(problem, false)).count(is_counted)
-    <= before.problems[..end].filter_map(problem => before.charge(problem, false)).count(is_counted)
+  claim after.problems[..end].filter_map(problem => after.charge(problem, rules)).count(is_counted)
+    <= before.problems[..end].filter_map(problem => before.charge(problem, rules)).count(is_counted)
 
-  if end > 0 { fewer_one_by_one(before, after, end - 1, is_counted) }
+  if end > 0 { fewer_one_by_one(before, after, end - 1, rules, is_counted) }
 }
 
 // With one-charge-per-check, a charge may move between a check's problems, so this goes by checks.
-proof fn fewer_check_by_check(before: Laptop, after: Laptop, is_counted: fn(Charge) -> Bool) {
-  require after.charges_no_more_than(before)
+proof fn fewer_check_by_check(
+  before: Laptop,
+  after: Laptop,
+  rules: Policy,
+  is_counted: fn(Charge) -> Bool,
+) {
+  require after.charges_no_more_than(before), rules.one_charge_per_check
 
-  claim charges_on(after, true).count(is_counted) <= charges_on(before, true).count(is_counted)
+  claim charges_on(after, rules).count(is_counted) <= charges_on(before, rules).count(is_counted)
 
-  fewer_on_first_checks(before, after, after.history.size, is_counted)
-  counted_by_check(before, before.problems.size, is_counted)
-  counted_by_check(after, after.problems.size, is_counted)
+  fewer_on_first_checks(before, after, after.history.size, rules, is_counted)
+  counted_by_check(before, before.problems.size, rules, is_counted)
+  counted_by_check(after, after.problems.size, rules, is_counted)
 }
 
-// Says whether the problem is charged under one-charge-per-check, with a charge that's counted.
-spec fn is_charged(record: Laptop, problem: Problem, is_counted: fn(Charge) -> Bool) -> Bool {
+// Says whether the problem is charged, with a charge that's counted.
+spec fn is_charged(
+  record: Laptop,
+  problem: Problem,
+  rules: Policy,
+  is_counted: fn(Charge) -> Bool,
+) -> Bool {
   0 < problem.found_at < record.history.size
-    and record.charge(problem, true) is some(charge)
+    and record.charge(problem, rules) is some(charge)
     and is_counted(charge)
 }
 
@@ -83,18 +100,19 @@ proof fn fewer_on_first_checks(
   before: Laptop,
   after: Laptop,
   end: Int,
+  rules: Policy,
   is_counted: fn(Charge) -> Bool,
 ) {
-  require after.charges_no_more_than(before), 0 <= end
+  require rules.one_charge_per_check, after.charges_no_more_than(before), 0 <= end
 
-  claim after.problems.count(it => it.found_at < end and is_charged(after, it, is_counted))
-    <= before.problems.count(it => it.found_at < end and is_charged(before, it, is_counted))
+  claim after.problems.count(it => it.found_at < end and is_charged(after, it, rules, is_counted))
+    <= before.problems.count(it => it.found_at < end and is_charged(before, it, rules, is_counted))
 
   if end > 0 {
-    fewer_on_first_checks(before, after, end - 1, is_counted)
-    fewer_on_check(before, after, end - 1, is_counted)
-    split_at_check(before.problems, end - 1, it => is_charged(before, it, is_counted))
-    split_at_check(after.problems, end - 1, it => is_charged(after, it, is_counted))
+    fewer_on_first_checks(before, after, end - 1, rules, is_counted)
+    fewer_on_check(before, after, end - 1, rules, is_counted)
+    split_at_check(before.problems, end - 1, it => is_charged(before, it, rules, is_counted))
+    split_at_check(after.problems, end - 1, it => is_charged(after, it, rules, is_counted))
   }
 }
 
@@ -103,17 +121,23 @@ proof fn fewer_on_check(
   before: Laptop,
   after: Laptop,
   check_at: Int,
+  rules: Policy,
   is_counted: fn(Charge) -> Bool,
 ) {
-  require after.charges_no_more_than(before)
+  require after.charges_no_more_than(before), rules.one_charge_per_check
 
-  claim after.problems.count(it => it.found_at == check_at and is_charged(after, it, is_counted))
-    <= before.problems.count(it => it.found_at == check_at and is_charged(before, it, is_counted))
+  claim after.problems.count(
+    it => it.found_at == check_at and is_charged(after, it, rules, is_counted)
+  )
+    <= before.problems.count(
+      it => it.found_at == check_at and is_charged(before, it, rules, is_counted)
+    )
 
-  laptop.one_check_is_charged_once(after, check_at)
-  if after.problems.find_where(it => it.found_at == check_at and is_charged(after, it, is_counted))
-      is some(at) {
-    laptop.charge_is_not_new(before, after, at)
+  laptop.one_check_is_charged_once(after, check_at, rules)
+  if after.problems.find_where(
+    it => it.found_at == check_at and is_charged(after, it, rules, is_counted)
+  ) is some(at) {
+    laptop.charge_is_not_new(before, after, at, rules)
   }
 }
 
@@ -129,13 +153,13 @@ proof fn split_at_check(problems: [Problem], check_at: Int, fits: fn(Problem) ->
 }
 
 // Counting the charges of all the checks misses none of the laptop's.
-proof fn counted_by_check(record: Laptop, end: Int, is_counted: fn(Charge) -> Bool) {
+proof fn counted_by_check(record: Laptop, end: Int, rules: Policy, is_counted: fn(Charge) -> Bool) {
   require 0 <= end <= record.problems.size
 
-  claim record.problems[..end].filter_map(it => record.charge(it, true)).count(is_counted)
+  claim record.problems[..end].filter_map(it => record.charge(it, rules)).count(is_counted)
     == record.problems[..end].count(
-      it => it.found_at < record.history.size and is_charged(record, it, is_counted)
+      it => it.found_at < record.history.size and is_charged(record, it, rules, is_counted)
     )
 
-  if end > 0 { counted_by_check(record, end - 1, is_counted) }
+  if end > 0 { counted_by_check(record, end - 1, rules, is_counted) }
 }
