@@ -70,7 +70,7 @@ fn privilege_of(
   claim result.student == student
     and result.group == group
     and result.lapsed_through == lapsed_through
-  claim follows_from(result, charges, group)
+  claim follows_from(result, charges)
 
   // Nobody is suspended without damage of their own.
   claim if charges.is_empty() {
@@ -110,23 +110,23 @@ internal fn still_counts(charge: Charge, lapsed_through: Date?) -> Bool {
   not (lapsed_through is some(last) and charge.found <= last)
 }
 
-// Returns none if it counts for good, or to the end of the calendar.
-internal fn lapses_on(charge: Charge, group: Group) -> Date? {
-  charge.found.plus_days(try group.counts_for_days)
+// Returns the first day that damage found on that day won't count, or none if it counts for good or
+// to the end of the calendar.
+internal fn lapses_on(found: Date, group: Group) -> Date? {
+  found.plus_days(try group.counts_for_days)
 }
 
 fn restored_on(minor: [Charge], major: [Charge], group: Group, today: Date) -> Date? {
-  days = try group.counts_for_days
-  for_minor = try within_allowance_on(minor, group.minor_allowance, days, today)
-  for_major = try within_allowance_on(major, group.major_allowance, days, today)
+  for_minor = try within_allowance_on(minor, group.minor_allowance, group, today)
+  for_major = try within_allowance_on(major, group.major_allowance, group, today)
   if for_minor > for_major { for_minor } else { for_major }
 }
 
 // The oldest charges lapse first. Returns none if enough of them don't within the calendar.
-fn within_allowance_on(charges: [Charge], allowance: Int, days: Int, today: Date) -> Date? {
+fn within_allowance_on(charges: [Charge], allowance: Int, group: Group, today: Date) -> Date? {
   if charges.size <= allowance { return today }
   dates = charges.map(charge => charge.found).sorted()
-  dates[dates.size - allowance - 1].plus_days(days)
+  lapses_on(dates[dates.size - allowance - 1], group)
 }
 
 // The spec functions below define the claims' terms, apart from the code that they check.
@@ -142,10 +142,11 @@ spec fn is_right(privilege: Privilege, school: School, today: Date) -> Bool {
 // Says whether the privilege follows from those of the charges that are its student's.
 pub spec fn tallies(privilege: Privilege, charges: [Charge]) -> Bool {
   own = charges.filter(charge => charge.student == privilege.student)
-  follows_from(privilege, own, privilege.group)
+  follows_from(privilege, own)
 }
 
-spec fn follows_from(privilege: Privilege, own: [Charge], group: Group) -> Bool {
+spec fn follows_from(privilege: Privilege, own: [Charge]) -> Bool {
+  group = privilege.group
   lapsed_through = privilege.lapsed_through
   minor = own.count(charge => charge.severity == :minor and still_counts(charge, lapsed_through))
   major = own.count(charge => charge.severity == :major and still_counts(charge, lapsed_through))

@@ -180,7 +180,7 @@ fn status_of(record: Laptop, problem: Problem, privilege: Privilege, rules: Poli
     :under_appeal(_) => :under_appeal
     _ if not privileges.still_counts(charge, privilege.lapsed_through) => :lapsed
     _ if record.same_incident_as(problem, rules) is some(worst) => :same_incident(worst)
-    :undisputed | :denied => :counts(privileges.lapses_on(charge, privilege.group))
+    :undisputed | :denied => :counts(privileges.lapses_on(charge.found, privilege.group))
   }
 }
 
