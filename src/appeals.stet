@@ -28,13 +28,20 @@ internal fn list(findings: [Finding], enrolled: [Privilege]) -> List<Appeal> {
 fn appeal_of(finding: Finding, by_student: Map<Text, Privilege>) -> Appeal? {
   :under_appeal(appealed) = finding.dispute else return none
   charge = finding.liability() else panic("only a student's damage is under appeal")
-  if_denied: IfDenied = match by_student.get(charge.student) {
-    none => :has_left
-    some(privilege) if privilege.is_suspended => :over_allowance
-    some(_) if finding.same_incident_as is not none => :within_allowance
-    some(privilege) if privilege.would_be_over(charge) => :over_allowance
-    some(_) => :within_allowance
+  if_denied = after_denial(finding, charge, by_student)
+  Appeal { appealed, tag: finding.tag, symptom: finding.symptom, charge, if_denied }
+}
+
+fn after_denial(finding: Finding, charge: Charge, by_student: Map<Text, Privilege>) -> IfDenied {
+  privilege = by_student.get(charge.student) else return :has_left
+  if privilege.is_suspended { return :over_allowance }
+
+  would_count =
+    finding.same_incident_as is none and privileges.still_counts(charge, privilege.lapsed_through)
+  is_used_up = match charge.severity {
+    :minor => privilege.minor_used >= privilege.group.minor_allowance
+    :major => privilege.major_used >= privilege.group.major_allowance
   }
 
-  Appeal { appealed, tag: finding.tag, symptom: finding.symptom, charge, if_denied }
+  if would_count and is_used_up { :over_allowance } else { :within_allowance }
 }

@@ -92,16 +92,6 @@ fn privilege_of(
   }
 }
 
-// Says whether the student would be over an allowance today with one more charge.
-internal fn Privilege.would_be_over(self, charge: Charge) -> Bool {
-  is_used_up = match charge.severity {
-    :minor => @minor_used >= @group.minor_allowance
-    :major => @major_used >= @group.major_allowance
-  }
-
-  @is_suspended or (is_used_up and still_counts(charge, @lapsed_through))
-}
-
 fn counted(charges: [Charge], severity: Severity, lapsed_through: Date?) -> List<Charge> {
   charges.filter(charge => charge.severity == severity and still_counts(charge, lapsed_through))
 }
