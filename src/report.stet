@@ -155,8 +155,7 @@ fn student_row(finding: Finding) -> Row? {
   claim (result is none) == (finding.student() is none)
   claim if result is some(row) { shows_to_student(row, finding) }
 
-  :custody(custody, last_sound) = finding.assignment else return none
-  :student(student) = custody.holder else return none
+  (student, last_sound) = try finding.student_and_last_sound()
   diagnosis = marked_diagnosis(finding)
   [student, "{finding.found}", finding.tag, finding.symptom, diagnosis, "{last_sound}"]
 }
@@ -166,7 +165,7 @@ fn device_row(finding: Finding) -> Row? {
   claim (result is none) == (finding.student() is not none)
   claim if result is some(row) { shows_on_device(row, finding) }
 
-  if student_row(finding) is not none { return none }
+  if finding.student_and_last_sound() is not none { return none }
   [
     finding.tag,
     "{finding.found}",

@@ -61,12 +61,21 @@ pub spec fn Finding.charge(self) -> Charge? {
   Charge { student, severity, found: @found }
 }
 
+// Returns whose record it's on, and the day of the check before, or none if it's on its laptop's.
+internal fn Finding.student_and_last_sound(self) -> (Str, Date)? {
+  claim (result is none) == (@student() is none)
+  claim if result is some((student, _)) { @student() == student }
+
+  :custody(custody, last_sound) = @assignment else return none
+  :student(student) = custody.holder else return none
+  (student, last_sound)
+}
+
 // What it would cost a student by itself, if no appeal or waiver had been logged.
 pub fn Finding.liability(self) -> Charge? {
   claim result == Finding { ..self, dispute: :undisputed, same_incident_as: none }.charge()
 
-  :custody(custody, _) = @assignment else return none
-  :student(student) = custody.holder else return none
+  (student, _) = try @student_and_last_sound()
   some(:damage(severity)) = @diagnosis else return none
   Charge { student, severity, found: @found }
 }
