@@ -153,8 +153,8 @@ pub spec fn uses_allowance(charge: Charge, privilege: Privilege, severity: Sever
     and still_counts(charge, privilege.lapsed_through)
 }
 
-pub spec fn charges_on(record: Laptop, rules: Policy) -> [Charge] {
-  record.problems.filter_map(problem => record.charge(problem, rules))
+pub spec fn charges_on(laptop: Laptop, rules: Policy) -> [Charge] {
+  laptop.problems.filter_map(problem => laptop.charge(problem, rules))
 }
 
 pub spec fn charges_on_all(assets: [Asset], rules: Policy) -> [Charge] {

@@ -65,7 +65,7 @@ pub data Student {
   waiting_since: Date,  // When they enrolled, or last gave up a laptop that was handed out.
 
   // Damage that was found by this day had lapsed at their latest `enroll`, and stays so.
-  lapsed_through: Date? = none,
+  lapsed_at_enroll: Date? = none,
 }
 
 pub type School {
@@ -115,7 +115,7 @@ pub fn School.apply(edit self, date: Date, event: Event) fails Refusal {
     every tag: Text { @holder_of(tag) == (old self).holder_after(event, tag) }
   }
 
-  // An event reaches the record of the laptop that it names, with its date, and no other.
+  // An event reaches the laptop that it names, with its date, and no other.
   claim if succeeds {
     every tag, asset in @assets { (old self).leads_to(date, event, tag, asset.laptop) }
   }
@@ -187,15 +187,15 @@ internal fn School.lapsed_through(self, name: Str, today: Date) -> Date? {
 
   roll = if @students.has(name) { @students } else { @leavers }
   student = try roll.get(name)
-  days = @policy.groups[student.group].counts_for_days else return student.lapsed_through
-  too_old = today.plus_days(-days) else return student.lapsed_through
-  if student.lapsed_through is some(kept) and kept > too_old { kept } else { too_old }
+  days = @policy.groups[student.group].counts_for_days else return student.lapsed_at_enroll
+  too_old = today.plus_days(-days) else return student.lapsed_at_enroll
+  if student.lapsed_at_enroll is some(kept) and kept > too_old { kept } else { too_old }
 }
 
 // Says whether damage that was found on that day is too old to count against the student today.
 pub spec fn School.has_lapsed(self, name: Str, found: Date, today: Date) -> Bool {
   student = (@students.get(name) else @leavers.get(name)) else return false
-  (student.lapsed_through is some(last) and found <= last)
+  (student.lapsed_at_enroll is some(last) and found <= last)
     or @is_too_old(student.group, found, today)
 }
 
@@ -310,7 +310,7 @@ spec fn School.holder_after(self, event: Event, tag: Text) -> Holder? {
   }
 }
 
-// Says whether `now` is what the event makes of this school's record of the laptop `tag`.
+// Says whether `now` is what the event makes of this school's laptop `tag`.
 spec fn School.leads_to(self, date: Date, event: Event, tag: Text, now: Laptop) -> Bool {
   some(Asset { laptop: was, .. }) = @assets.get(tag)
     else return event is :add(added, _, place) and added == tag and now.is_new(date, place)
@@ -378,10 +378,10 @@ spec fn School.wait_start_after(self, date: Date, event: Event, name: Text) -> D
 
 fn School.enroll(edit self, date: Date, name: Str, group: Str) fails Refusal {
   if not @policy.groups.has(group) { fail :unknown_group(group) }
-  lapsed_through = @lapsed_through(name, date)
+  lapsed = @lapsed_through(name, date)
   edit student = @students.get_or_insert(name, Student { group, waiting_since: date })
   student.group = group
-  student.lapsed_through = lapsed_through
+  student.lapsed_at_enroll = lapsed
 }
 
 fn School.leave(edit self, student: Str) fails Refusal {

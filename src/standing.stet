@@ -144,14 +144,14 @@ fn machines(school: School) -> List<Machine> {
 
   var list = List<Machine>()
   for tag, asset in school.assets {
-    record = asset.laptop
+    laptop = asset.laptop
     list.push(Machine {
       tag,
-      holder: record.holder(),
-      condition: condition(asset.is_retired, school.policy.retires(record), record.needs_work()),
-      defects: record.defects(),
-      repeat_faults: record.repeat_faults(),
-      needs_check: record.holder() is :student(_) and not record.was_just_checked(),
+      holder: laptop.holder(),
+      condition: condition(asset.is_retired, school.policy.retires(laptop), laptop.needs_work()),
+      defects: laptop.defects(),
+      repeat_faults: laptop.repeat_faults(),
+      needs_check: laptop.holder() is :student(_) and not laptop.was_just_checked(),
     })
   }
 
@@ -166,7 +166,7 @@ table condition(is_retired: Bool, is_due_to_retire: Bool, needs_work: Bool) -> C
 }
 
 fn findings(school: School) -> List<Finding> {
-  // Each problem is listed, as its laptop's record has it, and nothing else is.
+  // Each problem is listed, as its laptop has it, and nothing else is.
   claim result.size == school.assets.values().sum(asset => asset.laptop.problems.size)
   claim every tag, asset in school.assets {
     every problem in asset.laptop.problems {
@@ -174,7 +174,7 @@ fn findings(school: School) -> List<Finding> {
     }
   }
 
-  claim every finding in result { is_on_record(finding, school) }
+  claim every finding in result { is_real(finding, school) }
 
   // The damage on the students' records is just what they're charged for.
   claim is_permutation(charges_in(result), privileges.all_charges(school))
@@ -187,7 +187,7 @@ fn findings(school: School) -> List<Finding> {
     )
 
     // Stating this keeps the proof quick.
-    invariant every finding in list { is_on_record(finding, school) }
+    invariant every finding in list { is_real(finding, school) }
 
     list.append(findings_on(tag, asset.laptop, school.policy))
   }
@@ -205,37 +205,37 @@ fn findings(school: School) -> List<Finding> {
   list
 }
 
-fn findings_on(tag: Text, record: Laptop, rules: Policy) -> List<Finding> {
-  claim result.size == record.problems.size
-  claim every at, problem in record.problems { reports(result[at], tag, record, problem) }
-  claim charges_in(result) == privileges.charges_on(record, rules)
+fn findings_on(tag: Text, laptop: Laptop, rules: Policy) -> List<Finding> {
+  claim result.size == laptop.problems.size
+  claim every at, problem in laptop.problems { reports(result[at], tag, laptop, problem) }
+  claim charges_in(result) == privileges.charges_on(laptop, rules)
 
-  record.problems.map(problem => Finding {
+  laptop.problems.map(problem => Finding {
     tag,
     symptom: problem.symptom,
-    found: record.history[problem.found_at].date,
+    found: laptop.history[problem.found_at].date,
     diagnosis: problem.diagnosis,
     is_repaired: problem.is_repaired,
-    assignment: record.assignment(problem),
+    assignment: laptop.assignment(problem),
     dispute: problem.dispute,
-    same_incident_as: record.same_incident_as(problem, rules),
+    same_incident_as: laptop.same_incident_as(problem, rules),
   })
 }
 
-spec fn is_on_record(finding: Finding, school: School) -> Bool {
+spec fn is_real(finding: Finding, school: School) -> Bool {
   school.assets.get(finding.tag) is some(asset)
     and asset.laptop.problems.any(problem => reports(finding, finding.tag, asset.laptop, problem))
 }
 
-spec fn reports(finding: Finding, tag: Text, record: Laptop, problem: Problem) -> Bool {
+spec fn reports(finding: Finding, tag: Text, laptop: Laptop, problem: Problem) -> Bool {
   opaque
   finding.tag == tag
     and finding.symptom == problem.symptom
-    and finding.found == record.history.get(problem.found_at)?.date
+    and finding.found == laptop.history.get(problem.found_at)?.date
     and finding.diagnosis == problem.diagnosis
     and finding.is_repaired == problem.is_repaired
     and finding.dispute == problem.dispute
-    and record.explains(problem, finding.assignment)
+    and laptop.explains(problem, finding.assignment)
 }
 
 proof fn counts_by_finding(listed: [Finding], charge: Charge) {

@@ -80,12 +80,12 @@ spec fn is_theirs(item: Item, student: Text, school: School) -> Bool {
   school.assets.get(item.tag) is some(asset) and was_found_with(student, item, asset.laptop)
 }
 
-spec fn was_found_with(student: Text, item: Item, record: Laptop) -> Bool {
+spec fn was_found_with(student: Text, item: Item, laptop: Laptop) -> Bool {
   opaque
-  any problem in record.problems {
+  any problem in laptop.problems {
     problem.symptom == item.symptom
       and problem.diagnosis == item.diagnosis
-      and record.history.get(problem.found_at) is some(check)
+      and laptop.history.get(problem.found_at) is some(check)
       and check.date == item.found
       and check.custody.holder == :student(student)
   }
@@ -132,39 +132,39 @@ fn items_of(school: School, privilege: Privilege, today: Date) -> List<Item> {
 
 fn items_on(
   tag: Text,
-  record: Laptop,
+  laptop: Laptop,
   privilege: Privilege,
   rules: Policy,
   today: Date,
 ) -> List<Item> {
   claim every item in result {
-    item.tag == tag and was_found_with(privilege.student, item, record)
+    item.tag == tag and was_found_with(privilege.student, item, laptop)
   }
 
   claim every severity: Severity {
-    counting(result, severity) == privileges.charges_on(record, rules)
+    counting(result, severity) == privileges.charges_on(laptop, rules)
       .count(charge => privileges.uses_allowance(charge, privilege, severity))
   }
 
   var items = List<Item>()
-  for at, problem in record.problems {
+  for at, problem in laptop.problems {
     invariant every severity: Severity {
       counting(items, severity)
-        == record.problems[..at]
-          .filter_map(each => record.charge(each, rules))
+        == laptop.problems[..at]
+          .filter_map(each => laptop.charge(each, rules))
           .count(charge => privileges.uses_allowance(charge, privilege, severity))
     }
 
-    check = record.history[problem.found_at]
+    check = laptop.history[problem.found_at]
     if not check.custody.holder.is_student(privilege.student) { continue }
     items.push(Item {
       found: check.date,
       tag,
       symptom: problem.symptom,
       diagnosis: problem.diagnosis,
-      last_sound: if record.assignment(problem) is :custody(_, date) { date } else { none },
-      status: status_of(record, problem, privilege, rules),
-      may_appeal: may_appeal(record, problem, rules, today),
+      last_sound: if laptop.assignment(problem) is :custody(_, date) { date } else { none },
+      status: status_of(laptop, problem, privilege, rules),
+      may_appeal: may_appeal(laptop, problem, rules, today),
     })
   }
 
@@ -172,29 +172,29 @@ fn items_on(
 }
 
 // What the problem means for the student who held the laptop when it was found.
-fn status_of(record: Laptop, problem: Problem, privilege: Privilege, rules: Policy) -> Status {
-  if record.assignment(problem) is :device(_) { return :on_device }
-  charge = record.liability(problem) else return :awaits_diagnosis
+fn status_of(laptop: Laptop, problem: Problem, privilege: Privilege, rules: Policy) -> Status {
+  if laptop.assignment(problem) is :device(_) { return :on_device }
+  charge = laptop.liability(problem) else return :awaits_diagnosis
   match problem.dispute {
     :waived => :waived
     :under_appeal(_) => :under_appeal
     _ if not privileges.still_counts(charge, privilege.lapsed_through) => :lapsed
-    _ if record.same_incident_as(problem, rules) is some(worst) => :same_incident(worst)
+    _ if laptop.same_incident_as(problem, rules) is some(worst) => :same_incident(worst)
     :undisputed | :denied => :counts(privileges.lapses_on(charge.found, privilege.group))
   }
 }
 
-fn may_appeal(record: Laptop, problem: Problem, rules: Policy, today: Date) -> MayAppeal {
-  claim (result is :no) == not record.allows_step(problem, today, :appeal, rules)
+fn may_appeal(laptop: Laptop, problem: Problem, rules: Policy, today: Date) -> MayAppeal {
+  claim (result is :no) == not laptop.allows_step(problem, today, :appeal, rules)
 
   // The family is told the true deadline.
   claim if result is :yes(last_day) {
     every date: Date {
-      record.allows_step(problem, date, :appeal, rules)
+      laptop.allows_step(problem, date, :appeal, rules)
         == not (last_day is some(last) and date > last)
     }
   }
 
-  if record.objection(problem, today, :appeal, rules) is not none { return :no }
-  :yes(record.last_day_to_appeal(problem, rules))
+  if laptop.objection(problem, today, :appeal, rules) is not none { return :no }
+  :yes(laptop.last_day_to_appeal(problem, rules))
 }

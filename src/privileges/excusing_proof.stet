@@ -85,13 +85,13 @@ proof fn fewer_check_by_check(
 
 // Says whether the problem is charged, with a charge that's counted.
 spec fn is_charged(
-  record: Laptop,
+  laptop: Laptop,
   problem: Problem,
   rules: Policy,
   is_counted: fn(Charge) -> Bool,
 ) -> Bool {
-  0 < problem.found_at < record.history.size
-    and record.charge(problem, rules) is some(charge)
+  0 < problem.found_at < laptop.history.size
+    and laptop.charge(problem, rules) is some(charge)
     and is_counted(charge)
 }
 
@@ -153,13 +153,13 @@ proof fn split_at_check(problems: [Problem], check_at: Int, fits: fn(Problem) ->
 }
 
 // Counting the charges of all the checks misses none of the laptop's.
-proof fn counted_by_check(record: Laptop, end: Int, rules: Policy, is_counted: fn(Charge) -> Bool) {
-  require 0 <= end <= record.problems.size
+proof fn counted_by_check(laptop: Laptop, end: Int, rules: Policy, is_counted: fn(Charge) -> Bool) {
+  require 0 <= end <= laptop.problems.size
 
-  claim record.problems[..end].filter_map(it => record.charge(it, rules)).count(is_counted)
-    == record.problems[..end].count(
-      it => it.found_at < record.history.size and is_charged(record, it, rules, is_counted)
+  claim laptop.problems[..end].filter_map(it => laptop.charge(it, rules)).count(is_counted)
+    == laptop.problems[..end].count(
+      it => it.found_at < laptop.history.size and is_charged(laptop, it, rules, is_counted)
     )
 
-  if end > 0 { counted_by_check(record, end - 1, rules, is_counted) }
+  if end > 0 { counted_by_check(laptop, end - 1, rules, is_counted) }
 }

@@ -43,18 +43,18 @@ proof fn one_per_check_charges_fewer(
 
 // Each of a laptop's problems up to `end` keeps its charge or loses it.
 proof fn one_per_check_charges_fewer_on(
-  record: Laptop,
+  laptop: Laptop,
   end: Int,
   before: Policy,
   after: Policy,
   is_counted: fn(Charge) -> Bool,
 ) {
-  require not before.one_charge_per_check, 0 <= end <= record.problems.size
+  require not before.one_charge_per_check, 0 <= end <= laptop.problems.size
 
-  claim record.problems[..end].filter_map(it => record.charge(it, after)).count(is_counted)
-    <= record.problems[..end].filter_map(it => record.charge(it, before)).count(is_counted)
+  claim laptop.problems[..end].filter_map(it => laptop.charge(it, after)).count(is_counted)
+    <= laptop.problems[..end].filter_map(it => laptop.charge(it, before)).count(is_counted)
 
   if end > 0 {
-    one_per_check_charges_fewer_on(record, end - 1, before, after, is_counted)
+    one_per_check_charges_fewer_on(laptop, end - 1, before, after, is_counted)
   }
 }
