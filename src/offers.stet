@@ -103,9 +103,9 @@ pub fn list(school: School) -> List<Turn> {
     invariant if turns.any(turn => lacks_own(school, turn)) { stock.spares.is_empty() }
 
     prove needs_laptop(school, student) and not waiting[..at].has(student)
-    has_loan = in_hand[student] is :loan
-    prove has_loan == has_loaner(school, student)
-    offer = stock.offer(student, has_loan, awaits_own: awaited(school, student) is not none)
+    has_sound_loan = in_hand[student] is :loan
+    prove has_sound_loan == has_sound_loaner(school, student)
+    offer = stock.offer(student, has_sound_loan, awaits_own: awaited(school, student) is not none)
     prove suits(school, student, offer)
     prove if lacks_own(school, Turn { student, offer }) { awaited(school, student) is none } by {
       prove if awaited(school, student) is some(tag) {
@@ -130,17 +130,7 @@ spec fn gives(offer: Offer, tag: Text) -> Bool {
 }
 
 spec fn most_offers(school: School, tag: Text) -> Int {
-  if school.assets.get(tag) is some(asset) and is_offerable(school, asset) { 1 } else { 0 }
-}
-
-spec fn is_offerable(school: School, asset: Asset) -> Bool {
-  asset.laptop.holder() is :place(place)
-    and school.policy.places.get(place) == :stock
-    and is_sound(school, asset)
-}
-
-spec fn is_sound(school: School, asset: Asset) -> Bool {
-  is_in_service(school, asset) and asset.laptop.works()
+  if school.assets.get(tag) is some(asset) and is_ready_spec(school, asset) { 1 } else { 0 }
 }
 
 spec fn has_machine(school: School, name: Text) -> Bool {
@@ -148,26 +138,23 @@ spec fn has_machine(school: School, name: Text) -> Bool {
 }
 
 spec fn has_sound_machine(school: School, name: Text) -> Bool {
-  any _, asset in school.assets {
-    asset.laptop.holder() == :student(name) and is_sound(school, asset)
-  }
+  any _, asset in school.assets { is_sound_and_held_by(school, asset, name) }
 }
 
-spec fn is_in_service(school: School, asset: Asset) -> Bool {
-  not asset.is_retired and asset.laptop.repeats() < school.policy.retire_after
-}
-
-spec fn is_used_by(school: School, asset: Asset, name: Text) -> Bool {
-  asset.laptop.holder() == :student(name) and is_sound(school, asset)
+spec fn is_sound_and_held_by(school: School, asset: Asset, name: Text) -> Bool {
+  asset.laptop.holder() == :student(name) and is_sound_spec(school, asset)
 }
 
 spec fn needs_laptop(school: School, name: Text) -> Bool {
-  school.students.has(name)
-    and not any _, asset in school.assets { is_used_by(school, asset, name) and asset.due is none }
+  school.students.has(name) and not any _, asset in school.assets {
+    is_sound_and_held_by(school, asset, name) and asset.due is none
+  }
 }
 
-spec fn has_loaner(school: School, name: Text) -> Bool {
-  any _, asset in school.assets { is_used_by(school, asset, name) and asset.due is not none }
+spec fn has_sound_loaner(school: School, name: Text) -> Bool {
+  any _, asset in school.assets {
+    is_sound_and_held_by(school, asset, name) and asset.due is not none
+  }
 }
 
 // The laptop is the last one handed out to the student, hasn't been handed out to anyone since, and
@@ -176,7 +163,7 @@ spec fn is_kept_for(school: School, tag: Text, name: Text) -> Bool {
   school.students.get(name)?.own == tag
     and school.assets.get(tag) is some(asset)
     and asset.owner == name
-    and is_in_service(school, asset)
+    and is_in_service_spec(school, asset)
     and needs_laptop(school, name)
 }
 
@@ -208,9 +195,9 @@ spec fn suits(school: School, name: Text, offer: Offer) -> Bool {
         and school.assets.get(tag)?.role == :regular
         and every own, _ in school.assets { not is_kept_for(school, own, name) }
     }
-    :loan(tag) => is_unclaimed(school, tag) and not has_loaner(school, name)
-    :keep_loan => has_loaner(school, name)
-    :wait => not has_loaner(school, name)
+    :loan(tag) => is_unclaimed(school, tag) and not has_sound_loaner(school, name)
+    :keep_loan => has_sound_loaner(school, name)
+    :wait => not has_sound_loaner(school, name)
   }
 }
 
@@ -236,24 +223,40 @@ spec fn goes_before(school: School, first: Text, second: Text) -> Bool {
   first_since < second_since or (first_since == second_since and first < second)
 }
 
-fn has_future(school: School, asset: Asset) -> Bool {
-  claim result == is_in_service(school, asset)
+// Each of the next three tests of a machine is checked by the spec function that follows it. The
+// claims use just those, so that a slip in the code can't change them too.
+fn is_in_service(school: School, asset: Asset) -> Bool {
+  claim result == is_in_service_spec(school, asset)
 
   not asset.is_retired and not school.policy.retires(asset.laptop)
 }
 
-fn is_usable(school: School, asset: Asset) -> Bool {
-  claim result == is_sound(school, asset)
+spec fn is_in_service_spec(school: School, asset: Asset) -> Bool {
+  not asset.is_retired and asset.laptop.repeats() < school.policy.retire_after
+}
 
-  has_future(school, asset) and not asset.laptop.needs_work()
+fn is_sound(school: School, asset: Asset) -> Bool {
+  claim result == is_sound_spec(school, asset)
+
+  is_in_service(school, asset) and not asset.laptop.needs_work()
+}
+
+spec fn is_sound_spec(school: School, asset: Asset) -> Bool {
+  is_in_service_spec(school, asset) and asset.laptop.works()
 }
 
 fn is_ready(school: School, asset: Asset) -> Bool {
-  claim result == is_offerable(school, asset)
+  claim result == is_ready_spec(school, asset)
 
   asset.laptop.holder() is :place(place)
     and school.policy.places[place] is :stock
-    and is_usable(school, asset)
+    and is_sound(school, asset)
+}
+
+spec fn is_ready_spec(school: School, asset: Asset) -> Bool {
+  asset.laptop.holder() is :place(place)
+    and school.policy.places.get(place) == :stock
+    and is_sound_spec(school, asset)
 }
 
 fn in_hand_by_student(school: School) -> Map<Text, InHand> {
@@ -264,10 +267,10 @@ fn in_hand_by_student(school: School) -> Map<Text, InHand> {
     invariant every name, _ in school.students {
       in_hand.get(name) is some(held)
         and (held is :own) == (any tag, each in school.assets {
-          not _rest.has(tag) and is_used_by(school, each, name) and each.due is none
+          not _rest.has(tag) and is_sound_and_held_by(school, each, name) and each.due is none
         })
         and (held is :loan | :own) == (any tag, each in school.assets {
-          not _rest.has(tag) and is_used_by(school, each, name)
+          not _rest.has(tag) and is_sound_and_held_by(school, each, name)
         })
         and (held is :nothing) == not any tag, each in school.assets {
           not _rest.has(tag) and each.laptop.holder() == :student(name)
@@ -276,7 +279,7 @@ fn in_hand_by_student(school: School) -> Map<Text, InHand> {
 
     :student(student) = asset.laptop.holder() else continue
     this: InHand = match asset.due {
-      _ if not is_usable(school, asset) => :unsound
+      _ if not is_sound(school, asset) => :unsound
       some(_) => :loan
       none => :own
     }
@@ -291,7 +294,7 @@ spec fn describes(in_hand: Map<Text, InHand>, school: School) -> Bool {
   every name, _ in school.students {
     in_hand.get(name) is some(held) and match held {
       :own => not needs_laptop(school, name)
-      :loan => needs_laptop(school, name) and has_loaner(school, name)
+      :loan => needs_laptop(school, name) and has_sound_loaner(school, name)
       :unsound => has_machine(school, name) and not has_sound_machine(school, name)
       :nothing => not has_machine(school, name)
     }
@@ -331,7 +334,7 @@ fn awaited(school: School, student: Str) -> Text? {
 
   tag = try (try school.students.get(student)).own
   asset = school.assets[tag]
-  if asset.owner == student and has_future(school, asset) { tag } else { none }
+  if asset.owner == student and is_in_service(school, asset) { tag } else { none }
 }
 
 fn Stock.of(school: School, in_hand: Map<Text, InHand>) -> Stock {
@@ -394,7 +397,7 @@ spec fn Stock.has_unclaimed_lists(self, school: School) -> Bool {
     }
 }
 
-fn Stock.offer(edit self, student: Str, has_loan: Bool, awaits_own: Bool) -> Offer {
+fn Stock.offer(edit self, student: Str, has_sound_loan: Bool, awaits_own: Bool) -> Offer {
   claim every tag: Text {
     (old self).copies(tag) == @copies(tag) + if gives(result, tag) { 1 } else { 0 }
   }
@@ -409,9 +412,9 @@ fn Stock.offer(edit self, student: Str, has_loan: Bool, awaits_own: Bool) -> Off
   claim match result {
     :own(tag) => (old @kept_for).get(student) == tag
     :spare(tag) => not awaits_own and (old @spares).last() == tag
-    :loan(tag) => not has_loan and ((old @loaners).last() else (old @spares).last()) == tag
-    :keep_loan => has_loan
-    :wait => not has_loan
+    :loan(tag) => not has_sound_loan and ((old @loaners).last() else (old @spares).last()) == tag
+    :keep_loan => has_sound_loan
+    :wait => not has_sound_loan
   }
 
   claim (old @spares).starts_with(@spares) and (old @loaners).starts_with(@loaners)
@@ -421,7 +424,7 @@ fn Stock.offer(edit self, student: Str, has_loan: Bool, awaits_own: Bool) -> Off
 
   if @kept_for.swap_remove(student) is some(tag) { return :own(tag) }
   if not awaits_own and @spares.pop() is some(tag) { return :spare(tag) }
-  if has_loan { return :keep_loan }
+  if has_sound_loan { return :keep_loan }
   if @loaners.pop() is some(tag) { return :loan(tag) }
   if @spares.pop() is some(tag) { :loan(tag) } else { :wait }
 }
