@@ -1,28 +1,23 @@
 import ./fixtures {
-  appeal_crack, day, deny_crack, diagnose_crack, log, on_day_2, sample_school, school_with_crack,
-  school_with_drop, waive_crack,
+  ann, appeal_crack, day, deny_crack, diagnose_crack, log, on_day_2, sample_school,
+  school_with_crack, school_with_drop, used, waive_crack,
 }
-import ./privileges { Privilege }
 import ./school { Event, School }
-
-fn ann(school: School) -> Privilege { privileges.list(school, day(9))[0] }
-
-fn used(school: School) -> (Int, Int) { (ann(school).minor_used, ann(school).major_used) }
 
 test "damage doesn't count while it's under appeal, and once denied lapses when it would have" {
   var school = school_with_crack(:damage(:major))
   school.apply(day(3), appeal_crack)
-  expect used(school) == (0, 0) and ann(school).take_home == :own_laptop
+  expect used(school, 9) == (0, 0) and ann(school, 9).take_home == :own_laptop
 
   school.apply(day(8), deny_crack)
-  expect used(school) == (0, 1) and ann(school).restored_on == day(12)
+  expect used(school, 9) == (0, 1) and ann(school, 9).restored_on == day(12)
 }
 
 test "a waiver can follow a denial, and outlasts any diagnosis" {
   var school = school_with_crack(:damage(:minor))
   log(edit school, 3, [appeal_crack, deny_crack, waive_crack])
   log(edit school, 4, [diagnose_crack(:wear), diagnose_crack(:damage(:major))])
-  expect used(school) == (0, 0)
+  expect used(school, 9) == (0, 0)
   expect school.apply(day(4), each(appeal_crack, deny_crack, waive_crack)) fails :cannot_dispute(
     _, _, :already_waived,
   )
@@ -31,10 +26,10 @@ test "a waiver can follow a denial, and outlasts any diagnosis" {
 test "an appeal outlasts a change between minor and major, but not one to wear" {
   var school = school_with_crack(:damage(:minor))
   log(edit school, 3, [appeal_crack, diagnose_crack(:damage(:major))])
-  expect used(school) == (0, 0)
+  expect used(school, 9) == (0, 0)
 
   log(edit school, 4, [diagnose_crack(:wear), diagnose_crack(:damage(:minor))])
-  expect used(school) == (1, 0)
+  expect used(school, 9) == (1, 0)
   expect school.apply(day(4), deny_crack) fails :cannot_dispute(_, _, :no_open_appeal)
 }
 
@@ -44,7 +39,7 @@ test "a denial stands until the diagnosis changes, and repeating it isn't a chan
   expect school.apply(day(3), appeal_crack) fails :cannot_dispute(_, _, :already_denied)
 
   log(edit school, 3, [diagnose_crack(:damage(:minor)), appeal_crack])
-  expect used(school) == (0, 0)
+  expect used(school, 9) == (0, 0)
 }
 
 test "a leaver's damage can be appealed and waived, even once it has lapsed" {
@@ -69,7 +64,7 @@ test "the time to appeal runs from the last change of diagnosis, and binds only 
 
   school.apply(day(6), diagnose_crack(:damage(:minor)))
   school.apply(day(9), appeal_crack)
-  expect used(school) == (0, 0)
+  expect used(school, 9) == (0, 0)
 
   log(edit school, 99, [deny_crack, waive_crack])
 }

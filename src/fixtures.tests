@@ -2,7 +2,9 @@
 import time { Date }
 import ./laptop { Diagnosis, Found }
 import ./policy { Group, Policy, Positive }
-import ./school { Event, School }
+import ./privileges { Privilege }
+import ./school { Event, Refusal, School }
+import ./statement { Statement }
 
 // Day 1 is 2026-09-01.
 pub fn day(number: Int) -> Date {
@@ -41,6 +43,21 @@ pub fn sample_school(appeal_within_days: Positive? = none) -> School {
 
 pub fn log(edit school: School, on: Int, events: [Event]) {
   for event in events { school.apply(day(on), event) }
+}
+
+// Returns none if the event is accepted.
+pub fn refusal_of(edit school: School, on: Int, event: Event) -> Refusal? {
+  school.apply(day(on), event) catch refusal { return refusal }
+  none
+}
+
+pub fn ann(school: School, on: Int) -> Privilege { privileges.list(school, day(on))[0] }
+
+// Ann's minor and major counts, on which the report and her statement have to agree.
+pub fn used(school: School, on: Int) -> (Int, Int) {
+  privilege = ann(school, on)
+  expect Statement.of(school, "ann", day(on))?.privilege == privilege
+  (privilege.minor_used, privilege.major_used)
 }
 
 // A clean check, and then a problem that's found, diagnosed and repaired.

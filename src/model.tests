@@ -4,14 +4,14 @@ import random
 import time { Date }
 import ./appeals { Appeal, IfDenied }
 import ./dispute { Dispute }
-import ./fixtures { day, sample_policy }
+import ./fixtures { day, refusal_of, sample_policy }
 import ./laptop { Assignment, Charge, Custody, Diagnosis, Found, Holder, Severity }
 import ./loans { Loan, Recall }
 import ./log_text
 import ./offers { Offer, Turn }
 import ./policy { Group, Policy, TakeHome }
 import ./report
-import ./school { Event, Refusal, Role, School }
+import ./school { Event, Role, School }
 import ./standing { Finding, Machine, Standing }
 import ./statement { Item, Period, Statement }
 
@@ -784,11 +784,6 @@ fn compare_charging(actual: School, other: School, today: Int) {
   }
 }
 
-fn refusal_of(edit school: School, entry: Entry) -> Refusal? {
-  school.apply(day(entry.on), entry.event) catch refusal { return refusal }
-  none
-}
-
 fn compare_on_random_log(
   edit rng: random.Rng,
   rules: Policy,
@@ -816,25 +811,25 @@ fn compare_on_random_log(
     for _ in 0..13 {
       event = next_event(edit rng, today, log)
       var entry = Entry { on: today, event }
-      var refusal = refusal_of(edit actual, entry)
+      var refusal = refusal_of(edit actual, today, entry.event)
       if event is :diagnose(tag, symptom, none, diagnosis) {
         expect (refusal is none) == may_diagnose(log, tag, symptom, diagnosis)
 
         // A date is added where it's asked for, or these logs would soon have little damage.
         if refusal is some(:came_back(_, _) | :earlier_undiagnosed(_, _)) {
           entry.event = :diagnose(tag, symptom, naming_latest(log, tag, symptom), diagnosis)
-          refusal = refusal_of(edit actual, entry)
+          refusal = refusal_of(edit actual, today, entry.event)
         }
       }
 
       if refusal is not some(:cannot_dispute(_, _, :late(_))) {
-        expect refusal == refusal_of(edit other, entry)
+        expect refusal == refusal_of(edit other, today, entry.event)
       }
 
       if is_dispute(entry.event) {
         expect (refusal is none) == may_follow(log, rules, entry)
       } else {
-        expect refusal == refusal_of(edit undisputed, entry)
+        expect refusal == refusal_of(edit undisputed, today, entry.event)
       }
 
       if refusal is none { log.push(entry) }

@@ -1,6 +1,4 @@
-import ./fixtures { day, incident, log, sample_policy, sample_school }
-
-fn ann(school: School, on: Int) -> Privilege { list(school, day(on))[0] }
+import ./fixtures { ann, day, incident, log, sample_policy, sample_school }
 
 test "going over an allowance suspends a student until enough damage has lapsed" {
   var school = sample_school()

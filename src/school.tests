@@ -1,4 +1,4 @@
-import ./fixtures { day, incident, log, sample_school }
+import ./fixtures { day, incident, log, refusal_of, sample_school }
 
 test "a laptop has to come back before it goes to another student" {
   var school = sample_school()
@@ -57,11 +57,6 @@ test "an event that can't have happened is refused, with the reason" {
     (:diagnose("L1", "battery", Found { on: day(2) }, :wear), :defect_is_final("L1", "battery")),
     (:retire("L1"), :in_use("L1", "ann")),
   ]
-  for (event, expected) in cases { expect refusal(edit school, day(3), event) == expected }
+  for (event, expected) in cases { expect refusal_of(edit school, 3, event) == expected }
   expect school.apply(day(1), :check("L1", [])) fails :out_of_order(_)
-}
-
-fn refusal(edit school: School, date: Date, event: Event) -> Refusal? {
-  school.apply(date, event) catch reason { return reason }
-  none
 }

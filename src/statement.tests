@@ -1,6 +1,6 @@
 import ./fixtures {
   appeal_crack, day, deny_crack, diagnose_crack, incident, log, on_day_2, sample_policy,
-  sample_school, school_with_crack, school_with_drop, waive_crack,
+  sample_school, school_with_crack, school_with_drop, used, waive_crack,
 }
 import ./school { Event }
 import ./standing { Standing }
@@ -58,12 +58,6 @@ test "a day past the end of the calendar never comes" {
 
 fn statuses(school: School, on: Int) -> List<Status> {
   for_ann(school, on).items.map(item => item.status)
-}
-
-// Her minor and major counts.
-fn used(school: School, on: Int) -> (Int, Int) {
-  privilege = for_ann(school, on).privilege
-  (privilege.minor_used, privilege.major_used)
 }
 
 test "of one check's damage, only the first of the most severe counts, and all of it lapses" {
