@@ -20,6 +20,7 @@ pub fn compare(actual: School, rules: Policy, log: [Entry], today: Int) {
 }
 
 fn compare_privileges(answer: Standing, rules: Policy, log: [Entry], today: Int) {
+  // Just the enrolled students are listed, by name.
   expect answer.privileges.map(it => it.student)
     == names.filter(name => model.group_after(log, name) is not none)
 
@@ -30,6 +31,8 @@ fn compare_privileges(answer: Standing, rules: Policy, log: [Entry], today: Int)
     is_suspended = model.is_over(minor, major, group, today)
     wait =
       List.filled_by(20, n => n).find_where(n => not model.is_over(minor, major, group, today + n))
+
+    // A student is suspended while the damage that still counts is over an allowance.
     expect privilege.minor_used == model.used(minor, group, today)
     expect privilege.major_used == model.used(major, group, today)
     expect privilege.is_suspended == is_suspended
@@ -38,6 +41,7 @@ fn compare_privileges(answer: Standing, rules: Policy, log: [Entry], today: Int)
   }
 }
 
+// Each problem is listed, and put down to the right custody or to the device.
 fn compare_findings(answer: Standing, rules: Policy, log: [Entry]) {
   faults = model.faults_in(log).sorted_by(fault => (log[fault.at].on, fault.tag[..]))
   expect answer.findings == faults.map(fault => Finding {
@@ -52,6 +56,7 @@ fn compare_findings(answer: Standing, rules: Policy, log: [Entry]) {
   })
 }
 
+// The open appeals are listed oldest first, with what denying each would mean.
 fn compare_appeals(answer: Standing, rules: Policy, log: [Entry], today: Int) {
   expect answer.appeals
     == model.faults_in(log)
@@ -59,6 +64,7 @@ fn compare_appeals(answer: Standing, rules: Policy, log: [Entry], today: Int) {
       .sorted_by(it => (it.appealed, it.charge.student[..], it.charge.found, it.tag[..]))
 }
 
+// The machines' conditions, who gets what next and the loaners due back all follow from the log.
 fn compare_machines(answer: Standing, rules: Policy, log: [Entry]) {
   machines = tags.map(tag => model.machine_after(log, rules, tag))
   turns = model.turns_after(log, rules, machines)
@@ -76,6 +82,7 @@ fn compare_statements(actual: School, answer: Standing, log: [Entry], today: Int
       .filter(fault => model.holder_after(log[..fault.at], fault.tag) == :student(name))
       .map(fault => model.item_of(log, actual.policy, name, fault, today))
 
+    // It has the student's own row, their laptops, and each problem found in their hands.
     given = Statement.of(actual, name, day(today)) else panic("they're enrolled")
     expect given
       == Statement { today: day(today), privilege, periods: model.periods_of(log, name), items }

@@ -88,6 +88,8 @@ pub fn faults_in(log: [Entry]) -> List<Fault> {
       }
       :diagnose(tag, symptom, found, diagnosis) => {
         index = find_fault(log, faults, tag, symptom, found) else panic("it names one fault")
+
+        // No accepted diagnosis undoes a defect, or blames a student for what the next one did.
         expect faults[index].diagnosis != :defect or diagnosis == :defect
         expect not is_unfair(log[..at], faults[index], diagnosis)
         if faults[index].diagnosis != diagnosis { faults[index].rulings.push(entry) }
@@ -332,7 +334,7 @@ pub fn machine_after(log: [Entry], rules: Policy, tag: Str) -> Machine {
 }
 
 // A student who needs a laptop.
-data Need { name: Text, has_machine: Bool, has_loaner: Bool, since: Int, own: Text? }
+data Need { name: Text, has_machine: Bool, has_sound_loaner: Bool, since: Int, own: Text? }
 
 fn is_in_service(machine: Machine) -> Bool { machine.condition is :usable | :needs_work }
 
@@ -364,7 +366,7 @@ fn need_of(log: [Entry], machines: [Machine], name: Str) -> Need? {
   Need {
     name,
     has_machine,
-    has_loaner: held.size > 0,
+    has_sound_loaner: held.size > 0,
     since: since else panic("they're enrolled"),
     own,
   }
@@ -376,7 +378,7 @@ pub fn is_loaner(tag: Str) -> Bool { tag.starts_with("X") }
 pub fn turns_after(log: [Entry], rules: Policy, machines: [Machine]) -> List<Turn> {
   needs = names
     .filter_map(name => need_of(log, machines, name))
-    .sorted_by(need => (need.has_machine, need.has_loaner, need.since, need.name[..]))
+    .sorted_by(need => (need.has_machine, need.has_sound_loaner, need.since, need.name[..]))
 
   var left = machines
     .filter(
@@ -393,7 +395,7 @@ pub fn turns_after(log: [Entry], rules: Policy, machines: [Machine]) -> List<Tur
     offer: Offer = match (need.own, spare, to_lend) {
       (some(own), _, _) if left.has(own) => :own(own)
       (none, some(tag), _) => :spare(tag)
-      _ if need.has_loaner => :keep_loan
+      _ if need.has_sound_loaner => :keep_loan
       (_, _, some(tag)) => :loan(tag)
       else => :wait
     }
