@@ -28,7 +28,6 @@
 - A diagnosis of damage needs `found DATE` for two appearances even if both are the device's. If the open problem came back, the refusal tells of the missing repair, even if that problem is already diagnosed or an earlier one isn't.
 - A harsher diagnosis is refused after another student has had the laptop even if the first has left, or the damage is waived, under appeal or too old to count today, since it would still go on their record.
 - A milder diagnosis is accepted whoever has had the laptop. The two allowances are separate, so changing major damage to minor suspends a student who has no minor allowance left.
-- A mistaken diagnosis of a defect has to be corrected in its own line.
 
 ### Appeals and waivers
 - Waived damage that's diagnosed again as wear or a defect is the device's, and isn't marked as waived. If the wear becomes damage again, it's still waived.

@@ -66,6 +66,35 @@ pub const smashed_screen = """
   2026-10-03 diagnose L1 cracked-screen major-damage
   """
 
+test "the first report in README.md" with scenarios {
+  stdout = """
+    Standing on 2026-11-20
+
+    Take-home privileges
+    Student  Minor   Major   May take home
+    ann      0 of 1  1 of 0  nothing (over allowance until 2027-05-11)
+    bo       0 of 1  0 of 0  own laptop
+    cy       0 of 2  0 of 1  any laptop
+    di       0 of 2  0 of 1  nothing
+
+    Machines to retire
+    Laptop  Repeat faults  Where
+    L2      1              at bench
+
+    Who gets what next
+    Student  Gets
+    di       L4 as their own
+    cy       waits, as nothing is free
+    bo       still needs their loaner
+    ann      L1, their own, back
+
+    """
+  with_tool(() => {
+    expect run_command("policy log --on 2026-11-20 --show privileges --show retire --show next")
+      == CommandResult { stdout }
+  })
+}
+
 test "the example's whole report" with scenarios {
   with_tool(() => {
     expect run_command("policy log --on 2026-11-20")

@@ -186,3 +186,9 @@ test "a number tells apart two problems with one symptom and day" with scenarios
   options = "--on 2026-10-08 --student ann"
   expect_run(policy, log, options, CommandResult { stdout })
 }
+
+test "a shorter appeal-within refuses an old appeal, even for a day before it" with scenarios {
+  log = "{smashed_screen}\n2026-10-13 appeal L1 cracked-screen found 2026-10-01"
+  message = "log:8: cracked-screen on L1 had to be appealed by 2026-10-10"
+  expect_run(school_policy(appeal_within: 7), log, "--on 2026-10-04", refused(1, message))
+}

@@ -1,6 +1,6 @@
 // The laptops' own faults, and the machines to retire, as the command prints them.
 import server/scenarios { CommandResult }
-import ../main { expect_run, school_policy }
+import ../main { expect_run, school_policy, sound_with_ann }
 
 test "a machine is listed to retire at the policy's number of repeats" with scenarios {
   log = """
@@ -98,4 +98,18 @@ test "a laptop's record says why each of its problems isn't a student's" with sc
   policy = school_policy(retire_after: 2, appeal_within: 14)
   options = "--on 2026-10-02 --show privileges --show students --show devices"
   expect_run(policy, log, options, CommandResult { stdout })
+}
+
+test "a fault that's pasted twice counts twice, but only if it's diagnosed" with scenarios {
+  (diagnosis, listed) = each(
+    (
+      "2026-10-05 diagnose L1 dead-battery defect",
+      "Machines to retire\nLaptop  Repeat faults  Where\nL1      1              with ann",
+    ),
+    ("", "Machines to retire: none"),
+  )
+  fault = "2026-10-05 check L1 dead-battery\n{diagnosis}\n2026-10-05 repair L1 dead-battery"
+  log = "{sound_with_ann}\n{fault}\n{fault}"
+  stdout = "Standing on 2026-10-05\n\n{listed}\n"
+  expect_run(school_policy(), log, "--on 2026-10-05 --show retire", CommandResult { stdout })
 }
