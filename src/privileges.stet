@@ -119,7 +119,7 @@ fn within_allowance_on(charges: [Charge], allowance: Int, group: Group, today: D
   lapses_on(dates[dates.size - allowance - 1], group)
 }
 
-// The spec functions below define the claims' terms, apart from the code that they check.
+// The spec functions below define the claims' terms. Keep them separate from the code they check.
 
 spec fn is_right(privilege: Privilege, school: School, today: Date) -> Bool {
   student = school.students.get(privilege.student) else return false

@@ -113,7 +113,7 @@ fn weight(diagnosis: Diagnosis?, dispute: Dispute) -> Weight {
   }
 }
 
-// The spec functions below define the claims' terms, apart from the code that they check.
+// The spec functions below define the claims' terms. Keep them separate from the code they check.
 
 // Says whether the history bears an assignment out. It bears out just one for each problem.
 pub spec fn Laptop.explains(self, problem: Problem, assignment: Assignment) -> Bool {

@@ -136,7 +136,7 @@ fn Laptop.was_passed_on(self, problem: Problem, student: Text) -> Bool {
   false
 }
 
-// The spec functions below define the claims' terms, apart from the code that they check.
+// The spec functions below define the claims' terms. Keep them separate from the code they check.
 
 pub spec fn Laptop.can_diagnose(self, symptom: Str, found: Found?, diagnosis: Diagnosis) -> Bool {
   any at, problem in @problems {

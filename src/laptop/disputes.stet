@@ -74,7 +74,7 @@ pub fn Laptop.last_day_to_appeal(self, problem: Problem, rules: Policy) -> Date?
   from.plus_days(days)
 }
 
-// The spec functions below define the claims' terms, apart from the code that they check.
+// The spec functions below define the claims' terms. Keep them separate from the code they check.
 
 pub spec fn Laptop.can_take_step(
   self,

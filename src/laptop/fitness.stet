@@ -38,7 +38,7 @@ pub fn Laptop.repeat_faults(self) -> Size {
   repeats
 }
 
-// The spec functions below define the claims' terms, apart from the code that they check.
+// The spec functions below define the claims' terms. Keep them separate from the code they check.
 
 // Wear and minor damage often go unrepaired, and don't keep a laptop from being used.
 pub spec fn Laptop.works(self) -> Bool {

@@ -49,7 +49,7 @@ pub fn Laptop.repair(edit self, date: Date, symptom: Str) -> Bool {
   true
 }
 
-// The spec functions below define the claims' terms, apart from the code that they check.
+// The spec functions below define the claims' terms. Keep them separate from the code they check.
 
 spec fn shows(record: Record, symptom: Str) -> Bool {
   record.what is :checked(symptoms) and symptoms.has(symptom)

@@ -42,7 +42,7 @@ fn Laptop.nth_found(self, symptom: Str, date: Date, number: Int) -> Size? {
   none
 }
 
-// The spec functions below define the claims' terms, apart from the code that they check.
+// The spec functions below define the claims' terms. Keep them separate from the code they check.
 
 // Says whether a diagnosis of `symptom` is about the problem at `at`. With a date, that's the only
 // one found on that day, or the one with the number. Without, it's the open one if that has no
